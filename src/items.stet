@@ -1,0 +1,138 @@
+// One item's price, on the shelf and at the register.
+//
+// Paper can't be called back. So from the moment that a label is released, the item counts it as
+// one that might be hanging, until staff say something that rules that out.
+import ./codes { Code }
+import ./labels { Label, Price, Wording }
+
+// How far the label for the latest change has got.
+pub type Stage =
+  | due(reprint_of: Code?)  // It has to be printed.
+  | out(Code)               // It's on a sheet, for staff to hang.
+  | up(Code)                // Staff have confirmed it.
+
+// A label that might be hanging, now or later.
+pub data Paper {
+  label: Label,
+  // Once the label is confirmed, this is the first sheet that hadn't been released at that time.
+  confirmed_before: Int?,
+}
+
+// Staff may report labels in another order than they hung them. So a label is only known to have
+// taken another's place if that one was already confirmed when this one's sheet was released.
+pub fn Paper.gives_way_to(self, newer: Label) -> Bool {
+  @confirmed_before is some(sheet)
+    and sheet <= newer.code.sheet
+    and @label.wording.place == newer.wording.place
+}
+
+pub type Item {
+  pub readonly sku: Text,
+  pub readonly wanted: Wording,  // What the latest change asked for.
+  pub readonly edition: Int,     // How many changes there have been.
+  pub readonly register: Price,
+  pub readonly stage: Stage,
+  pub readonly papers: List<Paper>,
+}
+  // The register never charges more than a label that might be hanging, or than the latest list.
+  claim every paper in @papers { @register <= paper.label.wording.price }
+  claim @register <= @wanted.price
+
+// An item that has no label on any shelf yet.
+pub fn Item.new(sku: Str, wanted: Wording) -> Item {
+  claim result.sku == sku and result.wanted == wanted and result.register == wanted.price
+  claim result.stage == :due(none) and result.papers.is_empty()
+
+  Item { sku, wanted, edition: 0, register: wanted.price, stage: :due(none), papers: [] }
+}
+
+pub fn Item.change(edit self, wanted: Wording) {
+  // A cut is charged at once, and an increase isn't.
+  claim @register == if wanted.price < old @register { wanted.price } else { old @register }
+  claim @wanted == wanted and @papers == old @papers
+  claim if wanted == old @wanted {
+    self == old self
+  } else {
+    @stage == :due(none) and @edition > old @edition
+  }
+
+  if wanted == @wanted { return }
+  if wanted.price < @register { @register = wanted.price }
+  @wanted = wanted
+  @edition += 1
+  @stage = :due(none)
+}
+
+// Makes the label that's due, which might be hanging from now on.
+pub fn Item.release(edit self, code: Code) -> Label {
+  require @stage is :due(_)
+  claim result.code == code and result.sku == @sku
+  claim result.wording == @wanted and result.edition == @edition
+  claim old @stage == :due(result.reprint_of) and @stage == :out(code)
+  claim @papers == old @papers + [Paper { label: result, confirmed_before: none }]
+  claim @register == old @register
+
+  reprint_of = if @stage is :due(earlier) { earlier } else { none }
+  label = Label { code, sku: @sku, wording: @wanted, edition: @edition, reprint_of }
+  @papers.push(Paper { label, confirmed_before: none })
+  @stage = :out(code)
+  label
+}
+
+// Staff have hung this label. It may be one that was thought to be gone.
+pub fn Item.confirm(edit self, label: Label, next_sheet: Int) {
+  require label.code.sheet < next_sheet
+
+  // An outdated label never raises the price, and never stands in for the current one.
+  claim if label.edition != @edition { @register <= old @register and @stage is not :up(_) }
+  claim if label.edition == @edition { @stage == :up(label.code) }
+  claim @papers.any(paper => paper.label == label)
+  claim every paper in old @papers {
+    @papers.any(kept => kept.label == paper.label)
+      or (paper.confirmed_before is some(sheet)
+        and sheet <= label.code.sheet
+        and paper.label.wording.place == label.wording.place)
+  }
+
+  if label.wording.price < @register { @register = label.wording.price }
+  @papers.retain(paper => not paper.gives_way_to(label))
+  confirmed = Paper { label, confirmed_before: next_sheet }
+  match @papers.find_where(paper => paper.label == label) {
+    some(at) => if @papers[at].confirmed_before is none { @papers[at] = confirmed }
+    none => @papers.push(confirmed)
+  }
+
+  if label.edition == @edition {
+    @stage = :up(label.code)
+  } else if @stage is :up(covered) {
+    @stage = :due(covered)
+  }
+
+  @raise_if_safe()
+}
+
+// Staff have destroyed this label, or know that it never came out of the printer.
+pub fn Item.discard(edit self, code: Code) {
+  claim @papers == (old @papers).filter(paper => paper.label.code != code)
+  claim @stage
+    == if old @stage == :out(code) or old @stage == :up(code) { :due(code) } else { old @stage }
+
+  @papers.retain(paper => paper.label.code != code)
+  if @stage == :out(code) or @stage == :up(code) { @stage = :due(code) }
+  @raise_if_safe()
+}
+
+// This label can't be counted on to be hung, but it might be.
+pub fn Item.reprint(edit self, code: Code) {
+  claim @papers == old @papers and @register == old @register
+  claim @stage == if old @stage == :out(code) { :due(code) } else { old @stage }
+
+  if @stage == :out(code) { @stage = :due(code) }
+}
+
+// This is the only place where a price goes up.
+fn Item.raise_if_safe(edit self) {
+  if @stage is :up(_) and @papers.all(paper => paper.label.wording.price >= @wanted.price) {
+    @register = @wanted.price
+  }
+}
