@@ -26,6 +26,10 @@ pub fn Paper.gives_way_to(self, newer: Label) -> Bool {
     and @label.wording.place == newer.wording.place
 }
 
+fn Paper.is_current(self, code: Code, edition: Int) -> Bool {
+  @label.code == code and @label.edition == edition
+}
+
 pub type Item {
   pub readonly sku: Text,
   pub readonly wanted: Wording,  // What the latest change asked for.
@@ -38,12 +42,42 @@ pub type Item {
   claim every paper in @papers { @register <= paper.label.wording.price }
   claim @register <= @wanted.price
 
+  // A price only goes up once a label for the latest change is confirmed. It does go up then,
+  // unless a cheaper label might be hanging.
+  claim every method { @register <= old @register or @stage is :up(_) }
+  claim if @stage is :up(code) {
+    @papers.any(paper => paper.is_current(code, @edition) and paper.confirmed_before is not none)
+  }
+  claim if @stage is :up(_) and @register < @wanted.price {
+    @papers.any(paper => paper.label.wording.price < @wanted.price)
+  }
+
+  // A label that staff are to hang exists, and says what the latest change asked for.
+  claim if @stage is :out(code) {
+    @papers.any(paper => paper.is_current(code, @edition) and paper.confirmed_before is none)
+  }
+  claim every paper in @papers {
+    paper.label.sku == @sku
+      and paper.label.edition <= @edition
+      and (paper.label.edition < @edition or paper.label.wording == @wanted)
+  }
+
+  // A label only goes without the reprint mark if no copy of it might be about.
+  claim if @stage == :due(none) { @papers.all(paper => paper.label.edition != @edition) }
+
 // An item that has no label on any shelf yet.
 pub fn Item.new(sku: Str, wanted: Wording) -> Item {
   claim result.sku == sku and result.wanted == wanted and result.register == wanted.price
   claim result.stage == :due(none) and result.papers.is_empty()
 
   Item { sku, wanted, edition: 0, register: wanted.price, stage: :due(none), papers: [] }
+}
+
+// Returns whether this label could have been printed for this item.
+pub fn Item.owns(self, label: Label) -> Bool {
+  label.sku == @sku
+    and label.edition <= @edition
+    and (label.edition < @edition or label.wording == @wanted)
 }
 
 pub fn Item.change(edit self, wanted: Wording) {
@@ -81,7 +115,7 @@ pub fn Item.release(edit self, code: Code) -> Label {
 
 // Staff have hung this label. It may be one that was thought to be gone.
 pub fn Item.confirm(edit self, label: Label, next_sheet: Int) {
-  require label.code.sheet < next_sheet
+  require @owns(label) and label.code.sheet < next_sheet
 
   // An outdated label never raises the price, and never stands in for the current one.
   claim if label.edition != @edition { @register <= old @register and @stage is not :up(_) }
@@ -108,7 +142,7 @@ pub fn Item.confirm(edit self, label: Label, next_sheet: Int) {
     @stage = :due(covered)
   }
 
-  @raise_if_safe()
+  if may_raise(@stage, @papers, @wanted.price) { @register = @wanted.price }
 }
 
 // Staff have destroyed this label, or know that it never came out of the printer.
@@ -119,7 +153,7 @@ pub fn Item.discard(edit self, code: Code) {
 
   @papers.retain(paper => paper.label.code != code)
   if @stage == :out(code) or @stage == :up(code) { @stage = :due(code) }
-  @raise_if_safe()
+  if may_raise(@stage, @papers, @wanted.price) { @register = @wanted.price }
 }
 
 // This label can't be counted on to be hung, but it might be.
@@ -130,9 +164,6 @@ pub fn Item.reprint(edit self, code: Code) {
   if @stage == :out(code) { @stage = :due(code) }
 }
 
-// This is the only place where a price goes up.
-fn Item.raise_if_safe(edit self) {
-  if @stage is :up(_) and @papers.all(paper => paper.label.wording.price >= @wanted.price) {
-    @register = @wanted.price
-  }
+fn may_raise(stage: Stage, papers: [Paper], price: Price) -> Bool {
+  stage is :up(_) and papers.all(paper => paper.label.wording.price >= price)
 }

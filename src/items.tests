@@ -1,4 +1,4 @@
-import ./labels { Place }
+import ./labels { Money, Place }
 
 fn wording(price: Price, aisle: Int = 1) -> Wording {
   Wording { name: "Tea", place: Place { aisle, bay: 1, shelf: 1 }, price }
@@ -76,4 +76,82 @@ test "a label in a new place doesn't replace the one in the old place" {
 
   item.discard(Code { sheet: 0, slot: 1 })
   expect item.register == 6
+}
+
+type Pick = Int where 0 <= it <= 3
+
+type Step =
+  | change(dollars: Pick, moves: Bool)
+  | print(comes_out: Bool)
+  | hang(Pick)
+  | report_hung(Pick)
+  | bin(Pick)
+  | ask_for_reprint(Pick)
+
+// The real paper. Staff hang any label that they hold, in any order, and bin the one that it
+// replaces. What they report is true, but it may be late, repeated, out of order or never made.
+type Floor {
+  in_hand: List<Label> = [],
+  on_shelf: List<Label> = [],
+  ever_hung: List<Label> = [],
+  released: List<Label> = [],
+}
+
+fn pick(labels: [Label], from_end: Pick) -> Label? { labels.get(labels.size - 1 - from_end) }
+
+fn Floor.act(edit self, edit item: Item, step: Step) {
+  next_sheet = @released.size
+  match step {
+    :change(dollars, moves) =>
+      item.change(wording(Money.units(dollars * 100), if moves { 2 } else { 1 }))
+    :print(comes_out) => if item.stage is :due(_) {
+      label = item.print(next_sheet)
+      expect (label.reprint_of is not none)
+        == @released.any(other => other.edition == label.edition)
+      @released.push(label)
+      if comes_out { @in_hand.push(label) }
+    }
+    :hang(which) => if pick(@in_hand, which) is some(label) {
+      @on_shelf.retain(other => other.wording.place != label.wording.place)
+      @on_shelf.push(label)
+      @ever_hung.push(label)
+      @in_hand.retain(other => other != label)
+    }
+    :report_hung(which) => if pick(@ever_hung, which) is some(label) {
+      item.confirm(label, next_sheet)
+    }
+    :bin(which) => if pick(@released, which) is some(label) {
+      @in_hand.retain(other => other != label)
+      @on_shelf.retain(other => other != label)
+      item.discard(label.code)
+    }
+    :ask_for_reprint(which) => if pick(@released, which) is some(label) { item.reprint(label.code) }
+  }
+}
+
+fn Floor.check(edit self, edit item: Item, step: Step) {
+  before = item.register
+  @act(edit item, step)
+  for label in @on_shelf + @in_hand { expect item.register <= label.wording.price }
+  if item.register > before {
+    expect step is :report_hung(_) | :bin(_)
+    expect @ever_hung.any(label => label.edition == item.edition)
+  }
+}
+
+test "whatever staff do, nobody pays more than the real shelf says" (
+  rounds: List<(Pick, List<Step>)>,
+) {
+  var item = Item("tea", wording(2)), floor = Floor {}
+  for (dollars, steps) in rounds {
+    floor.check(edit item, :change(dollars, false))
+    floor.check(edit item, :print(true))
+    for step in steps { floor.check(edit item, step) }
+  }
+
+  // However it went, clearing out the old paper and hanging a new label settles the price.
+  for label in floor.released { item.discard(label.code) }
+  label = item.print(floor.released.size)
+  item.confirm(label, floor.released.size + 1)
+  expect item.register == item.wanted.price
 }
