@@ -1,0 +1,81 @@
+// All of a store's items, and the grouping of their labels into sheets.
+import ./codes { Code }
+import ./items { Item }
+import ./labels { Label, Place, Price, Wording }
+
+pub const labels_per_sheet = 16
+
+// One row of a list. What it leaves out stays as it was.
+pub data Change { sku: Text, price: Price, name: Text? = none, place: Place? = none }
+
+pub type ListError = listed_twice(Text) | incomplete_new_item(Text)
+
+pub ListError is Shown {
+  fn text(self) -> Text {
+    match self {
+      :listed_twice(sku) => "SKU {sku} is listed twice"
+      :incomplete_new_item(sku) => "SKU {sku} is new, so it needs a name, aisle, bay and shelf"
+    }
+  }
+}
+
+pub type Store { pub readonly items: Map<Text, Item>, pub readonly next_sheet: Int }
+  claim every sku, item in @items { item.sku == sku }
+
+// Starts from the labels that are hanging already, which count as sheet 0.
+pub fn Store.new(catalog: [Change]) -> Store {
+  var store = Store { items: Map(), next_sheet: 1 }
+  store.apply(catalog)
+  for index, row in catalog {
+    edit item = store.items[row.sku]
+    item.confirm(item.release(Code { sheet: 0, slot: index + 1 }), store.next_sheet)
+  }
+
+  store
+}
+
+// If this fails, some of the changes may have been made, so don't save the store.
+pub fn Store.apply(edit self, changes: [Change]) {
+  var seen = Set<Text>()
+  for change in changes {
+    if not seen.add(change.sku) { fail ListError.listed_twice(change.sku) }
+    if edit @items.get(change.sku) is some(item) {
+      name = change.name else item.wanted.name
+      item.change(Wording { name, place: change.place else item.wanted.place, price: change.price })
+    } else {
+      (some(name), some(place)) =
+        (change.name, change.place) else fail ListError.incomplete_new_item(change.sku)
+      @items[change.sku] = Item(change.sku, Wording { name, place, price: change.price })
+    }
+  }
+}
+
+// Returns the SKUs whose labels have to be printed, in walking order.
+pub fn Store.due(self) -> List<Text> {
+  var skus = @items.keys().filter(sku => @items[sku].stage is :due(_))
+  skus.sort_by(sku => @items[sku].wanted.place)
+  skus
+}
+
+// Puts every label that's due on a new sheet, and returns them in walking order.
+pub fn Store.release(edit self) -> List<Label> {
+  var released = List<Label>()
+  for sku in @due() {
+    edit item = @items[sku]
+    code = next_code(released.last(), item.wanted.place, @next_sheet)
+    released.push(item.release(code))
+  }
+
+  if released.last() is some(last) { @next_sheet = last.code.sheet + 1 }
+  released
+}
+
+// A sheet is for one aisle, so that each aisle can be handed to a different person.
+fn next_code(previous: Label?, place: Place, first_sheet: Int) -> Code {
+  some(label) = previous else return Code { sheet: first_sheet, slot: 1 }
+  if label.wording.place.aisle == place.aisle and label.code.slot < labels_per_sheet {
+    Code { sheet: label.code.sheet, slot: label.code.slot + 1 }
+  } else {
+    Code { sheet: label.code.sheet + 1, slot: 1 }
+  }
+}

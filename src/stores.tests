@@ -1,0 +1,37 @@
+fn row(sku: Str, price: Price, aisle: Int = 1, bay: Int = 1, shelf: Int = 1) -> Change {
+  Change { sku, price, name: "Item {sku}", place: Place { aisle, bay, shelf } }
+}
+
+fn listed(labels: [Label]) -> List<Text> {
+  labels.map(label => "{label.code.sheet}.{label.code.slot} {label.sku}")
+}
+
+test "a new store has nothing to print" {
+  var store = Store([row("a", 5)])
+  expect store.items["a"].register == 5 and store.release().is_empty()
+}
+
+test "a list is refused for a repeated SKU, or a new one with no place" {
+  var store = Store([row("a", 5)])
+  expect store.apply([row("a", 4), row("a", 6)]) fails :listed_twice("a")
+  expect store.apply([Change { sku: "b", price: 1, name: "B" }]) fails :incomplete_new_item("b")
+}
+
+test "a row that changes nothing needs no label" {
+  var store = Store([row("a", 5)])
+  store.apply([Change { sku: "a", price: 5 }])
+  expect store.due().is_empty()
+}
+
+test "labels are in walking order, and each aisle starts a sheet" {
+  var store = Store([])
+  store.apply([row("a", 1, 10), row("b", 1, 2, 2), row("c", 1, 2, 1, 3), row("d", 1, 2, 1, 1)])
+  expect listed(store.release()) == ["1.1 d", "1.2 c", "1.3 b", "2.1 a"]
+  expect store.release().is_empty() and store.next_sheet == 3
+}
+
+test "a full sheet runs on to the next" {
+  var store = Store([])
+  store.apply(List.filled_by(17, n => row("{n}", 1)))
+  expect listed(store.release())[15..] == ["1.16 15", "2.1 16"]
+}
