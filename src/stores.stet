@@ -36,6 +36,11 @@ pub fn Store.new(catalog: [Change]) -> Store {
 
 // If this fails, some of the changes may have been made, so don't save the store.
 pub fn Store.apply(edit self, changes: [Change]) {
+  // No list raises a price, or makes the store forget a label.
+  claim every sku, was in old @items {
+    @items.get(sku) is some(now) and now.register <= was.register and now.papers == was.papers
+  }
+
   var seen = Set<Text>()
   for change in changes {
     if not seen.add(change.sku) { fail ListError.listed_twice(change.sku) }
@@ -52,6 +57,12 @@ pub fn Store.apply(edit self, changes: [Change]) {
 
 // Returns the SKUs whose labels have to be printed, in walking order.
 pub fn Store.due(self) -> List<Text> {
+  claim every sku: Text { result.has(sku) == (@items.get(sku)?.stage is some(:due(_))) }
+  claim every sku in result { @items.has(sku) }
+  claim every i in 1..result.size {
+    @items[result[i - 1]].wanted.place <= @items[result[i]].wanted.place
+  }
+
   var skus = @items.keys().filter(sku => @items[sku].stage is :due(_))
   skus.sort_by(sku => @items[sku].wanted.place)
   skus
@@ -59,8 +70,22 @@ pub fn Store.due(self) -> List<Text> {
 
 // Puts every label that's due on a new sheet, and returns them in walking order.
 pub fn Store.release(edit self) -> List<Label> {
+  // Each label that was due comes out once, and no other does.
+  claim result.map(label => label.sku) == (old self).due()
+  claim every _, item in @items { item.stage is not :due(_) }
+  claim every label in result { @is_expecting(label) }
+  claim every i in 1..result.size { follows(result[i - 1], result[i]) }
+  claim every label in result {
+    old @next_sheet <= label.code.sheet < @next_sheet and 1 <= label.code.slot <= 16
+  }
+
   var released = List<Label>()
-  for sku in @due() {
+  skus = @due()
+  for at, sku in skus {
+    invariant every other, item in @items {
+      if item.stage is :due(_) { skus[at..].has(other) }
+    }
+
     edit item = @items[sku]
     code = next_code(released.last(), item.wanted.place, @next_sheet)
     released.push(item.release(code))
@@ -68,6 +93,23 @@ pub fn Store.release(edit self) -> List<Label> {
 
   if released.last() is some(last) { @next_sheet = last.code.sheet + 1 }
   released
+}
+
+spec fn Store.is_expecting(self, label: Label) -> Bool {
+  @items.get(label.sku) is some(item)
+    and item.stage == :out(label.code)
+    and item.wanted == label.wording
+    and item.papers.any(paper => paper.label == label)
+}
+
+spec fn follows(before: Label, after: Label) -> Bool {
+  before.wording.place <= after.wording.place
+    and if after.code.sheet == before.code.sheet {
+      after.code.slot == before.code.slot + 1
+        and after.wording.place.aisle == before.wording.place.aisle
+    } else {
+      after.code.sheet == before.code.sheet + 1 and after.code.slot == 1
+    }
 }
 
 // A sheet is for one aisle, so that each aisle can be handed to a different person.
