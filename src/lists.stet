@@ -1,0 +1,52 @@
+// The CSV files: lists of prices that come in, and the register file that goes out.
+import csv
+import ./labels { Place, Price }
+import ./stores { Change, Store }
+
+// This ends up at a printer, which would act on a control character.
+type Printable = Text
+  where not it.is_blank(), "can't be blank",
+    not it.chars.any(c => c.is_unsafe_to_print()), "can't have control characters"
+
+data Row { sku: Printable, price: Price, name: Printable?, aisle: Size?, bay: Size?, shelf: Size? }
+
+Row is csv.Csv
+
+pub type FormatError = no_header | partial_place(line: Int)
+
+pub FormatError is Shown {
+  fn text(self) -> Text {
+    match self {
+      :no_header => "the first line has to name the columns, including sku and price"
+      :partial_place(line) => "line {line}: give all of aisle, bay and shelf, or none of them"
+    }
+  }
+}
+
+pub fn parse(text: Str) -> List<Change> {
+  var reader = csv.named_reader(text, ',')
+  reader.rename_columns(name => name.trim().lower_ascii())
+  if not (reader.names.has("sku") and reader.names.has("price")) { fail FormatError.no_header }
+
+  options = csv.RecordOptions { allow_missing: ["name", "aisle", "bay", "shelf"], trim_cells: true }
+  var changes = List<Change>()
+  while reader.next() {
+    row = reader.decode<Row>(options)
+    place: Place? = match (row.aisle, row.bay, row.shelf) {
+      (some(aisle), some(bay), some(shelf)) => Place { aisle, bay, shelf }
+      (none, none, none) => none
+      else => fail FormatError.partial_place(reader.line)
+    }
+
+    changes.push(Change { sku: row.sku, price: row.price, name: row.name, place })
+  }
+
+  changes
+}
+
+pub fn register_file(store: Store) -> Text {
+  var writer = csv.Writer.for_programs(',', line_ending: :lf)
+  writer.write_row(["sku", "price"])
+  for sku, item in store.items { writer.write_row([sku, item.register.text()]) }
+  writer.take_text()
+}
