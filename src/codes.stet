@@ -2,9 +2,12 @@
 //
 // A slip that named some other label could raise a price before its label is up, so each code ends
 // in a check letter.
+import bytes { Bytes }
 
 // Identifies one piece of paper. A reprint gets a new code, and no code is used twice.
 pub data Code { sheet: Int, slot: Int }
+
+pub Code is Bytes
 
 pub Code is Shown {
   fn text(self) -> Text { "{@sheet}-{@slot.zero_pad(2)}{check_letter(@sheet, @slot)}" }

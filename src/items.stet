@@ -2,6 +2,7 @@
 //
 // Paper can't be called back. So from the moment that a label is released, the item counts it as
 // one that might be hanging, until staff say something that rules that out.
+import bytes { Bytes }
 import ./codes { Code }
 import ./labels { Label, Price, Wording }
 
@@ -64,6 +65,8 @@ pub type Item {
 
   // A label only goes without the reprint mark if no copy of it might be about.
   claim if @stage == :due(none) { @papers.all(paper => paper.label.edition != @edition) }
+
+pub Item is Bytes
 
 // An item that has no label on any shelf yet.
 pub fn Item.new(sku: Str, wanted: Wording) -> Item {

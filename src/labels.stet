@@ -1,4 +1,5 @@
 // What's printed on a shelf label.
+import bytes { Bytes }
 import ./codes { Code }
 
 pub type Money = Decimal(2)
@@ -7,7 +8,7 @@ pub type Price = Money where it >= 0, "can't be negative"
 // The fields are in the order that staff walk them.
 pub data Place { aisle: Int, bay: Int, shelf: Int }
 
-pub Place is Ordered
+pub Place is Ordered, Bytes
 
 pub Place is Shown {
   fn text(self) -> Text { "aisle {@aisle}, bay {@bay}, shelf {@shelf}" }

@@ -1,4 +1,5 @@
 // All of a store's items, and the grouping of their labels into sheets.
+import bytes { Bytes }
 import ./codes { Code }
 import ./items { Item }
 import ./labels { Label, Place, Price, Wording }
@@ -21,6 +22,8 @@ pub ListError is Shown {
 
 pub type Store { pub readonly items: Map<Text, Item>, pub readonly next_sheet: Int }
   claim every sku, item in @items { item.sku == sku }
+
+pub Store is Bytes { is_saved = true }
 
 // Starts from the labels that are hanging already, which count as sheet 0.
 pub fn Store.new(catalog: [Change]) -> Store {
