@@ -1,0 +1,53 @@
+// Lays out a sheet of labels as a page of plain text, 80 columns wide.
+import unicode
+import ./codes
+import ./labels { Label }
+
+const columns = 2
+const label_width = 35
+
+// The labels have to be all those of one sheet, in order.
+pub fn page(sheet: [Label]) -> Text {
+  require not sheet.is_empty()
+
+  name = codes.sheet_code(sheet[0].code.sheet)
+  var text = "SHEET {name}: aisle {sheet[0].wording.place.aisle}, "
+  text.add("{sheet.size.with_noun("label", "labels")}\n")
+  reprints = sheet.count(label => label.reprint_of is not none)
+  if reprints > 0 {
+    text.add("REPRINT of {reprints.with_noun("label", "labels")}. ")
+    text.add("If an earlier copy turns up, bin it and discard its code.\n")
+  }
+
+  text.add(border(min(sheet.size, columns)))
+  for row in sheet.chunks(columns) {
+    faces = row.map(face)
+    for line in 0..faces[0].size {
+      text.add("| {faces.map(lines => lines[line]).join(" | ")} |\n")
+    }
+
+    text.add(border(row.size))
+  }
+
+  text.add("Bin each label that you take down. When these are all up, confirm {name}.\n\u{c}")
+  text
+}
+
+// The code comes after the price, so a label whose price was cut off can't be confirmed.
+fn face(label: Label) -> List<Text> {
+  [
+    spread(label.wording.name, ""),
+    spread("", label.wording.price.text()),
+    spread("SKU {label.sku}", ""),
+    spread("{label.wording.place}", " {label.code}"),
+    spread(if label.reprint_of is some(earlier) { "REPRINT of {earlier}" } else { "" }, ""),
+  ]
+}
+
+// Only the left part is ever shortened.
+fn spread(left: Str, right: Str) -> Text {
+  room = label_width - right.size
+  unicode.pad_end(unicode.truncate(left, room, "..."), room) + right
+}
+
+fn border(labels: Int) -> Text { "+{"{"-".repeat(label_width + 2)}+".repeat(labels)}\n" }

@@ -1,0 +1,49 @@
+import ./codes { Code }
+import ./labels { Money, Place, Price, Wording }
+import ./stores
+
+fn label(slot: Int, name: Str, price: Price, reprint_of: Code? = none) -> Label {
+  wording = Wording { name, place: Place { aisle: 3, bay: slot, shelf: 1 }, price }
+  Label { code: Code { sheet: 12, slot }, sku: "100{slot}", wording, edition: 1, reprint_of }
+}
+
+test "a sheet" {
+  sheet = [
+    label(1, "Crème fraîche", 2.49),
+    label(2, "Stone-ground wholemeal spelt flour, 1.5 kg", 12, Code { sheet: 9, slot: 4 }),
+    label(3, "抹茶", 0.5),
+  ]
+
+  expect page(sheet) == """
+    SHEET S12E: aisle 3, 3 labels
+    REPRINT of 1 label. If an earlier copy turns up, bin it and discard its code.
+    +-------------------------------------+-------------------------------------+
+    | Crème fraîche                       | Stone-ground wholemeal spelt flo... |
+    |                                2.49 |                               12.00 |
+    | SKU 1001                            | SKU 1002                            |
+    | aisle 3, bay 1, shelf 1      12-01F | aisle 3, bay 2, shelf 1      12-02G |
+    |                                     | REPRINT of 9-04H                    |
+    +-------------------------------------+-------------------------------------+
+    | 抹茶                                |
+    |                                0.50 |
+    | SKU 1003                            |
+    | aisle 3, bay 3, shelf 1      12-03H |
+    |                                     |
+    +-------------------------------------+
+    Bin each label that you take down. When these are all up, confirm S12E.
+    \u{c}
+    """
+}
+
+test "a full sheet fits a page, shows each price whole, and marks only reprints" (
+  price: Price,
+  name_length: u8,
+  is_reprint: Bool,
+) {
+  name = "é".repeat(name_length)
+  earlier: Code? = if is_reprint { Code { sheet: 1, slot: 1 } } else { none }
+  text = page(List.filled_by(stores.labels_per_sheet, at => label(at + 1, name, price, earlier)))
+  expect text.lines().size <= 60 and text.lines().all(line => line.char_count() <= 80)
+  expect text.count(" {price} |") == 16
+  expect text.count("REPRINT") == if is_reprint { 17 } else { 0 }
+}
