@@ -8,9 +8,11 @@ import ./labels { Label, Price, Wording }
 
 // How far the label for the latest change has got.
 pub type Stage =
-  | due(reprint_of: Code?)  // It has to be printed.
-  | out(Code)               // It's on a sheet, for staff to hang.
-  | up(Code)                // Staff have confirmed it.
+  | due(reprint_of: Code?)              // It has to be printed.
+  | out(code: Code, reprint_of: Code?)  // It's on a sheet, for staff to hang.
+  | up(Code)                            // Staff have confirmed it.
+
+pub fn Stage.is_out(self, code: Code) -> Bool { self is :out(current, _) and current == code }
 
 // A label that might be hanging, now or later.
 pub data Paper {
@@ -29,6 +31,10 @@ pub fn Paper.gives_way_to(self, newer: Label) -> Bool {
 
 fn Paper.is_current(self, code: Code, edition: Int) -> Bool {
   @label.code == code and @label.edition == edition
+}
+
+fn Paper.was_never_sent(self, first: Int, last_begun: Int) -> Bool {
+  @label.code.sheet >= first and @label.code.sheet > last_begun and @confirmed_before is none
 }
 
 pub type Item {
@@ -54,7 +60,7 @@ pub type Item {
   }
 
   // A label that staff are to hang exists, and says what the latest change asked for.
-  claim if @stage is :out(code) {
+  claim if @stage is :out(code, _) {
     @papers.any(paper => paper.is_current(code, @edition) and paper.confirmed_before is none)
   }
   claim every paper in @papers {
@@ -65,6 +71,12 @@ pub type Item {
 
   // A label only goes without the reprint mark if no copy of it might be about.
   claim if @stage == :due(none) { @papers.all(paper => paper.label.edition != @edition) }
+  claim if @stage is :out(code, none) {
+    @papers.all(
+      paper => paper.label.edition != @edition
+        or (paper.label.code == code and paper.confirmed_before is none)
+    )
+  }
 
 pub Item is Bytes
 
@@ -105,14 +117,14 @@ pub fn Item.release(edit self, code: Code) -> Label {
   require @stage is :due(_)
   claim result.code == code and result.sku == @sku
   claim result.wording == @wanted and result.edition == @edition
-  claim old @stage == :due(result.reprint_of) and @stage == :out(code)
+  claim old @stage == :due(result.reprint_of) and @stage == :out(code, result.reprint_of)
   claim @papers == old @papers + [Paper { label: result, confirmed_before: none }]
   claim @register == old @register
 
   reprint_of = if @stage is :due(earlier) { earlier } else { none }
   label = Label { code, sku: @sku, wording: @wanted, edition: @edition, reprint_of }
   @papers.push(Paper { label, confirmed_before: none })
-  @stage = :out(code)
+  @stage = :out(code, reprint_of)
   label
 }
 
@@ -152,19 +164,40 @@ pub fn Item.confirm(edit self, label: Label, next_sheet: Int) {
 pub fn Item.discard(edit self, code: Code) {
   claim @papers == (old @papers).filter(paper => paper.label.code != code)
   claim @stage
-    == if old @stage == :out(code) or old @stage == :up(code) { :due(code) } else { old @stage }
+    == if (old @stage).is_out(code) or old @stage == :up(code) { :due(code) } else { old @stage }
 
   @papers.retain(paper => paper.label.code != code)
-  if @stage == :out(code) or @stage == :up(code) { @stage = :due(code) }
+  if @stage.is_out(code) or @stage == :up(code) { @stage = :due(code) }
   if may_raise(@stage, @papers, @wanted.price) { @register = @wanted.price }
 }
 
 // This label can't be counted on to be hung, but it might be.
 pub fn Item.reprint(edit self, code: Code) {
   claim @papers == old @papers and @register == old @register
-  claim @stage == if old @stage == :out(code) { :due(code) } else { old @stage }
+  claim @stage == if (old @stage).is_out(code) { :due(code) } else { old @stage }
 
-  if @stage == :out(code) { @stage = :due(code) }
+  if @stage.is_out(code) { @stage = :due(code) }
+}
+
+// A print of the sheets from `first` on has died. They're sent one at a time, so those before
+// `last_begun` are printed, those after it aren't, and nobody knows about that one.
+pub fn Item.recover(edit self, first: Int, last_begun: Int) {
+  // No label that may have left the program is forgotten.
+  claim every paper in old @papers { paper.label.code.sheet > last_begun or @papers.has(paper) }
+
+  // A label is due again just when it may not have come out.
+  claim if old @stage is :out(code, _) and code.sheet >= first and code.sheet >= last_begun {
+    @stage is :due(earlier) and (code.sheet > last_begun or earlier == code)
+  } else {
+    @stage == old @stage
+  }
+
+  if @stage is :out(code, reprint_of) and code.sheet >= first and code.sheet >= last_begun {
+    @stage = :due(if code.sheet == last_begun { code } else { reprint_of })
+  }
+
+  @papers.retain(paper => not paper.was_never_sent(first, last_begun))
+  if may_raise(@stage, @papers, @wanted.price) { @register = @wanted.price }
 }
 
 fn may_raise(stage: Stage, papers: [Paper], price: Price) -> Bool {

@@ -20,7 +20,12 @@ pub ListError is Shown {
   }
 }
 
-pub type Store { pub readonly items: Map<Text, Item>, pub readonly next_sheet: Int }
+pub type Store {
+  pub readonly items: Map<Text, Item>,
+  pub readonly next_sheet: Int,
+  // The sheets from this one on were released, but aren't known to have reached the printer.
+  pub readonly printing_from: Int? = none,
+}
   claim every sku, item in @items { item.sku == sku }
 
 pub Store is Bytes { is_saved = true }
@@ -73,6 +78,8 @@ pub fn Store.due(self) -> List<Text> {
 
 // Puts every label that's due on a new sheet, and returns them in walking order.
 pub fn Store.release(edit self) -> List<Label> {
+  require @printing_from is none
+
   // Each label that was due comes out once, and no other does.
   claim result.map(label => label.sku) == (old self).due()
   claim every _, item in @items { item.stage is not :due(_) }
@@ -94,13 +101,33 @@ pub fn Store.release(edit self) -> List<Label> {
     released.push(item.release(code))
   }
 
-  if released.last() is some(last) { @next_sheet = last.code.sheet + 1 }
+  if released.last() is some(last) {
+    @printing_from = @next_sheet
+    @next_sheet = last.code.sheet + 1
+  }
+
   released
+}
+
+// The printer has taken every sheet that was released.
+pub fn Store.finish_printing(edit self) { @printing_from = none }
+
+// Works out what a print left behind when it died, from the last sheet that it began to send.
+pub fn Store.recover(edit self, last_begun: Int) {
+  // No label that may have left the program is forgotten.
+  claim every sku, was in old @items {
+    @items.get(sku) is some(now)
+      and every paper in was.papers { paper.label.code.sheet > last_begun or now.papers.has(paper) }
+  }
+
+  first = @printing_from else return
+  for _, edit item in @items { item.recover(first, last_begun) }
+  @printing_from = none
 }
 
 spec fn Store.is_expecting(self, label: Label) -> Bool {
   @items.get(label.sku) is some(item)
-    and item.stage == :out(label.code)
+    and item.stage == :out(label.code, label.reprint_of)
     and item.wanted == label.wording
     and item.papers.any(paper => paper.label == label)
 }

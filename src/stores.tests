@@ -27,6 +27,8 @@ test "labels are in walking order, and each aisle starts a sheet" {
   var store = Store([])
   store.apply([row("a", 1, 10), row("b", 1, 2, 2), row("c", 1, 2, 1, 3), row("d", 1, 2, 1, 1)])
   expect listed(store.release()) == ["1.1 d", "1.2 c", "1.3 b", "2.1 a"]
+
+  store.finish_printing()
   expect store.release().is_empty() and store.next_sheet == 3
 }
 
@@ -34,4 +36,33 @@ test "a full sheet runs on to the next" {
   var store = Store([])
   store.apply(List.filled_by(17, n => row("{n}", 1)))
   expect listed(store.release())[15..] == ["1.16 15", "2.1 16"]
+}
+
+// Returns the labels of the next print, each with the sheet of the label that it reprints.
+fn Store.next_print(edit self) -> List<(Text, Int?)> {
+  @release().map(label => (label.sku, label.reprint_of?.sheet))
+}
+
+// One label is due in each of three aisles.
+fn three_aisles() -> Store {
+  var store = Store([])
+  store.apply([row("a", 1, 1), row("b", 1, 2), row("c", 1, 3)])
+  store
+}
+
+test "after a print dies, only the sheet that it was sending is a reprint" {
+  var store = three_aisles()
+  _ = store.release()
+  store.recover(last_begun: 2)
+  expect ["a", "b", "c"].map(sku => store.items[sku].papers.size) == [1, 1, 0]
+  expect store.next_print() == [("b", 2), ("c", none)]
+}
+
+test "a reprint that was never sent is still a reprint, and its sheet's number isn't used again" {
+  var store = three_aisles()
+  _ = store.release()
+  store.recover(last_begun: 2)
+  _ = store.release()
+  store.recover(last_begun: 2)
+  expect store.next_print() == [("b", 2), ("c", none)] and store.printing_from == 6
 }
