@@ -2,42 +2,97 @@
 //
 //     state         Everything that the program knows.
 //     register.csv  What the registers charge, which is always made from the state.
+//     last-sheet    The number of the last sheet that may have gone to the printer.
+//     sheets/N      The labels on sheet N, in case one turns up after the state has let it go.
 //
 // Each file is replaced whole. The state goes first, so a register file that a crash left behind is
 // simply brought up to date by the next command.
-import bytes
+import bytes { Bytes }
 import crc
 import error
 import io
+import ./labels { Label }
 import ./lists
 import ./stores { Store }
+
+data SheetRecord { labels: List<Label> }
+
+SheetRecord is Bytes { is_saved = true }
 
 // Running this again with the same store finishes what a crash interrupted.
 pub fn create(dir: Path, store: Store) {
   io.make_folders(dir)
   _lock = io.lock("{dir}/")
-  if io.exists("{dir}/state") and load(dir) != store {
+  has_other_state = io.exists("{dir}/state") and load(dir) != store
+  if has_other_state or (io.exists("{dir}/last-sheet") and last_begun(dir) > 0) {
     fail error.other("{dir} has a store in it already")
   }
 
+  io.make_folders("{dir}/sheets")
+  begin_sheet(dir, 0, store.items.values().flat_map(item => item.papers.map(paper => paper.label)))
   commit(dir, store)
 }
 
 // Every command works on the store through here, while the others wait. If `work` fails, nothing is
 // saved. When this returns, the state and the register file will both survive a power cut.
 pub fn change<T, E>(dir: Path, work: fn(edit Store) -> T fails E) -> T {
-  if not io.exists("{dir}/state") { fail error.other("{dir} has no store in it: run init first") }
+  check_exists(dir)
   _lock = io.lock("{dir}/")
   var store = load(dir)
+
+  // An old backup doesn't know of the labels that have been printed since.
+  if last_begun(dir) >= store.next_sheet {
+    fail error.other("the state in {dir} is older than its sheets, so it can't be trusted")
+  }
+
+  if store.printing_from is not none and not is_printing(dir) { store.recover(last_begun(dir)) }
   outcome = work(edit store)
   commit(dir, store)
   outcome
 }
 
-fn load(dir: Path) -> Store {
-  path: Path = "{dir}/state"
+// Releases the labels that are due, passes each sheet of them to `send`, and returns them all.
+// Other commands can run while a sheet is being sent, so a stuck printer holds up nothing else.
+pub fn print<E>(dir: Path, send: fn([Label]) fails E) -> List<Label> {
+  check_exists(dir)
+  _printing = io.lock("{dir}/sheets/")
+  labels = change(dir, (edit store) => {
+    // `change` can't tell that an earlier print is dead while this one holds the lock.
+    store.recover(last_begun(dir))
+    store.release()
+  })
+
+  for sheet in labels.chunks_by(label => label.code.sheet) {
+    begin_sheet(dir, sheet[0].code.sheet, sheet)
+    send(sheet)
+  }
+
+  change(dir, (edit store) => store.finish_printing())
+  labels
+}
+
+// A print holds this lock throughout, and the kernel lets go of it however the process ends.
+fn is_printing(dir: Path) -> Bool {
+  _probe = io.lock("{dir}/sheets/", 0s) catch io.Error { reason: :busy, .. } { return true }
+  false
+}
+
+fn begin_sheet(dir: Path, number: Int, labels: [Label]) {
+  save("{dir}/sheets/{number}", with_checksum(bytes.encode(SheetRecord { labels })))
+  save("{dir}/last-sheet", with_checksum(bytes.encode(number)))
+}
+
+fn last_begun(dir: Path) -> Int { read_saved<Int>("{dir}/last-sheet") }
+
+fn check_exists(dir: Path) {
+  if not io.exists("{dir}/state") { fail error.other("{dir} has no store in it: run init first") }
+}
+
+fn load(dir: Path) -> Store { read_saved<Store>("{dir}/state") }
+
+fn read_saved<T: Bytes<bytes.Anywhere> + Owned>(path: Path) -> T {
   saved = io.read(path)
-  bytes.try_decode<Store>(without_checksum(saved) else fail damaged(path)) else fail damaged(path)
+  bytes.try_decode<T>(without_checksum(saved) else fail damaged(path)) else fail damaged(path)
 }
 
 fn commit(dir: Path, store: Store) {

@@ -5,6 +5,7 @@ import io
 import system
 import ./folder
 import ./lists
+import ./sheets
 import ./stores { Change, Store }
 
 // Changes prices so that shoppers never pay more than the shelf says. DIR is the store's folder.
@@ -13,6 +14,7 @@ data Options { dir: cli.File, command: Command }
 type Command =
   | init(catalog: cli.File)  // start a store from a CSV list of the labels that hang today
   | change(list: cli.File)   // take a CSV list of price changes, and charge the cuts at once
+  | print                    // write the sheets that are due to standard output
 
 Options is cli.Cli { dir as "DIR", command as "COMMAND" }
 
@@ -27,6 +29,7 @@ fn run(options: Options) {
   report = match options.command {
     :init(catalog) => init(dir, catalog.path())
     :change(list) => change_prices(dir, list.path())
+    :print => return print(dir)
   }
 
   io.write_stdout(report)
@@ -55,4 +58,12 @@ fn change_prices(dir: Path, list: Path) -> Text {
 
       """
   })
+}
+
+fn print(dir: Path) {
+  labels = folder.print(dir, sheet => io.write_stdout(sheets.page(sheet)))
+  count = labels.chunks_by(label => label.code.sheet).size
+  io.print_error(
+    "Printed {labels.size.with_noun("label", "labels")} on {count.with_noun("sheet", "sheets")}."
+  )
 }

@@ -1,7 +1,7 @@
 // These tests run the real main on a simulated machine.
 import server/scenarios {
   CommandResult, check_all_or_nothing, check_concurrent, read_file, read_file_bytes, run_command,
-  write_file,
+  power_loss, remove_file, start_command, write_file,
 }
 
 const catalog = """
@@ -96,4 +96,60 @@ test "whatever fails, a list is taken whole or not at all" with scenarios {
 
 test "two lists at once are taken one after the other" with scenarios {
   with_store(() => check_concurrent("s change monday", "s change tuesday"))
+}
+
+// Returns the codes of the whole labels on some pages, with each "REPRINT of" as a star.
+fn codes_on(pages: Str) -> Text {
+  var found = List<Text>()
+  for line in pages.lines().filter(line => line.starts_with("|")) {
+    for cell in line.split('|') {
+      last_word = cell.words().list().last() else continue
+      if cell.starts_with(" aisle") { found.push(last_word) }
+      if cell.starts_with(" REPRINT") { found.push("*{last_word}") }
+    }
+  }
+
+  found.join(" ")
+}
+
+fn print_sheets() -> Text {
+  outcome = run_command("s print")
+  expect outcome.exit_code == 0
+  codes_on(outcome.stdout)
+}
+
+// Monday's labels are oat milk 1-01K, jam 1-02L and tea 2-01U.
+fn with_monday(scene: fn()) {
+  with_store(() => {
+    _ = shelf("change monday")
+    scene()
+  })
+}
+
+test "each label is printed once" with scenarios {
+  with_monday(() => {
+    expect print_sheets() == "1-01K 1-02L 2-01U"
+    expect run_command("s print") == CommandResult { stderr: "Printed 0 labels on 0 sheets.\n" }
+    expect register() == "4.00 3.00 1.80"
+  })
+}
+
+test "the sheet that a printer broke on is reprinted, and the rest are new" with scenarios {
+  with_monday(() => {
+    process = start_command("s print")
+    process.close_output()
+    expect process.wait_for_exit(1m) == 1
+    expect print_sheets() == "3-01C 3-02D *1-01K *1-02L 4-01L"
+  })
+}
+
+test "a state from before the last print is refused" with scenarios {
+  with_monday(() => {
+    backup = read_file_bytes("s/state") else panic("init saved it")
+    _ = print_sheets()
+    write_file("s/state", backup)
+    expect_refusal("print", `the state in s is older than its sheets, so it can't be trusted`)
+    remove_file("s/state")
+    expect_refusal("init catalog", `"s" has a store in it already`)
+  })
 }
