@@ -18,6 +18,13 @@ pub fn sheet_code(sheet: Int) -> Text { "S{sheet}{check_letter(sheet, 0)}" }
 
 pub type Target = sheet(Int) | label(Code)
 
+pub fn Target.sheet_number(self) -> Int {
+  match self {
+    :sheet(number) => number
+    :label(code) => code.sheet
+  }
+}
+
 // Reads a code in either case. Returns none unless it's spelled as it was printed.
 pub fn parse(typed: Str) -> Target? {
   text = typed.upper_ascii()

@@ -11,6 +11,7 @@ import bytes { Bytes }
 import crc
 import error
 import io
+import ./codes
 import ./labels { Label }
 import ./lists
 import ./stores { Store }
@@ -69,6 +70,23 @@ pub fn print<E>(dir: Path, send: fn([Label]) fails E) -> List<Label> {
 
   change(dir, (edit store) => store.finish_printing())
   labels
+}
+
+// Returns what was printed on a sheet. Call it inside `change`.
+pub fn labels_on(dir: Path, store: Store, sheet: Int) -> List<Label> {
+  name = codes.sheet_code(sheet)
+  last = last_begun(dir)
+
+  // If it were discarded now, its labels could still come out afterward.
+  if store.printing_from is some(first) and max(first, last) <= sheet < store.next_sheet {
+    fail error.other("sheet {name} is still being printed")
+  }
+
+  if sheet > last or not io.exists("{dir}/sheets/{sheet}") {
+    fail error.other("there's no sheet {name}")
+  }
+
+  read_saved<SheetRecord>("{dir}/sheets/{sheet}").labels
 }
 
 // A print holds this lock throughout, and the kernel lets go of it however the process ends.

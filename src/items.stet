@@ -95,6 +95,11 @@ pub fn Item.owns(self, label: Label) -> Bool {
     and (label.edition < @edition or label.wording == @wanted)
 }
 
+// Returns whether this label is still about, and nobody has said that it's up.
+pub fn Item.is_unconfirmed(self, label: Label) -> Bool {
+  @papers.has(Paper { label, confirmed_before: none })
+}
+
 pub fn Item.change(edit self, wanted: Wording) {
   // A cut is charged at once, and an increase isn't.
   claim @register == if wanted.price < old @register { wanted.price } else { old @register }

@@ -3,8 +3,12 @@ import cli
 import error
 import io
 import system
+import ./codes
+import ./floor
 import ./folder
+import ./labels { Label }
 import ./lists
+import ./reports
 import ./sheets
 import ./stores { Change, Store }
 
@@ -15,6 +19,11 @@ type Command =
   | init(catalog: cli.File)  // start a store from a CSV list of the labels that hang today
   | change(list: cli.File)   // take a CSV list of price changes, and charge the cuts at once
   | print                    // write the sheets that are due to standard output
+  | confirm(code: Codes)     // these labels, or all that were left on these sheets, are up
+  | discard(code: Codes)     // these labels, or all that are left on these sheets, are in the bin
+  | reprint(code: Codes)     // these labels or sheets are lost: have the next print repeat them
+
+type Codes = List<Text> where it.size > 0
 
 Options is cli.Cli { dir as "DIR", command as "COMMAND" }
 
@@ -30,6 +39,9 @@ fn run(options: Options) {
     :init(catalog) => init(dir, catalog.path())
     :change(list) => change_prices(dir, list.path())
     :print => return print(dir)
+    :confirm(typed) => take_report(dir, :confirm, typed)
+    :discard(typed) => take_report(dir, :discard, typed)
+    :reprint(typed) => take_report(dir, :reprint, typed)
   }
 
   io.write_stdout(report)
@@ -66,4 +78,23 @@ fn print(dir: Path) {
   io.print_error(
     "Printed {labels.size.with_noun("label", "labels")} on {count.with_noun("sheet", "sheets")}."
   )
+}
+
+fn take_report(dir: Path, action: floor.Action, typed: [Text]) -> Text {
+  targets = typed.map(code => codes.parse(code) else fail error.other("{code} is mistyped"))
+  folder.change(dir, (edit store) => {
+    var printed = Map<Int, List<Label>>(), applied = List<Label>(), notes = ""
+    for target in targets {
+      number = target.sheet_number()
+      sheet = printed.get_or_insert_by(number, () => folder.labels_on(dir, store, number))
+      labels = floor.report(edit store, action, target, sheet)
+      if target is :sheet(_) and labels.size < sheet.size {
+        notes.add(reports.left_out(number, sheet.size - labels.size))
+      }
+
+      applied.append(labels)
+    }
+
+    reports.outcomes(store, applied) + notes
+  })
 }

@@ -153,3 +153,58 @@ test "a state from before the last print is refused" with scenarios {
     expect_refusal("init catalog", `"s" has a store in it already`)
   })
 }
+
+fn with_monday_printed(scene: fn()) {
+  with_monday(() => {
+    _ = print_sheets()
+    scene()
+  })
+}
+
+test "confirming a sheet activates its increases" with scenarios {
+  with_monday_printed(() => {
+    expect shelf("confirm s1j") == "1-01K  oat  register 1.80\n1-02L  jam  register 3.50\n"
+    expect register() == "4.00 3.50 1.80"
+    expect shelf("confirm S1J")
+      == "S1J: left out 2 labels already confirmed or discarded. To include one, give its own code.\n"
+  })
+}
+
+test "Monday's label doesn't activate Tuesday's increase, and holds it until it's gone"
+    with scenarios {
+  with_monday_printed(() => {
+    _ = shelf("change tuesday")
+    expect print_sheets() == "3-01C"
+    expect shelf("confirm 2-01U") == "2-01U  tea  outdated; register 4.00; hang 3-01C for 6.00\n"
+    expect shelf("confirm 3-01C")
+      == "3-01C  tea  register 4.00; 6.00 is held until you discard 2-01U\n"
+    expect shelf("discard 2-01U") == "2-01U  tea  outdated; register 6.00\n"
+    expect register() == "6.00 3.00 1.80"
+
+    // It turns out to be hanging after all.
+    expect shelf("confirm 2-01U")
+      == "2-01U  tea  outdated; register 4.00; print its label for 6.00 again\n"
+    expect register() == "4.00 3.00 1.80"
+  })
+}
+
+test "what's left of a lost or spoiled sheet is printed again, and marked" with scenarios {
+  with_monday_printed(() => {
+    _ = shelf("confirm 1-01K")
+    _ = shelf("{each("reprint", "discard")} S1J")
+    expect print_sheets() == "3-01C *1-02L"
+
+    // The first copy is for the same change, so it will do if it turns up.
+    _ = shelf("confirm 1-02L")
+    expect register() == "4.00 3.50 1.80"
+  })
+}
+
+test "one wrong code refuses the whole report" with scenarios {
+  with_monday_printed(() => {
+    expect_refusal("confirm 1-02L 1-01L", `"1-01L" is mistyped`)
+    expect_refusal("confirm 1-02L 1-03M", "there's no label 1-03M")
+    expect_refusal("confirm 1-00J", "there's no label 1-00J")
+    expect_refusal("confirm 1-02L S3B", "there's no sheet S3B")
+  })
+}

@@ -109,6 +109,21 @@ pub fn Store.release(edit self) -> List<Label> {
   released
 }
 
+pub fn Store.confirm(edit self, label: Label) {
+  // A confirmation can only raise the price of its own item, and only if it's for the latest
+  // change.
+  claim every sku, was in old @items {
+    @items.get(sku) is some(now)
+      and (now.register <= was.register or (sku == label.sku and label.edition == was.edition))
+  }
+
+  @items[label.sku].confirm(label, @next_sheet)
+}
+
+pub fn Store.discard(edit self, label: Label) { @items[label.sku].discard(label.code) }
+
+pub fn Store.reprint(edit self, label: Label) { @items[label.sku].reprint(label.code) }
+
 // The printer has taken every sheet that was released.
 pub fn Store.finish_printing(edit self) { @printing_from = none }
 
