@@ -4,7 +4,7 @@
 // one that might be hanging, until staff say something that rules that out.
 import bytes { Bytes }
 import ./codes { Code }
-import ./labels { Label, Price, Wording }
+import ./labels { Label, Place, Price, Wording }
 
 // How far the label for the latest change has got.
 pub type Stage =
@@ -23,10 +23,8 @@ pub data Paper {
 
 // Staff may report labels in another order than they hung them. So a label is only known to have
 // taken another's place if that one was already confirmed when this one's sheet was released.
-pub fn Paper.gives_way_to(self, newer: Label) -> Bool {
-  @confirmed_before is some(sheet)
-    and sheet <= newer.code.sheet
-    and @label.wording.place == newer.wording.place
+fn Paper.gives_way_to(self, newer_sheet: Int, place: Place) -> Bool {
+  @confirmed_before is some(sheet) and sheet <= newer_sheet and @label.wording.place == place
 }
 
 fn Paper.is_current(self, code: Code, edition: Int) -> Bool {
@@ -100,6 +98,19 @@ pub fn Item.is_unconfirmed(self, label: Label) -> Bool {
   @papers.has(Paper { label, confirmed_before: none })
 }
 
+// Returns the labels that staff have to look for, since hanging the latest won't account for them.
+pub fn Item.strays(self, next_sheet: Int) -> List<Label> {
+  latest: Code? = match @stage {
+    :due(_) => none
+    :out(code, _) | :up(code) => code
+  }
+
+  sheet = latest?.sheet else next_sheet
+  @papers
+    .filter(paper => paper.label.code != latest and not paper.gives_way_to(sheet, @wanted.place))
+    .map(paper => paper.label)
+}
+
 pub fn Item.change(edit self, wanted: Wording) {
   // A cut is charged at once, and an increase isn't.
   claim @register == if wanted.price < old @register { wanted.price } else { old @register }
@@ -149,7 +160,7 @@ pub fn Item.confirm(edit self, label: Label, next_sheet: Int) {
   }
 
   if label.wording.price < @register { @register = label.wording.price }
-  @papers.retain(paper => not paper.gives_way_to(label))
+  @papers.retain(paper => not paper.gives_way_to(label.code.sheet, label.wording.place))
   confirmed = Paper { label, confirmed_before: next_sheet }
   match @papers.find_where(paper => paper.label == label) {
     some(at) => if @papers[at].confirmed_before is none { @papers[at] = confirmed }

@@ -22,6 +22,8 @@ type Command =
   | confirm(code: Codes)     // these labels, or all that were left on these sheets, are up
   | discard(code: Codes)     // these labels, or all that are left on these sheets, are in the bin
   | reprint(code: Codes)     // these labels or sheets are lost: have the next print repeat them
+  | status                   // list what's left to print, to hang and to look for
+  | show(sku: Text)          // list an item's prices, and every label of it that might be hanging
 
 type Codes = List<Text> where it.size > 0
 
@@ -42,6 +44,10 @@ fn run(options: Options) {
     :confirm(typed) => take_report(dir, :confirm, typed)
     :discard(typed) => take_report(dir, :discard, typed)
     :reprint(typed) => take_report(dir, :reprint, typed)
+    :status => folder.change(dir, (edit store) => reports.status(store))
+    :show(sku) => folder.change(dir, (edit store) => {
+      reports.item_details(store.items.get(sku) else fail error.other("there's no SKU {sku}"))
+    })
   }
 
   io.write_stdout(report)

@@ -208,3 +208,42 @@ test "one wrong code refuses the whole report" with scenarios {
     expect_refusal("confirm 1-02L S3B", "there's no sheet S3B")
   })
 }
+
+test "status lists the work that's left, and the labels that might be hanging" with scenarios {
+  with_monday_printed(() => {
+    _ = shelf("reprint S1J")
+    _ = shelf("change tuesday")
+    expect shelf("status") == """
+      Held back: 2 increases
+      To print: 3 labels
+        S1J needs printing again: 2 labels
+      To hang: 0 sheets
+      Might be hanging, to find and discard: 3 labels
+        1-01K  oat  Oat milk   1.80  aisle 1, bay 1, shelf 3
+        1-02L  jam  Plum jam   3.50  aisle 1, bay 4, shelf 2
+        2-01U  tea  Green tea  4.00  aisle 2, bay 1, shelf 1  holds back 6.00
+
+      """
+
+    _ = print_sheets()
+    expect shelf("show tea") == """
+      tea (Green tea): register 4.00; hang 4-01L for 6.00
+        0-01B  5.00  aisle 2, bay 1, shelf 1  confirmed
+        2-01U  4.00  aisle 2, bay 1, shelf 1  unconfirmed
+        4-01L  6.00  aisle 2, bay 1, shelf 1  unconfirmed
+
+      """
+    expect_refusal("show teb", "there's no SKU teb")
+
+    _ = shelf("discard S1J S2T")
+    _ = shelf("confirm 3-01C S4K")
+    expect shelf("status") == """
+      Held back: 1 increase
+      To print: 0 labels
+      To hang: 1 sheet
+        S3B in aisle 1: 1 label
+      Might be hanging, to find and discard: 0 labels
+
+      """
+  })
+}

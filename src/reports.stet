@@ -5,6 +5,67 @@ import ./items { Item }
 import ./labels { Label }
 import ./stores { Store }
 
+// Lists the work that's left.
+pub fn status(store: Store) -> Text {
+  var held = 0, to_print = 0
+  var reprints = Map<Int, Int>(), to_hang = Map<(Int, Int), Int>(), strays = List<Label>()
+  for _, item in store.items {
+    if item.register < item.wanted.price { held += 1 }
+    match item.stage {
+      :due(earlier) => {
+        to_print += 1
+        if earlier is some(code) { reprints.increment(code.sheet) }
+      }
+      :out(code, _) => to_hang.increment((code.sheet, item.wanted.place.aisle))
+      :up(_) => {}
+    }
+
+    strays.append(item.strays(store.next_sheet))
+  }
+
+  var text = "Held back: {held.with_noun("increase", "increases")}\n"
+  text.add("To print: {count_labels(to_print)}\n")
+  for sheet in reprints.keys().sorted() {
+    text.add("  {codes.sheet_code(sheet)} needs printing again: {count_labels(reprints[sheet])}\n")
+  }
+
+  if store.printing_from is not none { text.add("A print is running.\n") }
+  text.add("To hang: {to_hang.size.with_noun("sheet", "sheets")}\n")
+  for (sheet, aisle) in to_hang.keys().sorted_by(((sheet, aisle)) => (aisle, sheet)) {
+    text.add(
+      "  {codes.sheet_code(sheet)} in aisle {aisle}: {count_labels(to_hang[(sheet, aisle)])}\n"
+    )
+  }
+
+  text.add("Might be hanging, to find and discard: {count_labels(strays.size)}\n")
+  strays.sort_by(label => label.wording.place)
+  text + indented_table(strays.map(label => stray_row(label, store.items[label.sku])))
+}
+
+fn stray_row(label: Label, item: Item) -> List<Text> {
+  wording = label.wording
+  var row: List<Text> = [
+    "{label.code}",
+    label.sku,
+    wording.name,
+    wording.price.text(),
+    "{wording.place}",
+  ]
+  if wording.price < item.wanted.price { row.push("holds back {item.wanted.price}") }
+  row
+}
+
+// Lists every label of an item that might be hanging.
+pub fn item_details(item: Item) -> Text {
+  rows: List<List<Text>> = item.papers.map(paper => {
+    label = paper.label
+    state = if paper.confirmed_before is none { "unconfirmed" } else { "confirmed" }
+    ["{label.code}", label.wording.price.text(), "{label.wording.place}", state]
+  })
+
+  "{item.sku} ({item.wanted.name}): {standing(item)}\n{indented_table(rows)}"
+}
+
 // Gives a line for each label, on where its item stands now.
 pub fn outcomes(store: Store, labels: [Label]) -> Text {
   rows: List<List<Text>> = labels.map(label => {
@@ -17,7 +78,7 @@ pub fn outcomes(store: Store, labels: [Label]) -> Text {
 }
 
 pub fn left_out(sheet: Int, count: Int) -> Text {
-  labels = count.with_noun("label", "labels")
+  labels = count_labels(count)
   "{codes.sheet_code(sheet)}: left out {labels} already confirmed or discarded. To include one, give its own code.\n"
 }
 
@@ -34,4 +95,10 @@ fn standing(item: Item) -> Text {
   }
 
   "register {item.register}{next_step}"
+}
+
+fn count_labels(count: Int) -> Text { count.with_noun("label", "labels") }
+
+fn indented_table(rows: [List<Text>]) -> Text {
+  unicode.format_table(rows, []).lines().map(line => "  {line}\n").join("")
 }
