@@ -1,4 +1,6 @@
 // These tests run the real main on a simulated machine.
+import tasks
+import ./labels { Money, Price }
 import server/scenarios {
   CommandResult, check_all_or_nothing, check_concurrent, read_file, read_file_bytes, run_command,
   power_loss, remove_file, start_command, write_file,
@@ -91,25 +93,40 @@ test "a damaged state is refused, and the register is left alone" (at: u16, cuts
 }
 
 test "whatever fails, a list is taken whole or not at all" with scenarios {
-  with_store(() => check_all_or_nothing("s change monday", reads: ["s change tuesday"]))
+  with_store(() => check_all_or_nothing("s change monday", reads: ["s status", "s show tea"]))
 }
 
-test "two lists at once are taken one after the other" with scenarios {
-  with_store(() => check_concurrent("s change monday", "s change tuesday"))
+// A label as staff see it.
+data Printed { sku: Text, price: Price, code: Text, reprint_of: Text? }
+
+fn price_of(text: Str) -> Price {
+  Price.of(Money.read(text) else panic("not a number")) else panic("not a price")
 }
 
-// Returns the codes of the whole labels on some pages, with each "REPRINT of" as a star.
-fn codes_on(pages: Str) -> Text {
-  var found = List<Text>()
-  for line in pages.lines().filter(line => line.starts_with("|")) {
-    for cell in line.split('|') {
-      last_word = cell.words().list().last() else continue
-      if cell.starts_with(" aisle") { found.push(last_word) }
-      if cell.starts_with(" REPRINT") { found.push("*{last_word}") }
+// Cuts up the pages, and returns each label whose five lines all came out.
+fn labels_on(pages: Str) -> List<Printed> {
+  var found = List<Printed>()
+  for row in pages.lines().filter(line => line.starts_with("|") and line.size > 38).chunks(5) {
+    if row.size < 5 { break }
+    cells = row.map(line => line.split('|').map(cell => cell.trim()))
+    for column in 1..cells[4].size - 1 {
+      found.push(Printed {
+        sku: cells[2][column].trim_prefix("SKU "),
+        price: price_of(cells[1][column]),
+        code: cells[3][column].cut_last(' ').1 else panic("a label has a code"),
+        reprint_of: cells[4][column].strip_prefix("REPRINT of "),
+      })
     }
   }
 
-  found.join(" ")
+  found
+}
+
+// Lists the codes, with a star before the code of any label that one of them reprints.
+fn codes_on(pages: Str) -> Text {
+  labels_on(pages)
+    .map(label => if label.reprint_of is some(code) { "{label.code} *{code}" } else { label.code })
+    .join(" ")
 }
 
 fn print_sheets() -> Text {
@@ -139,7 +156,7 @@ test "the sheet that a printer broke on is reprinted, and the rest are new" with
     process = start_command("s print")
     process.close_output()
     expect process.wait_for_exit(1m) == 1
-    expect print_sheets() == "3-01C 3-02D *1-01K *1-02L 4-01L"
+    expect print_sheets() == "3-01C *1-01K 3-02D *1-02L 4-01L"
   })
 }
 
@@ -245,5 +262,97 @@ test "status lists the work that's left, and the labels that might be hanging" w
       Might be hanging, to find and discard: 0 labels
 
       """
+  })
+}
+
+fn expect_nobody_is_overcharged(paper: [Printed]) {
+  charged = register().words().map(price_of)
+  for label in paper {
+    expect charged[["tea", "jam", "oat"].find(label.sku) else panic("unknown SKU")] <= label.price
+  }
+}
+
+test "whatever fails, a label that came out is never cheaper than the register" with scenarios {
+  with_store(() => {
+    // The print goes ahead even if the change died before it had saved the register.
+    pages = simulate(() => {
+      _ = run_command("s change monday")
+      run_command("s print").stdout
+    })
+
+    expect_nobody_is_overcharged(labels_on(pages))
+    power_loss()
+    expect_nobody_is_overcharged(labels_on(pages))
+  })
+}
+
+test "whatever fails in a print, each label ends up on one current sheet" with scenarios {
+  with_monday(() => {
+    first = labels_on(simulate(() => run_command("s print")).stdout)
+    power_loss()
+    second = labels_on(run_command("s print").stdout)
+
+    // At most one sheet is in doubt.
+    expect Set.of(second.filter_map(label => label.reprint_of?.cut('-').0)).size <= 1
+    for sku in ["tea", "jam", "oat"] {
+      copies = (first + second).filter(label => label.sku == sku)
+      expect copies.size == 1 or (copies.size == 2 and copies[1].reprint_of == copies[0].code)
+
+      details = shelf("show {sku}")
+      expect details.contains("; hang {copies[copies.size - 1].code} for")
+      expect copies.all(label => details.contains("  {label.code}  "))
+    }
+  })
+}
+
+test "whatever fails in a print, its cheap label holds back a later increase" with scenarios {
+  with_monday(() => {
+    loose = labels_on(simulate(() => run_command("s print")).stdout)
+    _ = shelf("change tuesday")
+    for label in labels_on(run_command("s print").stdout) { _ = shelf("confirm {label.code}") }
+    expect_nobody_is_overcharged(loose.filter(label => label.sku == "tea"))
+  })
+}
+
+test "whatever fails, a report is taken whole or not at all" with scenarios {
+  with_monday_printed(() => {
+    check_all_or_nothing("s {each("confirm", "discard")} S1J S2T", reads: [
+      "s status", "s show jam",
+    ])
+  })
+}
+
+test "whatever fails, starting a store can be finished" with scenarios {
+  with_lists(() => {
+    _ = simulate(() => run_command("s init catalog"))
+    _ = shelf("init catalog")
+    power_loss()
+    expect register() == "5.00 3.00 2.00"
+    _ = shelf("change monday")
+    expect print_sheets() == "1-01K 1-02L 2-01U"
+  })
+}
+
+table Concurrent | arguments: Str {
+  change         | "s change tuesday"
+  confirm        | "s confirm S1J S2T"
+  discard        | "s discard S2T"
+  status         | "s status"
+}
+
+test "two commands at once act as if one ran after the other" (
+  first: Concurrent,
+  second: Concurrent,
+) with scenarios {
+  with_monday_printed(() => check_concurrent(first.arguments, second.arguments))
+}
+
+test "two prints at once share no label, and nobody takes either for dead" with scenarios {
+  with_monday(() => {
+    commands = ["s print", "s print", "s status"]
+    outcomes = simulate(only: [], () => tasks.map_index(3, at => run_command(commands[at])))
+    expect outcomes.all(outcome => outcome.exit_code == 0)
+    expect codes_on(outcomes[0].stdout + outcomes[1].stdout) == "1-01K 1-02L 2-01U"
+    expect shelf("status").contains("To print: 0 labels")
   })
 }
