@@ -8,6 +8,7 @@ import ./floor
 import ./folder
 import ./labels { Label }
 import ./lists
+import ./printer
 import ./reports
 import ./sheets
 import ./stores { Change, Store }
@@ -18,16 +19,21 @@ data Options { dir: cli.File, command: Command }
 type Command =
   | init(catalog: cli.File)  // start a store from a CSV list of the labels that hang today
   | change(list: cli.File)   // take a CSV list of price changes, and charge the cuts at once
-  | print                    // write the sheets that are due to standard output
+  | print(PrintOptions)      // print the sheets that are due, in walking order
   | confirm(code: Codes)     // these labels, or all that were left on these sheets, are up
   | discard(code: Codes)     // these labels, or all that are left on these sheets, are in the bin
   | reprint(code: Codes)     // these labels or sheets are lost: have the next print repeat them
   | status                   // list what's left to print, to hang and to look for
   | show(sku: Text)          // list an item's prices, and every label of it that might be hanging
 
+data PrintOptions {
+  via: cli.Setting?,  // a program such as lp, to run for each sheet in place of writing to stdout
+}
+
 type Codes = List<Text> where it.size > 0
 
 Options is cli.Cli { dir as "DIR", command as "COMMAND" }
+PrintOptions is cli.Cli { via as "--via PROGRAM" }
 
 fn main() -> u8 {
   options = cli.read<Options>("shelf") catch e { return cli.report(e) }
@@ -40,7 +46,7 @@ fn run(options: Options) {
   report = match options.command {
     :init(catalog) => init(dir, catalog.path())
     :change(list) => change_prices(dir, list.path())
-    :print => return print(dir)
+    :print(printing) => return print(dir, printing.via?.setting())
     :confirm(typed) => take_report(dir, :confirm, typed)
     :discard(typed) => take_report(dir, :discard, typed)
     :reprint(typed) => take_report(dir, :reprint, typed)
@@ -78,8 +84,16 @@ fn change_prices(dir: Path, list: Path) -> Text {
   })
 }
 
-fn print(dir: Path) {
-  labels = folder.print(dir, sheet => io.write_stdout(sheets.page(sheet)))
+fn print(dir: Path, program: Setting?) {
+  labels = folder.print(dir, sheet => {
+    printer.send(program, sheets.page(sheet)) catch e {
+      name = codes.sheet_code(sheet[0].code.sheet)
+      fail error.other(
+        "sheet {system.unquoted_line(name)} may not have printed: {system.unquoted_line("{e}")}"
+      )
+    }
+  })
+
   count = labels.chunks_by(label => label.code.sheet).size
   io.print_error(
     "Printed {labels.size.with_noun("label", "labels")} on {count.with_noun("sheet", "sheets")}."

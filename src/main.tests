@@ -1,9 +1,10 @@
 // These tests run the real main on a simulated machine.
+import exec { Script }
 import tasks
 import ./labels { Money, Price }
 import server/scenarios {
   CommandResult, check_all_or_nothing, check_concurrent, read_file, read_file_bytes, run_command,
-  power_loss, remove_file, start_command, write_file,
+  power_loss, remove_file, start_command, wait, write_file,
 }
 
 const catalog = """
@@ -354,5 +355,40 @@ test "two prints at once share no label, and nobody takes either for dead" with 
     expect outcomes.all(outcome => outcome.exit_code == 0)
     expect codes_on(outcomes[0].stdout + outcomes[1].stdout) == "1-01K 1-02L 2-01U"
     expect shelf("status").contains("To print: 0 labels")
+  })
+}
+
+test "a printing program gets one sheet at a time, until it fails" with scenarios {
+  with_monday(() => {
+    Exec.register_once("lp", Script { steps: [:read_to_end] })
+    Exec.register("lp", Script { steps: [:read_to_end], code: 3 })
+    expect run_command("s print --via lp") == CommandResult {
+      exit_code: 1,
+      stderr: "shelf: sheet S2T may not have printed: \"lp\" exited with 3\n",
+    }
+
+    expect codes_on(Exec.stdin_of(0)) == "1-01K 1-02L"
+    expect print_sheets() == "3-01C *2-01U"
+  })
+}
+
+test "a stuck printer holds up only its own sheets, which are redone after a kill" with scenarios {
+  with_monday(() => {
+    Exec.register("lp", Script { steps: [:read_to_end, :sleep(1h)] })
+    process = start_command("s print --via lp")
+    wait(1m)
+    expect shelf("status").contains("A print is running.")
+    expect_refusal("discard S1J", "sheet S1J is still being printed")
+    expect_refusal("confirm 2-01U", "sheet S2T is still being printed")
+    _ = shelf("change tuesday")
+
+    process.signal(:kill)
+    _ = process.wait_for_exit(1m)
+    expect shelf("status").contains("S1J needs printing again: 2 labels")
+    expect print_sheets() == "3-01C *1-01K 3-02D *1-02L 4-01L"
+
+    // Monday's label for tea was never sent, so it doesn't hold the increase back.
+    _ = shelf("confirm S4K")
+    expect register() == "6.00 3.00 1.80"
   })
 }
