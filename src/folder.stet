@@ -114,12 +114,20 @@ fn read_saved<T: Bytes<bytes.Anywhere> + Owned>(path: Path) -> T {
 }
 
 fn commit(dir: Path, store: Store) {
+  claim if succeeds {
+    last save(_, contents) returned _ and contents == lists.register_file(store).bytes
+  }
+
   save("{dir}/state", with_checksum(bytes.encode(store)))
   save("{dir}/register.csv", lists.register_file(store))
 }
 
 // A file that's right already is only synced, so that the registers don't load it again.
-fn save(path: Path, contents: [u8]) { io.update(path, _ => copy contents) }
+fn save(path: Path, contents: [u8]) {
+  claim if succeeds { io.update returned _ }
+
+  io.update(path, _ => copy contents)
+}
 
 fn with_checksum(take contents: List<u8>) -> List<u8> {
   contents.put_be32(crc.crc32(0, contents))

@@ -13,6 +13,9 @@ import ./reports
 import ./sheets
 import ./stores { Change, Store }
 
+// So the claim on `print` covers every page.
+claim never uses printer.send except [print]
+
 // Changes prices so that shoppers never pay more than the shelf says. DIR is the store's folder.
 data Options { dir: cli.File, command: Command }
 
@@ -85,6 +88,17 @@ fn change_prices(dir: Path, list: Path) -> Text {
 }
 
 fn print(dir: Path, program: Setting?) {
+  // A page goes out only after its sheet is noted on the disk, and after a state was saved that
+  // counts each of its labels as one that might be hanging, with a register file to match.
+  claim before printer.send(_, page) {
+    last folder.begin_sheet(_, _, sheet) returned _
+      and page == sheets.page(sheet)
+      and last folder.commit(_, store) returned _
+      and every label in sheet {
+        store.is_expecting(label) and store.items[label.sku].register <= label.wording.price
+      }
+  }
+
   labels = folder.print(dir, sheet => {
     printer.send(program, sheets.page(sheet)) catch e {
       name = codes.sheet_code(sheet[0].code.sheet)

@@ -140,7 +140,7 @@ pub fn Store.recover(edit self, last_begun: Int) {
   @printing_from = none
 }
 
-spec fn Store.is_expecting(self, label: Label) -> Bool {
+pub spec fn Store.is_expecting(self, label: Label) -> Bool {
   @items.get(label.sku) is some(item)
     and item.stage == :out(label.code, label.reprint_of)
     and item.wanted == label.wording
