@@ -13,3 +13,18 @@ printf 'sku,price\ntea,4\njam,3.50\n' > changes.csv
 "$PROGRAM" store init catalog.csv
 "$PROGRAM" store change changes.csv
 expect_register 'tea,4.00 jam,3.00'
+
+"$PROGRAM" store print > pages
+[ "$(grep -c SHEET pages)" = 2 ]
+expect_register 'tea,4.00 jam,3.00'
+
+"$PROGRAM" store confirm S1J S2T
+expect_register 'tea,4.00 jam,3.50'
+
+# The registers aren't made to load a file that hasn't changed, and a lost one is put back.
+inode=$(stat -c %i store/register.csv)
+"$PROGRAM" store status
+[ "$(stat -c %i store/register.csv)" = "$inode" ]
+rm store/register.csv
+"$PROGRAM" store status
+expect_register 'tea,4.00 jam,3.50'

@@ -1,0 +1,20 @@
+#!/bin/sh
+# Reprices all 50,000 items of a large store in one day, half of them up and half down.
+set -eu
+
+seq 50000 | awk 'BEGIN { print "sku,price,name,aisle,bay,shelf" }
+  { print $1 ",5.00,Item " $1 "," $1 % 40 "," $1 % 37 "," $1 % 5 }' > catalog.csv
+seq 50000 | awk 'BEGIN { print "sku,price" } { print $1 "," ($1 % 2 ? "4.00" : "6.00") }' > changes.csv
+
+"$PROGRAM" store init catalog.csv
+"$PROGRAM" store change changes.csv
+"$PROGRAM" store print > pages
+sed 's/6\.00/5.00/' changes.csv | cmp - store/register.csv
+
+grep -o 'SKU [0-9]*' pages | cut -c5- | sort -n > printed
+seq 50000 | cmp - printed
+grep -o 'aisle [0-9]*, bay [0-9]*, shelf [0-9]*' pages | sort -c -k2,2n -k4,4n -k6,6n
+
+"$PROGRAM" store confirm $(grep -o 'SHEET S[0-9A-Z]*' pages | cut -c7-) > confirmed
+cmp changes.csv store/register.csv
+"$PROGRAM" store status | grep -x 'To hang: 0 sheets'
