@@ -19,3 +19,25 @@
 5. A label that may have been printed before is marked as a reprint.
 6. Nothing that a command reported as done is lost, and a list of changes is taken whole or not at
    all.
+
+## Other rules
+- A pending label gets its sheet at the next `print`. Until then `status` counts it as to print.
+- Every change takes a new label, even a new name, a move, or a return to the price on the shelf. So
+  undoing a mistaken cut is an increase like any other. A row that changes nothing takes none.
+- A new item is taken to have no label yet, so its first price goes to the register at once. Items
+  are never removed.
+- A move leaves a label in the old place, which counts until it's discarded.
+- The labels that hung at `init` are sheet 0, and `show` gives their codes.
+- Either copy of a reprinted label can be confirmed. The other counts until it's discarded.
+- A label that's confirmed only after a newer one was printed may have been hung last, so it counts
+  until it's discarded, or a still newer one is confirmed. If the newer one was confirmed first, that
+  is printed again.
+- Confirming a label that was thought to be gone brings the register back down to it.
+- An increase is never made in part: the register stays where it is until it can go all the way.
+- While a print runs, a sheet that the printer hasn't taken can't be confirmed, discarded or
+  reprinted, and a second print waits. Other commands go ahead.
+- A sheet's number is never used again, so there can be gaps after a crash.
+- A list is refused whole for one bad row or a repeated SKU, and a report for one bad code.
+- Lists are UTF-8 with commas, and other columns are ignored. A price is 0 or more, in whole cents.
+  SKUs are compared exactly, so 007 isn't 7.
+- A name or SKU that's too long for its label is shortened. A price never is.
