@@ -96,6 +96,10 @@ fn is_printing(dir: Path) -> Bool {
 }
 
 fn begin_sheet(dir: Path, number: Int, labels: [Label]) {
+  claim if succeeds {
+    last save(_, contents) returned _ and contents == with_checksum(bytes.encode(number))
+  }
+
   save("{dir}/sheets/{number}", with_checksum(bytes.encode(SheetRecord { labels })))
   save("{dir}/last-sheet", with_checksum(bytes.encode(number)))
 }
@@ -114,6 +118,10 @@ fn read_saved<T: Bytes<bytes.Anywhere> + Owned>(path: Path) -> T {
 }
 
 fn commit(dir: Path, store: Store) {
+  claim if succeeds {
+    any save(_, contents) returned _ { contents == with_checksum(bytes.encode(store)) }
+  }
+
   claim if succeeds {
     last save(_, contents) returned _ and contents == lists.register_file(store).bytes
   }

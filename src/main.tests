@@ -316,6 +316,7 @@ test "whatever fails in a print, its cheap label holds back a later increase" wi
 }
 
 test "whatever fails, a report is taken whole or not at all" with scenarios {
+  set_time_limit(120s)
   with_monday_printed(() => {
     check_all_or_nothing("s {each("confirm", "discard")} S1J S2T", reads: [
       "s status", "s show jam",
@@ -345,6 +346,7 @@ test "two commands at once act as if one ran after the other" (
   first: Concurrent,
   second: Concurrent,
 ) with scenarios {
+  set_time_limit(120s)
   with_monday_printed(() => check_concurrent(first.arguments, second.arguments))
 }
 

@@ -28,6 +28,16 @@ pub type Store {
 }
   claim every sku, item in @items { item.sku == sku }
 
+  // No sheet's number is used twice.
+  claim every method { @next_sheet >= old @next_sheet }
+
+  // Only a report from staff, or a recovery, makes the store forget a label.
+  claim every method except [confirm, discard, recover] {
+    every sku, was in old @items {
+      @items.get(sku) is some(now) and every paper in was.papers { now.papers.has(paper) }
+    }
+  }
+
 pub Store is Bytes { is_saved = true }
 
 // Starts from the labels that are hanging already, which count as sheet 0.
@@ -117,10 +127,26 @@ pub fn Store.confirm(edit self, label: Label) {
       and (now.register <= was.register or (sku == label.sku and label.edition == was.edition))
   }
 
+  claim every sku, was in old @items {
+    every paper in was.papers {
+      @items[sku].papers.any(kept => kept.label == paper.label)
+        or (sku == label.sku
+          and paper.confirmed_before is some(sheet)
+          and sheet <= label.code.sheet)
+    }
+  }
+
   @items[label.sku].confirm(label, @next_sheet)
 }
 
-pub fn Store.discard(edit self, label: Label) { @items[label.sku].discard(label.code) }
+pub fn Store.discard(edit self, label: Label) {
+  claim every sku, was in old @items {
+    @items.get(sku) is some(now)
+      and every paper in was.papers { paper.label.code == label.code or now.papers.has(paper) }
+  }
+
+  @items[label.sku].discard(label.code)
+}
 
 pub fn Store.reprint(edit self, label: Label) { @items[label.sku].reprint(label.code) }
 
@@ -133,6 +159,17 @@ pub fn Store.recover(edit self, last_begun: Int) {
   claim every sku, was in old @items {
     @items.get(sku) is some(now)
       and every paper in was.papers { paper.label.code.sheet > last_begun or now.papers.has(paper) }
+  }
+
+  // The labels that may not have come out are due again, and nothing else changes its stage.
+  claim every sku, was in old @items {
+    if old @printing_from is some(from)
+        and was.stage is :out(code, _)
+        and code.sheet >= max(from, last_begun) {
+      @items[sku].stage is :due(_)
+    } else {
+      @items[sku].stage == was.stage
+    }
   }
 
   first = @printing_from else return
