@@ -1,7 +1,8 @@
 // These tests run the real main on a simulated machine.
 import exec { Script }
 import tasks
-import ./labels { Money, Price }
+import ./pages { Printed, labels_on, price_of }
+import ./shop { Shop }
 import server/scenarios {
   CommandResult, check_all_or_nothing, check_concurrent, read_file, read_file_bytes, run_command,
   power_loss, remove_file, start_command, wait, write_file,
@@ -95,32 +96,6 @@ test "a damaged state is refused, and the register is left alone" (at: u16, cuts
 
 test "whatever fails, a list is taken whole or not at all" with scenarios {
   with_store(() => check_all_or_nothing("s change monday", reads: ["s status", "s show tea"]))
-}
-
-// A label as staff see it.
-data Printed { sku: Text, price: Price, code: Text, reprint_of: Text? }
-
-fn price_of(text: Str) -> Price {
-  Price.of(Money.read(text) else panic("not a number")) else panic("not a price")
-}
-
-// Cuts up the pages, and returns each label whose five lines all came out.
-fn labels_on(pages: Str) -> List<Printed> {
-  var found = List<Printed>()
-  for row in pages.lines().filter(line => line.starts_with("|") and line.size > 38).chunks(5) {
-    if row.size < 5 { break }
-    cells = row.map(line => line.split('|').map(cell => cell.trim()))
-    for column in 1..cells[4].size - 1 {
-      found.push(Printed {
-        sku: cells[2][column].trim_prefix("SKU "),
-        price: price_of(cells[1][column]),
-        code: cells[3][column].cut_last(' ').1 else panic("a label has a code"),
-        reprint_of: cells[4][column].strip_prefix("REPRINT of "),
-      })
-    }
-  }
-
-  found
 }
 
 // Lists the codes, with a star before the code of any label that one of them reprints.
@@ -392,5 +367,16 @@ test "a stuck printer holds up only its own sheets, which are redone after a kil
     // Monday's label for tea was never sent, so it doesn't hold the increase back.
     _ = shelf("confirm S4K")
     expect register() == "6.00 3.00 1.80"
+  })
+}
+
+test "through a week of lists, dead prints and reports, the register follows the real paper" (
+  seed: u64,
+) with scenarios {
+  set_time_limit(120s)
+  scenarios.run(main, autostart: false, () => {
+    var shop = Shop.open(seed)
+    for _ in 0..6 { shop.work_a_day() }
+    shop.catch_up()
   })
 }

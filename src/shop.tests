@@ -1,0 +1,406 @@
+// A whole shop, with real paper, that drives the program through its command line.
+//
+// Staff hang any label that they hold, in any order, and bin the one that it replaces. What they
+// report is true, but it may be late, repeated, out of order or never made. The model follows
+// NOTES.md and shares no code with the program. It tells time by a clock, and not by sheet numbers.
+import exec { Script }
+import random
+import server/scenarios { power_loss, read_file, run_command, start_command, wait, write_file }
+import ./labels { Money, Price }
+import ./pages { labels_on, price_of }
+
+with scenarios
+
+// Where a label really is.
+type Whereabouts = unsent | in_hand | on_shelf | nowhere
+
+// What the program has been told of a label.
+type Known = unconfirmed | confirmed_at(Int) | gone
+
+type Paper {
+  sku: Text,
+  price: Price,
+  place: Text,
+  change: Int,
+  released_at: Int,
+  code: Text = "",  // A label has these two once it's sent.
+  sheet: Text = "",
+  whereabouts: Whereabouts = :unsent,
+  was_hung: Bool = false,
+  known: Known = :unconfirmed,
+}
+
+// A number is a position in the shop's `papers`.
+type Progress = to_print | to_hang(Int) | up(Int)
+
+type Product {
+  aisle: Int,
+  bay: Int,
+  listed: Price,
+  charged: Price,
+  change: Int = 0,
+  progress: Progress = :to_print,
+}
+
+fn Product.place(self) -> Text { "aisle {@aisle}, bay {@bay}, shelf 1" }
+
+fn Product.row(self, sku: Str) -> Text { "{sku},{@listed},{sku},{@aisle},{@bay},1\n" }
+
+const header = "sku,price,name,aisle,bay,shelf\n"
+
+// Each has its aisle and bay. The last isn't in the catalog, and comes in with a list.
+const stock: List<(Text, Int, Int)> = [("tea", 2, 1), ("jam", 1, 4), ("oat", 1, 2), ("rye", 3, 3)]
+
+pub type Shop {
+  dice: random.Rng,
+  products: Map<Text, Product> = Map(),
+  papers: List<Paper> = [],
+  clock: Int = 0,
+}
+
+pub fn Shop.open(seed: u64) -> Shop {
+  var shop = Shop { dice: random.new(seed) }, catalog = "{header}"
+  for at, code in ["0-01B", "0-02C", "0-03D"] {
+    (sku, aisle, bay) = stock[at]
+    shop.products[sku] = Product { aisle, bay, listed: 3, charged: 3, progress: :up(at) }
+    catalog.add(shop.products[sku].row(sku))
+    shop.papers.push(Paper {
+      ..shop.new_paper(sku),
+      code,
+      sheet: "S0A",
+      whereabouts: :on_shelf,
+      was_hung: true,
+      known: :confirmed_at(0),
+    })
+  }
+
+  write_file("catalog", catalog)
+  _ = shop.run("init catalog")
+  shop
+}
+
+pub fn Shop.work_a_day(edit self) {
+  @take_a_list()
+  @print(Ending.all[@dice.below(Ending.all.size)])
+  for _ in 0..@dice.below(9) { @do_a_chore() }
+  if @dice.chance(0.2) { power_loss() }
+  @check_safety()
+  @check_reports()
+}
+
+// However the week went, doing what `status` says puts every listed price in the register.
+pub fn Shop.catch_up(edit self) {
+  for line in @run("status").lines() {
+    if @papers.find_where(paper => line.starts_with("  {paper.code}  ")) is some(at) {
+      @report_label(:discard, at)
+    }
+  }
+
+  @print(:finishes)
+  for _, product in copy @products {
+    // A label that never came out is only missed when somebody goes to hang it.
+    if product.progress is :to_hang(at) and not @papers[at].was_hung {
+      if @papers[at].whereabouts is :in_hand { @hang(at) } else { @report_label(:discard, at) }
+    }
+  }
+
+  @print(:finishes)
+  for _, product in copy @products {
+    if product.progress is :to_hang(at) {
+      @hang(at)
+      @report_label(:confirm, at)
+    }
+  }
+
+  expect @products.all((_, product) => product.charged == product.listed)
+  @check_reports()
+}
+
+fn Shop.run(edit self, command: Str) -> Text {
+  @clock += 1
+  outcome = run_command("s {command}")
+  expect outcome.exit_code == 0 and outcome.stderr == ""
+  outcome.stdout
+}
+
+fn Shop.new_paper(self, sku: Str) -> Paper {
+  product = @products[sku]
+  Paper {
+    sku,
+    price: product.listed,
+    place: product.place(),
+    change: product.change,
+    released_at: @clock,
+  }
+}
+
+fn Shop.take_a_list(edit self) {
+  var list = "{header}"
+  for (sku, aisle, bay) in stock {
+    if @dice.chance(0.4) { continue }
+    price = Price.of(Money.units(100 * @dice.between(1, 5))) else panic("it's positive")
+    edit product =
+      @products.get_or_insert(sku, Product { aisle, bay, listed: price, charged: price })
+    new_aisle = if @dice.chance(0.1) { @dice.between(1, 3) } else { product.aisle }
+    if (price, new_aisle) != (product.listed, product.aisle) {
+      product = Product {
+        ..product,
+        aisle: new_aisle,
+        listed: price,
+        change: product.change + 1,
+        progress: :to_print,
+      }
+    }
+
+    list.add(product.row(sku))
+  }
+
+  write_file("list", list)
+  _ = @run("change list")
+  @check_register()
+}
+
+// What happens after the printer has taken some sheets. Work goes on while it's stalled.
+type Ending = finishes | jams | stalls_and_resumes | stalls_and_is_killed
+
+fn Shop.print(edit self, ending: Ending) {
+  @clock += 1
+  first = @papers.size
+  due = @products.keys().filter(sku => @products[sku].progress is :to_print)
+  for sku in due.sorted_by(sku => (@products[sku].aisle, @products[sku].bay)) {
+    @products[sku].progress = :to_hang(@papers.size)
+    @papers.push(@new_paper(sku))
+  }
+
+  printer = "lp{@clock}"
+  works = Script { steps: [:read_to_end] }
+  for _ in 0..@dice.below(3) { Exec.register_once(printer, works) }
+  Exec.register_once(printer, match ending {
+    :finishes => works
+    :jams => Script { ..works, code: 3 }
+    :stalls_and_resumes | :stalls_and_is_killed => Script { steps: [:read_to_end, :sleep(1h)] }
+  })
+
+  Exec.register(printer, works)
+  first_page = Exec.calls.size
+  process = start_command("s print --via {printer}")
+  if process.wait_for_exit(1m) is none {
+    // Some of this may have come out already, but nobody can report it yet.
+    @take_pages(first_page, Exec.calls.size - 1)
+    stalled_page = Exec.calls.size - 1
+    if @dice.chance(0.5) { @take_a_list() }
+    for _ in 0..@dice.below(4) { @do_a_chore() }
+    if ending is :stalls_and_is_killed { process.signal(:kill) }
+    _ = process.wait_for_exit(2h)
+    @take_pages(stalled_page, Exec.calls.size)
+  } else {
+    @take_pages(first_page, Exec.calls.size)
+  }
+
+  if process.exit_code() == 0 {
+    expect @papers.all(paper => paper.whereabouts is not :unsent)
+  } else {
+    expect ending is :jams | :stalls_and_is_killed
+    @clear_up_after_a_dead_print(first)
+  }
+
+  @check_safety()
+}
+
+// The pages have the labels that were due, in walking order, and mark just the repeated ones.
+fn Shop.take_pages(edit self, from: Int, to: Int) {
+  for number in from..to {
+    page = Exec.stdin_of(number)
+    sheet = page.trim_prefix("SHEET ").cut(':').0
+    for label in labels_on(page) {
+      at = @papers.find_where(paper => paper.whereabouts is :unsent) else panic("it wasn't due")
+      due = @papers[at]
+      expect (label.sku, label.price, label.place) == (due.sku, due.price, due.place)
+      expect @papers.all(paper => paper.code != label.code)
+
+      copies = @papers.filter(p => p.sku == due.sku and p.change == due.change and p.code != "")
+      expect if label.reprint_of is some(code) {
+        copies.any(paper => paper.code == code)
+      } else {
+        copies.is_empty()
+      }
+
+      @papers[at] = Paper { ..due, code: label.code, sheet, whereabouts: :in_hand }
+    }
+  }
+}
+
+// Any part of the last page may have come out, and nothing after it did.
+fn Shop.clear_up_after_a_dead_print(edit self, first: Int) {
+  doubtful = (@papers.last_where(paper => paper.sheet != "") else panic("one was sent")).sheet
+  for at in first..@papers.size {
+    edit paper = @papers[at]
+    if paper.whereabouts is :unsent {
+      paper.known = :gone
+      paper.whereabouts = :nowhere
+    } else if paper.sheet != doubtful {
+      continue
+    } else if @dice.chance(0.3) {
+      paper.whereabouts = :nowhere
+    }
+
+    edit product = @products[paper.sku]
+    if product.progress == :to_hang(at) { product.progress = :to_print }
+  }
+
+  @settle_prices()
+}
+
+type Report = confirm | discard | reprint
+
+fn Shop.do_a_chore(edit self) {
+  // Most chores are about recent labels.
+  sent = @positions(paper => paper.sheet != "")
+  at = @dice.choice(sent.last_items(if @dice.chance(0.7) { 5 } else { sent.size }))
+    else panic("sheet 0 has labels")
+  sheet = @papers[at].sheet
+  match @dice.below(12) {
+    0 => @hang(at)
+    1 => for other in @positions(paper => paper.sheet == sheet) { @hang(other) }
+    2..=5 => {
+      @hang(at)
+      if @papers[at].was_hung { @report_label(:confirm, at) }
+    }
+    6 => @report_label(:discard, at)
+    7 => @report_label(:reprint, at)
+    8 | 9 => {
+      for other in @positions(paper => paper.sheet == sheet) {
+        if @dice.chance(0.8) { @hang(other) }
+      }
+
+      @report_sheet(:confirm, sheet)
+    }
+    10 => @report_sheet(:discard, sheet)
+    else => @report_sheet(:reprint, sheet)
+  }
+
+  @check_safety()
+}
+
+fn Shop.positions(self, wanted: fn(Paper) -> Bool) -> List<Int> {
+  List.filled_by(@papers.size, at => at).filter(at => wanted(@papers[at]))
+}
+
+fn Shop.hang(edit self, at: Int) {
+  new = copy @papers[at]
+  if new.whereabouts is not :in_hand { return }
+  for edit paper in @papers {
+    if paper.whereabouts is :on_shelf and paper.sku == new.sku and paper.place == new.place {
+      paper.whereabouts = :nowhere
+    }
+  }
+
+  @papers[at] = Paper { ..new, whereabouts: :on_shelf, was_hung: true }
+}
+
+fn Shop.report_label(edit self, report: Report, at: Int) {
+  _ = @run("{report.name} {@papers[at].code}")
+  @note(report, at)
+  @check_register()
+}
+
+// Staff deal with the exceptions first, and then give the sheet's code for the rest.
+fn Shop.report_sheet(edit self, report: Report, sheet: Str) {
+  for at in @left_on(sheet) {
+    if report is :confirm and not @papers[at].was_hung { @report_label(:discard, at) }
+    if report is :discard and @papers[at].whereabouts is :on_shelf { @report_label(:confirm, at) }
+  }
+
+  _ = @run("{report.name} {sheet}")
+  for at in @left_on(sheet) { @note(report, at) }
+  @check_register()
+}
+
+fn Shop.left_on(self, sheet: Str) -> List<Int> {
+  @positions(paper => paper.sheet == sheet and paper.known is :unconfirmed)
+}
+
+// Works out what the program should make of a report.
+fn Shop.note(edit self, report: Report, at: Int) {
+  label = copy @papers[at]
+  edit product = @products[label.sku]
+  match report {
+    :confirm => {
+      expect label.was_hung
+      for edit paper in @papers {
+        if paper.sku == label.sku
+            and paper.place == label.place
+            and paper.known is :confirmed_at(time)
+            and time < label.released_at {
+          paper.known = :gone
+        }
+      }
+
+      if label.known is not :confirmed_at(_) { @papers[at].known = :confirmed_at(@clock) }
+      if label.change == product.change {
+        product.progress = :up(at)
+      } else if product.progress is :up(_) {
+        product.progress = :to_print
+      }
+    }
+    :discard => {
+      @papers[at] = Paper { ..label, whereabouts: :nowhere, known: :gone }
+      if product.progress == :to_hang(at) or product.progress == :up(at) {
+        product.progress = :to_print
+      }
+    }
+    :reprint => if product.progress == :to_hang(at) { product.progress = :to_print }
+  }
+}
+
+fn Shop.counted(self, sku: Str) -> List<Paper> {
+  @papers.filter(paper => paper.sku == sku and paper.known is not :gone)
+}
+
+fn Shop.settle_prices(edit self) {
+  for sku in @products.keys() {
+    prices = @counted(sku).map(paper => paper.price)
+    edit product = @products[sku]
+    lowest = min(product.listed, prices.min() else product.listed)
+    may_rise = product.progress is :up(_) and lowest == product.listed
+    if lowest < product.charged or may_rise { product.charged = lowest }
+  }
+}
+
+fn register_file() -> Text { read_file("s/register.csv") else panic("it's always there") }
+
+// The register has just the prices that the rules call for.
+fn Shop.check_register(edit self) {
+  @settle_prices()
+  rows = @products.map((sku, product) => "{sku},{product.charged}\n")
+  expect register_file() == "sku,price\n{rows.join("")}"
+  @check_safety()
+}
+
+// Nobody pays more than any real label says, whatever the rules are.
+fn Shop.check_safety(self) {
+  for row in register_file().lines()[1..] {
+    (sku, some(price)) = row.cut(',') else panic("a row has a price")
+    for paper in @papers {
+      if paper.sku == sku and paper.whereabouts is :in_hand | :on_shelf {
+        expect price_of(price) <= paper.price
+      }
+    }
+  }
+}
+
+// `show` lists just the labels that should be counted, and the one current label if it's pending.
+fn Shop.check_reports(edit self) {
+  for sku, product in copy @products {
+    lines = @run("show {sku}").lines().map(line => "{line}")
+    expect lines[1..].map(line => line.trim().cut(' ').0).sorted()
+      == @counted(sku).map(paper => paper.code[..]).sorted()
+    expect match product.progress {
+      :to_print => lines[0].contains("; print its label for {product.listed}")
+      :to_hang(at) => lines[0].ends_with("; hang {@papers[at].code} for {product.listed}")
+      :up(_) => not lines[0].contains("; hang") and not lines[0].contains("; print")
+    }
+  }
+
+  @check_register()
+}
