@@ -22,14 +22,17 @@ pub fn report(edit store: Store, action: Action, target: Target, sheet: [Label])
   labels: List<Label> = match target {
     :label(code) => [sheet.get(code.slot - 1) else fail NoSuchLabel { code }]
     // So `discard` clears what's left on a sheet, and repeating a `confirm` changes nothing.
-    :sheet(_) => sheet.filter(label => store.items[label.sku].is_unconfirmed(label))
+    :sheet(_) => sheet.filter(label => store.items[label.sku].is_left_on_sheet(label))
   }
 
   for label in labels {
     match action {
       :confirm => store.confirm(label)
       :discard => store.discard(label)
-      :reprint => store.reprint(label)
+      :reprint => {
+        store.reprint(label)
+        if target is :label(_) { store.set_aside(label) }
+      }
     }
   }
 

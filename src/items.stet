@@ -19,6 +19,8 @@ pub data Paper {
   label: Label,
   // Once the label is confirmed, this is the first sheet that hadn't been released at that time.
   confirmed_before: Int?,
+  // Staff singled it out as lost, so what they go on to say of its sheet isn't about it.
+  is_set_aside: Bool = false,
 }
 
 // Staff may report labels in another order than they hung them. So a label is only known to have
@@ -93,9 +95,13 @@ pub fn Item.owns(self, label: Label) -> Bool {
     and (label.edition < @edition or label.wording == @wanted)
 }
 
-// Returns whether this label is still about, and nobody has said that it's up.
-pub fn Item.is_unconfirmed(self, label: Label) -> Bool {
-  @papers.has(Paper { label, confirmed_before: none })
+// Returns whether this label is still about, and nobody has said that it's up or set it aside.
+pub fn Item.is_left_on_sheet(self, label: Label) -> Bool {
+  @papers.has(Paper { label, confirmed_before: none, is_set_aside: false })
+}
+
+pub fn Item.is_set_aside(self, label: Label) -> Bool {
+  @papers.has(Paper { label, confirmed_before: none, is_set_aside: true })
 }
 
 // Returns the labels that staff have to look for, since hanging the latest won't account for them.
@@ -193,6 +199,16 @@ pub fn Item.reprint(edit self, code: Code) {
   claim @stage == if (old @stage).is_out(code) { :due(code) } else { old @stage }
 
   if @stage.is_out(code) { @stage = :due(code) }
+}
+
+// From now on, only this label's own code can confirm or discard it.
+pub fn Item.set_aside(edit self, label: Label) {
+  claim not @is_left_on_sheet(label)
+  claim @stage == old @stage and @register == old @register
+
+  for edit paper in @papers {
+    if paper.label == label and paper.confirmed_before is none { paper.is_set_aside = true }
+  }
 }
 
 // A print of the sheets from `first` on has died. They're sent one at a time, so those before

@@ -122,8 +122,8 @@ fn take_report(dir: Path, action: floor.Action, typed: [Text]) -> Text {
       number = target.sheet_number()
       sheet = printed.get_or_insert_by(number, () => folder.labels_on(dir, store, number))
       labels = floor.report(edit store, action, target, sheet)
-      if target is :sheet(_) and labels.size < sheet.size {
-        notes.add(reports.left_out(number, sheet.size - labels.size))
+      if target is :sheet(_) {
+        notes.add(reports.left_out(store, number, sheet, labels.size))
       }
 
       applied.append(labels)

@@ -193,6 +193,36 @@ test "what's left of a lost or spoiled sheet is printed again, and marked" with 
   })
 }
 
+test "confirming the rest of a sheet doesn't raise the price of a label that was reported lost"
+    with scenarios {
+  with_monday_printed(() => {
+    _ = shelf("reprint 1-02L")
+    expect shelf("confirm S1J") == """
+      1-01K  oat  register 1.80
+      S1J: left out 1-02L, which was reported lost. To include it, give its own code.
+
+      """
+    expect register() == "4.00 3.00 1.80"
+    expect print_sheets() == "3-01C *1-02L"
+
+    // It turns up.
+    _ = shelf("confirm 1-02L")
+    expect register() == "4.00 3.50 1.80"
+  })
+}
+
+test "discarding the rest of a sheet doesn't forget a label that was reported lost" with scenarios {
+  with_monday_printed(() => {
+    _ = shelf("reprint 1-01K")
+    _ = shelf("discard S1J")
+    write_file("list", "sku,price\noat,2.20\n")
+    _ = shelf("change list")
+    _ = print_sheets()
+    expect shelf("confirm 3-01C")
+      == "3-01C  oat  register 1.80; 2.20 is held until you discard 1-01K\n"
+  })
+}
+
 test "one wrong code refuses the whole report" with scenarios {
   with_monday_printed(() => {
     expect_refusal("confirm 1-02L 1-01L", `"1-01L" is mistyped`)

@@ -77,9 +77,23 @@ pub fn outcomes(store: Store, labels: [Label]) -> Text {
   unicode.format_table(rows, [])
 }
 
-pub fn left_out(sheet: Int, count: Int) -> Text {
-  labels = count_labels(count)
-  "{codes.sheet_code(sheet)}: left out {labels} already confirmed or discarded. To include one, give its own code.\n"
+// Accounts for the labels that a report on their sheet wasn't applied to.
+pub fn left_out(store: Store, number: Int, sheet: [Label], applied: Int) -> Text {
+  name = codes.sheet_code(number)
+  lost = sheet.filter(label => store.items[label.sku].is_set_aside(label))
+  settled = sheet.size - applied - lost.size
+  var text = ""
+  if settled > 0 {
+    text.add("{name}: left out {count_labels(settled)} already confirmed or discarded. ")
+    text.add("To include one, give its own code.\n")
+  }
+
+  for label in lost {
+    text.add("{name}: left out {label.code}, which was reported lost. ")
+    text.add("To include it, give its own code.\n")
+  }
+
+  text
 }
 
 fn standing(item: Item) -> Text {

@@ -15,7 +15,7 @@ with scenarios
 type Whereabouts = unsent | in_hand | on_shelf | nowhere
 
 // What the program has been told of a label.
-type Known = unconfirmed | confirmed_at(Int) | gone
+type Known = unconfirmed | lost | confirmed_at(Int) | gone
 
 type Paper {
   sku: Text,
@@ -301,14 +301,18 @@ fn Shop.hang(edit self, at: Int) {
 fn Shop.report_label(edit self, report: Report, at: Int) {
   _ = @run("{report.name} {@papers[at].code}")
   @note(report, at)
+  if report is :reprint and @papers[at].known is :unconfirmed { @papers[at].known = :lost }
   @check_register()
 }
 
 // Staff deal with the exceptions first, and then give the sheet's code for the rest.
 fn Shop.report_sheet(edit self, report: Report, sheet: Str) {
   for at in @left_on(sheet) {
-    if report is :confirm and not @papers[at].was_hung { @report_label(:discard, at) }
-    if report is :discard and @papers[at].whereabouts is :on_shelf { @report_label(:confirm, at) }
+    if report is :confirm and not @papers[at].was_hung {
+      @report_label(if @dice.chance(0.5) { :discard } else { :reprint }, at)
+    } else if report is :discard and @papers[at].whereabouts is :on_shelf {
+      @report_label(:confirm, at)
+    }
   }
 
   _ = @run("{report.name} {sheet}")

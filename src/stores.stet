@@ -34,7 +34,11 @@ pub type Store {
   // Only a report from staff, or a recovery, makes the store forget a label.
   claim every method except [confirm, discard, recover] {
     every sku, was in old @items {
-      @items.get(sku) is some(now) and every paper in was.papers { now.papers.has(paper) }
+      @items.get(sku) is some(now) and every paper in was.papers {
+        now.papers.any(
+          kept => kept.label == paper.label and kept.confirmed_before == paper.confirmed_before
+        )
+      }
     }
   }
 
@@ -149,6 +153,8 @@ pub fn Store.discard(edit self, label: Label) {
 }
 
 pub fn Store.reprint(edit self, label: Label) { @items[label.sku].reprint(label.code) }
+
+pub fn Store.set_aside(edit self, label: Label) { @items[label.sku].set_aside(label) }
 
 // The printer has taken every sheet that was released.
 pub fn Store.finish_printing(edit self) { @printing_from = none }
