@@ -29,6 +29,13 @@ fn Paper.gives_way_to(self, newer_sheet: Int, place: Place) -> Bool {
   @confirmed_before is some(sheet) and sheet <= newer_sheet and @label.wording.place == place
 }
 
+// The same rule for claims, which mustn't share a slip with the code.
+pub spec fn is_replaced_by(paper: Paper, newer: Label) -> Bool {
+  paper.confirmed_before is some(first_unreleased)
+    and newer.code.sheet >= first_unreleased
+    and newer.wording.place == paper.label.wording.place
+}
+
 fn Paper.is_current(self, code: Code, edition: Int) -> Bool {
   @label.code == code and @label.edition == edition
 }
@@ -67,6 +74,11 @@ pub type Item {
     paper.label.sku == @sku
       and paper.label.edition <= @edition
       and (paper.label.edition < @edition or paper.label.wording == @wanted)
+  }
+
+  // A label is confirmed only after its own release, so it never gives way to an earlier one.
+  claim every paper in @papers {
+    if paper.confirmed_before is some(sheet) { paper.label.code.sheet < sheet }
   }
 
   // A label only goes without the reprint mark if no copy of it might be about.
@@ -157,12 +169,21 @@ pub fn Item.confirm(edit self, label: Label, next_sheet: Int) {
   // An outdated label never raises the price, and never stands in for the current one.
   claim if label.edition != @edition { @register <= old @register and @stage is not :up(_) }
   claim if label.edition == @edition { @stage == :up(label.code) }
-  claim @papers.any(paper => paper.label == label)
+
+  // The label stands confirmed. Nothing else is added, and no moment but the present is recorded.
+  claim @papers.any(paper => paper.label == label and paper.confirmed_before is not none)
+  claim every paper in @papers {
+    (old @papers).has(paper) or paper == Paper { label, confirmed_before: next_sheet }
+  }
+
+  // It takes the place of just those that were confirmed there before it was released. The others
+  // stay as they were, so a repeated confirmation keeps the moment of the first.
   claim every paper in old @papers {
-    @papers.any(kept => kept.label == paper.label)
-      or (paper.confirmed_before is some(sheet)
-        and sheet <= label.code.sheet
-        and paper.label.wording.place == label.wording.place)
+    if is_replaced_by(paper, label) {
+      not @papers.has(paper)
+    } else {
+      @papers.has(paper) or (paper.label == label and paper.confirmed_before is none)
+    }
   }
 
   if label.wording.price < @register { @register = label.wording.price }

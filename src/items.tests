@@ -68,6 +68,25 @@ test "a label that turns up again brings the price back down, and calls for a re
   expect item.register == 6
 }
 
+test "a label that turns up again isn't replaced by confirming the newer one again" {
+  var item = tea()
+  first = item.papers[0].label
+  item.change(wording(6))
+  second = item.print(1)
+  for label in [second, first, second] { item.confirm(label, next_sheet: 2) }
+  expect item.register == 5 and item.papers.any(paper => paper.label == first)
+}
+
+test "repeating a confirmation after a newer label is printed doesn't hold its increase" {
+  var item = tea()
+  first = item.papers[0].label
+  item.change(wording(6))
+  second = item.print(1)
+  item.confirm(first, next_sheet: 2)
+  item.confirm(second, next_sheet: 2)
+  expect item.register == 6
+}
+
 test "a label in a new place doesn't replace the one in the old place" {
   var item = tea()
   item.change(wording(6, aisle: 2))

@@ -1,7 +1,7 @@
 // All of a store's items, and the grouping of their labels into sheets.
 import bytes { Bytes }
 import ./codes { Code }
-import ./items { Item }
+import ./items { Item, Paper, is_replaced_by }
 import ./labels { Label, Place, Price, Wording }
 
 pub const labels_per_sheet = 16
@@ -28,7 +28,14 @@ pub type Store {
 }
   claim every sku, item in @items { item.sku == sku }
 
-  // No sheet's number is used twice.
+  // Every label was released, and confirmed, before the next sheet. No sheet's number is used
+  // twice.
+  claim every _, item in @items {
+    every paper in item.papers {
+      paper.label.code.sheet < @next_sheet
+        and (paper.confirmed_before else @next_sheet) <= @next_sheet
+    }
+  }
   claim every method { @next_sheet >= old @next_sheet }
 
   // Only a report from staff, or a recovery, makes the store forget a label.
@@ -131,16 +138,55 @@ pub fn Store.confirm(edit self, label: Label) {
       and (now.register <= was.register or (sku == label.sku and label.edition == was.edition))
   }
 
+  // The moment that's recorded comes after every sheet that has been released, and before the rest.
+  claim @next_sheet == old @next_sheet
+  claim @items[label.sku].papers.any(
+    paper => paper.label == label and paper.confirmed_before is not none
+  )
+  claim every sku, was in old @items {
+    every paper in @items[sku].papers {
+      was.papers.has(paper) or paper == Paper { label, confirmed_before: @next_sheet }
+    }
+  }
+
+  // It replaces just the labels of its own item that were confirmed before it was released.
   claim every sku, was in old @items {
     every paper in was.papers {
-      @items[sku].papers.any(kept => kept.label == paper.label)
-        or (sku == label.sku
-          and paper.confirmed_before is some(sheet)
-          and sheet <= label.code.sheet)
+      if sku == label.sku and is_replaced_by(paper, label) {
+        not @items[sku].papers.has(paper)
+      } else {
+        @items[sku].papers.has(paper) or (paper.label == label and paper.confirmed_before is none)
+      }
     }
   }
 
   @items[label.sku].confirm(label, @next_sheet)
+}
+
+// The harm, with no word of moments: if a label is first reported after another was released, it
+// may have been hung last. So confirming the other can't take the register above it.
+pub fn late_report_is_safe(take store: Store, late: Label, other: Label) -> Bool {
+  require other.code.sheet < store.next_sheet
+  require store.items[late.sku].papers.all(
+    paper => paper.label != late or paper.confirmed_before is none
+  )
+  claim result
+
+  spec now = store.next_sheet
+  store.confirm(late)
+  prove every paper in store.items[late.sku].papers {
+    paper.label != late or paper.confirmed_before is none or paper.confirmed_before == now
+  }
+
+  prove store.items[late.sku].papers.has(Paper { label: late, confirmed_before: now })
+  store.confirm(other)
+  prove store.items[late.sku].papers.has(Paper { label: late, confirmed_before: now })
+  item = store.items[late.sku]
+  prove every paper in item.papers { item.register <= paper.label.wording.price }
+  prove item.papers.has(Paper { label: late, confirmed_before: now })
+  prove item.papers.any(paper => paper.label == late)
+  prove item.register <= late.wording.price
+  item.register <= late.wording.price
 }
 
 pub fn Store.discard(edit self, label: Label) {

@@ -38,6 +38,21 @@ test "a full sheet runs on to the next" {
   expect listed(store.release())[15..] == ["1.16 15", "2.1 16"]
 }
 
+test "a label that's reported late holds an increase, however many sheets came between" {
+  var store = Store([row("tea", 5)])
+  store.apply([row("tea", 4)] + List.filled_by(each(0..4), n => row("{n}", 1, aisle: n + 2)))
+  cheaper = store.release()[0]
+  store.finish_printing()
+  store.apply([row("tea", 6)])
+  dearer = store.release()[0]
+  store.confirm(cheaper)
+  store.confirm(dearer)
+  expect store.items["tea"].register == 4
+
+  store.discard(cheaper)
+  expect store.items["tea"].register == 6
+}
+
 // Returns the labels of the next print, each with the sheet of the label that it reprints.
 fn Store.next_print(edit self) -> List<(Text, Int?)> {
   @release().map(label => (label.sku, label.reprint_of?.sheet))
