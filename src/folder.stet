@@ -20,12 +20,17 @@ data SheetRecord { labels: List<Label> }
 
 SheetRecord is Bytes { is_saved = true }
 
+fn state_file(dir: Path) -> Path { "{dir}/state" }
+fn register_file(dir: Path) -> Path { "{dir}/register.csv" }
+fn last_sheet_file(dir: Path) -> Path { "{dir}/last-sheet" }
+fn sheet_file(dir: Path, sheet: Int) -> Path { "{dir}/sheets/{sheet}" }
+
 // Running this again with the same store finishes what a crash interrupted.
 pub fn create(dir: Path, store: Store) {
   io.make_folders(dir)
   _lock = io.lock("{dir}/")
-  has_other_state = io.exists("{dir}/state") and load(dir) != store
-  if has_other_state or (io.exists("{dir}/last-sheet") and last_begun(dir) > 0) {
+  has_other_state = io.exists(state_file(dir)) and load(dir) != store
+  if has_other_state or (io.exists(last_sheet_file(dir)) and last_begun(dir) > 0) {
     fail error.other("{dir} has a store in it already")
   }
 
@@ -82,11 +87,11 @@ pub fn labels_on(dir: Path, store: Store, sheet: Int) -> List<Label> {
     fail error.other("sheet {name} is still being printed")
   }
 
-  if sheet > last or not io.exists("{dir}/sheets/{sheet}") {
+  if sheet > last or not io.exists(sheet_file(dir, sheet)) {
     fail error.other("there's no sheet {name}")
   }
 
-  read_saved<SheetRecord>("{dir}/sheets/{sheet}").labels
+  read_saved<SheetRecord>(sheet_file(dir, sheet)).labels
 }
 
 // A print holds this lock throughout, and the kernel lets go of it however the process ends.
@@ -96,45 +101,74 @@ fn is_printing(dir: Path) -> Bool {
 }
 
 fn begin_sheet(dir: Path, number: Int, labels: [Label]) {
+  // Its labels are on record before the sheet is noted as begun.
   claim if succeeds {
-    last save(_, contents) returned _ and contents == with_checksum(bytes.encode(number))
+    has_saved(sheet_file(dir, number), with_checksum(bytes.encode(SheetRecord { labels })))
+      and last_saved(last_sheet_file(dir), with_checksum(bytes.encode(number)))
+      and save.calls.size == 2
   }
 
-  save("{dir}/sheets/{number}", with_checksum(bytes.encode(SheetRecord { labels })))
-  save("{dir}/last-sheet", with_checksum(bytes.encode(number)))
+  save(sheet_file(dir, number), with_checksum(bytes.encode(SheetRecord { labels })))
+  save(last_sheet_file(dir), with_checksum(bytes.encode(number)))
 }
 
-fn last_begun(dir: Path) -> Int { read_saved<Int>("{dir}/last-sheet") }
+fn last_begun(dir: Path) -> Int {
+  claim if succeeds {
+    last read_saved<Int>(last_sheet_file(dir)) returned found and result == found
+  }
+
+  read_saved<Int>(last_sheet_file(dir))
+}
 
 fn check_exists(dir: Path) {
-  if not io.exists("{dir}/state") { fail error.other("{dir} has no store in it: run init first") }
+  if not io.exists(state_file(dir)) { fail error.other("{dir} has no store in it: run init first") }
 }
 
-fn load(dir: Path) -> Store { read_saved<Store>("{dir}/state") }
+fn load(dir: Path) -> Store {
+  claim if succeeds {
+    last read_saved<Store>(state_file(dir)) returned found and identical(result, found)
+  }
+
+  read_saved<Store>(state_file(dir))
+}
 
 fn read_saved<T: Bytes<bytes.Anywhere> + Owned>(path: Path) -> T {
+  claim before io.read(from) { from == path }
+
   saved = io.read(path)
   bytes.try_decode<T>(without_checksum(saved) else fail damaged(path)) else fail damaged(path)
 }
 
 fn commit(dir: Path, store: Store) {
   claim if succeeds {
-    any save(_, contents) returned _ { contents == with_checksum(bytes.encode(store)) }
+    has_saved(state_file(dir), with_checksum(bytes.encode(store)))
+      and last_saved(register_file(dir), lists.register_file(store).bytes)
+      and save.calls.size == 2
   }
 
-  claim if succeeds {
-    last save(_, contents) returned _ and contents == lists.register_file(store).bytes
-  }
-
-  save("{dir}/state", with_checksum(bytes.encode(store)))
-  save("{dir}/register.csv", lists.register_file(store))
+  save(state_file(dir), with_checksum(bytes.encode(store)))
+  save(register_file(dir), lists.register_file(store))
 }
 
 // A file that's right already is only synced, so that the registers don't load it again.
 fn save(path: Path, contents: [u8]) {
-  claim if succeeds { io.update returned _ }
+  claim if succeeds { io.update(path) returned _ }
+  claim io.update.calls.size <= 1
+  claim never uses files except [io.update]
 
-  io.update(path, _ => copy contents)
+  io.update(path, _ => {
+    claim result == contents
+
+    copy contents
+  })
+}
+
+spec fn has_saved(path: Path, contents: [u8]) -> Bool {
+  any save(to, written) returned _ { to == path and written == contents }
+}
+
+spec fn last_saved(path: Path, contents: [u8]) -> Bool {
+  last save(to, written) returned _ and to == path and written == contents
 }
 
 fn with_checksum(take contents: List<u8>) -> List<u8> {
@@ -145,6 +179,10 @@ fn with_checksum(take contents: List<u8>) -> List<u8> {
 fn without_checksum(saved: [u8]) -> [u8]? {
   contents = try saved.slice(0, saved.size - 4)
   if saved.be32(contents.size) == crc.crc32(0, contents) { contents } else { none }
+}
+
+pub proof fn checksum_comes_off(contents: List<u8>) {
+  claim without_checksum(with_checksum(contents)) == contents
 }
 
 fn damaged(path: Path) -> error.Error {

@@ -1,6 +1,7 @@
 // shelf DIR COMMAND
 import cli
 import error
+import exec
 import io
 import system
 import ./codes
@@ -15,6 +16,10 @@ import ./stores { Change, Store }
 
 // So the claim on `print` covers every page.
 claim never uses printer.send except [print]
+
+// So the claims on `commit` and `begin_sheet` cover every file that this program saves itself.
+claim never uses files except [files.read, io.lock, io.make_folders, exec.run, folder.save]
+claim never uses folder.save except [folder.commit, folder.begin_sheet]
 
 // Changes prices so that shoppers never pay more than the shelf says. DIR is the store's folder.
 data Options { dir: cli.File, command: Command }
@@ -45,6 +50,19 @@ fn main() -> u8 {
 }
 
 fn run(options: Options) {
+  // Every command works on the files of the folder that it was given.
+  claim before folder.commit(dir, _) { dir == options.dir.path() }
+  claim before folder.begin_sheet(dir, _, _) { dir == options.dir.path() }
+
+  // Nothing is reported, or counts as done, until the state and the register file are saved.
+  claim before io.write_stdout(_) { last folder.commit returned _ }
+  claim if succeeds { last folder.commit returned _ }
+
+  // A dead print is recovered from the last sheet that's noted on the disk.
+  claim before Store.recover(_, begun) {
+    last folder.last_begun(options.dir.path()) returned found and begun == found
+  }
+
   dir = options.dir.path()
   report = match options.command {
     :init(catalog) => init(dir, catalog.path())
@@ -91,11 +109,13 @@ fn print(dir: Path, program: Setting?) {
   // A page goes out only after its sheet is noted on the disk, and after a state was saved that
   // counts each of its labels as one that might be hanging, with a register file to match.
   claim before printer.send(_, page) {
-    last folder.begin_sheet(_, _, sheet) returned _
+    last folder.begin_sheet(_, number, sheet) returned _
       and page == sheets.page(sheet)
       and last folder.commit(_, store) returned _
       and every label in sheet {
-        store.is_expecting(label) and store.items[label.sku].register <= label.wording.price
+        label.code.sheet == number
+          and store.is_expecting(label)
+          and store.items[label.sku].register <= label.wording.price
       }
   }
 

@@ -63,6 +63,15 @@ test "cuts reach the register at once, and increases don't" with scenarios {
   })
 }
 
+// The claims say which of these is saved, and stores that exist rely on their names.
+test "the folder's files keep their names" with scenarios {
+  with_monday_printed(() => {
+    for name in ["state", "register.csv", "last-sheet", "sheets/0", "sheets/1", "sheets/2"] {
+      expect read_file_bytes("s/{name}") is not none
+    }
+  })
+}
+
 test "one bad row refuses the whole list" with scenarios {
   with_store(() => {
     write_file("list", "sku,price\ntea,1\nteb,1\n")
