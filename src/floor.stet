@@ -19,6 +19,21 @@ pub fn report(edit store: Store, action: Action, target: Target, sheet: [Label])
     every sku, was in old store.items { store.items.get(sku)?.register == was.register }
   }
 
+  // A report is only taken as what it is, and only for labels that it names.
+  claim before Store.confirm(_, label) {
+    action is :confirm and names(target, sheet, old store, label)
+  }
+
+  claim before Store.discard(_, label) {
+    action is :discard and names(target, sheet, old store, label)
+  }
+
+  claim if succeeds {
+    every label in sheet {
+      if target is :sheet(_) and names(target, sheet, old store, label) { result.has(label) }
+    }
+  }
+
   labels: List<Label> = match target {
     :label(code) => [sheet.get(code.slot - 1) else fail NoSuchLabel { code }]
     // So `discard` clears what's left on a sheet, and repeating a `confirm` changes nothing.
@@ -37,4 +52,16 @@ pub fn report(edit store: Store, action: Action, target: Target, sheet: [Label])
   }
 
   labels
+}
+
+// A sheet's code leaves out the labels that staff have already said something about.
+spec fn names(target: Target, sheet: [Label], store: Store, label: Label) -> Bool {
+  match target {
+    :label(code) => sheet.get(code.slot - 1) == label
+    :sheet(_) => sheet.has(label)
+      and store.items.get(label.sku) is some(item)
+      and item.papers.any(
+        paper => paper.label == label and paper.confirmed_before is none and not paper.is_set_aside
+      )
+  }
 }

@@ -239,8 +239,10 @@ pub fn Item.recover(edit self, first: Int, last_begun: Int) {
   claim every paper in old @papers { paper.label.code.sheet > last_begun or @papers.has(paper) }
 
   // A label is due again just when it may not have come out.
-  claim if old @stage is :out(code, _) and code.sheet >= first and code.sheet >= last_begun {
-    @stage is :due(earlier) and (code.sheet > last_begun or earlier == code)
+  claim if old @stage is :out(code, reprint_of)
+      and code.sheet >= first
+      and code.sheet >= last_begun {
+    @stage is :due(earlier) and earlier == if code.sheet > last_begun { reprint_of } else { code }
   } else {
     @stage == old @stage
   }

@@ -49,13 +49,52 @@ pub type Store {
     }
   }
 
+  // Only a confirmation makes an item's label stand confirmed, and a price can't rise until then.
+  claim every method except [confirm] {
+    every sku, now in @items {
+      if now.stage is :up(_) {
+        (old @items).get(sku) is some(was) and was.stage == now.stage and was.edition == now.edition
+      }
+    }
+  }
+  claim every method {
+    every sku, was in old @items {
+      @items.get(sku) is some(now) and (now.register <= was.register or now.stage is :up(_))
+    }
+  }
+
+  // Only a list changes what an item should cost.
+  claim every method except [apply] {
+    every sku, was in old @items {
+      @items[sku].wanted == was.wanted and @items[sku].edition == was.edition
+    }
+  }
+
 pub Store is Bytes { is_saved = true }
 
 // Starts from the labels that are hanging already, which count as sheet 0.
 pub fn Store.new(catalog: [Change]) -> Store {
+  claim if succeeds {
+    every row in catalog {
+      result.items.get(row.sku) is some(item)
+        and item.register == row.price
+        and item.papers.any(paper => paper.label.wording.price == row.price)
+    }
+  }
+
   var store = Store { items: Map(), next_sheet: 1 }
   store.apply(catalog)
   for index, row in catalog {
+    invariant every other in catalog {
+      store.items.get(other.sku) is some(item)
+        and item.register == other.price
+        and item.wanted.price == other.price
+    }
+
+    invariant every done in catalog[..index] {
+      store.items[done.sku].papers.any(paper => paper.label.wording.price == done.price)
+    }
+
     edit item = store.items[row.sku]
     item.confirm(item.release(Code { sheet: 0, slot: index + 1 }), store.next_sheet)
   }
@@ -70,8 +109,42 @@ pub fn Store.apply(edit self, changes: [Change]) {
     @items.get(sku) is some(now) and now.register <= was.register and now.papers == was.papers
   }
 
+  // Every row is taken, so no item costs more than its row says. No other item changes.
+  claim if succeeds {
+    every change in changes {
+      @items.get(change.sku) is some(item) and has_taken(item, change)
+    }
+  }
+
+  claim every sku, was in old @items {
+    changes.any(change => change.sku == sku) or @items[sku] == was
+  }
+
+  // A new item has no label yet, so it's charged its price at once.
+  claim every sku, item in @items {
+    (old @items).has(sku) or (item.register == item.wanted.price and item.papers.is_empty())
+  }
+
+  // A list is only refused for a repeated SKU, or for a new one that lacks something.
+  claim if fails {
+    any at, change in changes {
+      changes[..at].any(earlier => earlier.sku == change.sku)
+        or (not (old @items).has(change.sku) and (change.name is none or change.place is none))
+    }
+  }
+
   var seen = Set<Text>()
-  for change in changes {
+  for at, change in changes {
+    invariant every sku: Text { seen.has(sku) == changes[..at].any(done => done.sku == sku) }
+    invariant every sku, item in @items {
+      (old @items).has(sku)
+        or (seen.has(sku) and item.register == item.wanted.price and item.papers.is_empty())
+    }
+
+    invariant every done in changes[..at] {
+      @items.get(done.sku) is some(item) and has_taken(item, done)
+    }
+
     if not seen.add(change.sku) { fail ListError.listed_twice(change.sku) }
     if edit @items.get(change.sku) is some(item) {
       name = change.name else item.wanted.name
@@ -136,6 +209,14 @@ pub fn Store.confirm(edit self, label: Label) {
   claim every sku, was in old @items {
     @items.get(sku) is some(now)
       and (now.register <= was.register or (sku == label.sku and label.edition == was.edition))
+  }
+
+  claim every sku, was in old @items {
+    if sku != label.sku {
+      @items[sku] == was
+    } else {
+      (@items[sku].stage is :up(_)) == (label.edition == was.edition)
+    }
   }
 
   // The moment that's recorded comes after every sheet that has been released, and before the rest.
@@ -216,9 +297,9 @@ pub fn Store.recover(edit self, last_begun: Int) {
   // The labels that may not have come out are due again, and nothing else changes its stage.
   claim every sku, was in old @items {
     if old @printing_from is some(from)
-        and was.stage is :out(code, _)
+        and was.stage is :out(code, reprint_of)
         and code.sheet >= max(from, last_begun) {
-      @items[sku].stage is :due(_)
+      @items[sku].stage == :due(if code.sheet == last_begun { code } else { reprint_of })
     } else {
       @items[sku].stage == was.stage
     }
@@ -234,6 +315,13 @@ pub spec fn Store.is_expecting(self, label: Label) -> Bool {
     and item.stage == :out(label.code, label.reprint_of)
     and item.wanted == label.wording
     and item.papers.any(paper => paper.label == label)
+}
+
+spec fn has_taken(item: Item, change: Change) -> Bool {
+  item.wanted.price == change.price
+    and item.register <= change.price
+    and (change.name is none or change.name == item.wanted.name)
+    and (change.place is none or change.place == item.wanted.place)
 }
 
 spec fn follows(before: Label, after: Label) -> Bool {
