@@ -45,8 +45,17 @@ pub fn parse(text: Str) -> List<Change> {
 }
 
 pub fn register_file(store: Store) -> Text {
+  // After the header, each item has one row, with its register price.
+  claim result.bytes
+    == csv_line("sku", "price")
+      + store.items.entry_list().flat_map(entry => csv_line(entry.key, entry.value.register.text()))
+
   var writer = csv.Writer.for_programs(',', line_ending: :lf)
   writer.write_row(["sku", "price"])
   for sku, item in store.items { writer.write_row([sku, item.register.text()]) }
   writer.take_text()
+}
+
+spec fn csv_line(first: Text, second: Text) -> [u8] {
+  csv.format_row([first, second], 2, ',') + "\n"
 }
