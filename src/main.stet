@@ -119,6 +119,10 @@ fn print(dir: Path, program: Setting?) {
       }
   }
 
+  // A page that failed stops the print, so it stays in doubt, and is the only one that is.
+  claim before folder.begin_sheet(_, _, _) { printer.send never failed }
+  claim before Store.finish_printing(_) { printer.send never failed }
+
   labels = folder.print(dir, sheet => {
     printer.send(program, sheets.page(sheet)) catch e {
       name = codes.sheet_code(sheet[0].code.sheet)

@@ -174,7 +174,8 @@ fn Shop.print(edit self, ending: Ending) {
 
   printer = "lp{@clock}"
   works = Script { steps: [:read_to_end] }
-  for _ in 0..@dice.below(3) { Exec.register_once(printer, works) }
+  taken = @dice.below(3)
+  for _ in 0..taken { Exec.register_once(printer, works) }
   Exec.register_once(printer, match ending {
     :finishes => works
     :jams => Script { ..works, code: 3 }
@@ -197,11 +198,12 @@ fn Shop.print(edit self, ending: Ending) {
     @take_pages(first_page, Exec.calls.size)
   }
 
-  if process.exit_code() == 0 {
-    expect @papers.all(paper => paper.whereabouts is not :unsent)
-  } else {
-    expect ending is :jams | :stalls_and_is_killed
+  pages = Exec.calls.size - first_page
+  if ending is :jams | :stalls_and_is_killed and pages > taken {
+    expect pages == taken + 1 and process.exit_code() != 0
     @clear_up_after_a_dead_print(first)
+  } else {
+    expect process.exit_code() == 0 and @papers.all(paper => paper.whereabouts is not :unsent)
   }
 
   @check_safety()

@@ -49,3 +49,11 @@ END
 [ "$(grep -c SHEET pages)" = 2 ]
 [ "$(grep -o 'REPRINT of [0-9]*-[0-9A-Z]*' pages)" = 'REPRINT of 2-01U' ]
 printf 'sku,price\na,4.00\nb,4.00\nc,5.00\n' | diff - store/register.csv
+
+# A printing program that's killed has failed, so its sheet is in doubt too.
+printf '#!/bin/sh\ncat > /dev/null\nkill -KILL $$\n' > printer
+printf 'sku,price\na,3\n' > changes.csv
+"$PROGRAM" store change changes.csv
+if "$PROGRAM" store print --via ./printer 2> error; then exit 1; fi
+grep 'may not have printed: .* was killed' error
+"$PROGRAM" store print | grep 'REPRINT of 6-01'
