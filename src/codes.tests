@@ -13,6 +13,14 @@ test "other text isn't a code" {
     is none
 }
 
+test "a sheet's code is only read with its own letter" {
+  sheet = each(0..=30)
+  for letter in "ABCDEFGHIJKLMNOPQRSTUVWXYZ0123456789".chars {
+    typed = "S{sheet}{letter}"
+    expect (parse(typed) is not none) == (typed == sheet_code(sheet))
+  }
+}
+
 test "one wrong digit, or two swapped neighbors, never name another label" {
   for sheet in 1..=120 {
     for slot in 1..=16 {

@@ -146,7 +146,8 @@ test "the sheet that a printer broke on is reprinted, and the rest are new" with
 }
 
 test "a state from before the last print is refused" with scenarios {
-  with_monday(() => {
+  with_store(() => {
+    _ = shelf("change {each("monday", "tuesday")}")  // These take two sheets, and one.
     backup = read_file_bytes("s/state") else panic("init saved it")
     _ = print_sheets()
     write_file("s/state", backup)
@@ -238,6 +239,28 @@ test "one wrong code refuses the whole report" with scenarios {
     expect_refusal("confirm 1-02L 1-03M", "there's no label 1-03M")
     expect_refusal("confirm 1-00J", "there's no label 1-00J")
     expect_refusal("confirm 1-02L S3B", "there's no sheet S3B")
+  })
+}
+
+test "a sheet that's on record, but was never begun, can't be confirmed" with scenarios {
+  with_monday(() => {
+    // This is what a kill leaves between saving a sheet's labels and noting that it's begun.
+    nothing_begun = read_file_bytes("s/last-sheet") else panic("init saved it")
+    Exec.register("lp", Script { code: 3 })
+    expect run_command("s print --via lp").exit_code == 1
+    write_file("s/last-sheet", nothing_begun)
+
+    expect_refusal("confirm 1-02L", "there's no sheet S1J")
+    expect print_sheets() == "3-01C 3-02D 4-01L"
+  })
+}
+
+test "status lists the sheets to hang by aisle, whenever they were printed" with scenarios {
+  with_monday_printed(() => {
+    _ = shelf("discard 1-02L")
+    _ = print_sheets()
+    expect shelf("status")
+      .contains("  S1J in aisle 1: 1 label\n  S3B in aisle 1: 1 label\n  S2T in aisle 2: 1 label\n")
   })
 }
 
@@ -362,6 +385,17 @@ test "two commands at once act as if one ran after the other" (
 ) with scenarios {
   set_time_limit(120s)
   with_monday_printed(() => check_concurrent(first.arguments, second.arguments))
+}
+
+test "of two stores that are started at once in a folder, only one is" with scenarios {
+  with_lists(() => {
+    write_file("other", catalog.replace("5.00", "7.00"))
+    commands = ["s init catalog", "s init other"]
+    outcomes = simulate(only: [], () => tasks.map_index(2, at => run_command(commands[at])))
+    expect outcomes.map(outcome => outcome.exit_code).sorted() == [0, 1]
+    expect register()
+      == if outcomes[0].exit_code == 0 { "5.00 3.00 2.00" } else { "7.00 3.00 2.00" }
+  })
 }
 
 test "two prints at once share no label, and nobody takes either for dead" with scenarios {
