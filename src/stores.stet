@@ -255,18 +255,11 @@ pub fn late_report_is_safe(take store: Store, late: Label, other: Label) -> Bool
 
   spec now = store.next_sheet
   store.confirm(late)
-  prove every paper in store.items[late.sku].papers {
-    paper.label != late or paper.confirmed_before is none or paper.confirmed_before == now
-  }
-
   prove store.items[late.sku].papers.has(Paper { label: late, confirmed_before: now })
   store.confirm(other)
   prove store.items[late.sku].papers.has(Paper { label: late, confirmed_before: now })
   item = store.items[late.sku]
   prove every paper in item.papers { item.register <= paper.label.wording.price }
-  prove item.papers.has(Paper { label: late, confirmed_before: now })
-  prove item.papers.any(paper => paper.label == late)
-  prove item.register <= late.wording.price
   item.register <= late.wording.price
 }
 
