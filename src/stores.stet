@@ -269,10 +269,22 @@ pub fn Store.discard(edit self, label: Label) {
       and every paper in was.papers { paper.label.code == label.code or now.papers.has(paper) }
   }
 
+  // The label stops counting, and if it was the current one, it's printed again.
+  claim @items[label.sku].papers.all(paper => paper.label.code != label.code)
+  claim if (old @items)[label.sku].stage is :out(code, _) | :up(code) and code == label.code {
+    @items[label.sku].stage == :due(code)
+  }
+
   @items[label.sku].discard(label.code)
 }
 
-pub fn Store.reprint(edit self, label: Label) { @items[label.sku].reprint(label.code) }
+pub fn Store.reprint(edit self, label: Label) {
+  claim if (old @items)[label.sku].stage is :out(code, _) and code == label.code {
+    @items[label.sku].stage == :due(code)
+  }
+
+  @items[label.sku].reprint(label.code)
+}
 
 pub fn Store.set_aside(edit self, label: Label) { @items[label.sku].set_aside(label) }
 
