@@ -422,6 +422,23 @@ test "a printing program gets one sheet at a time, until it fails" with scenario
   })
 }
 
+test "a sheet that a print died on is only confirmed label by label" with scenarios {
+  with_monday(() => {
+    // The oat milk's label comes out, and the jam's doesn't.
+    Exec.register("lp", Script { code: 3 })
+    expect run_command("s print --via lp").exit_code == 1
+    if each(false, true) { _ = print_sheets() }
+
+    expect_refusal(
+      "confirm S1J",
+      "sheet S1J may not have come out whole, so confirm each label by its own code",
+    )
+    expect shelf("confirm 1-01K") == "1-01K  oat  register 1.80\n"
+    expect shelf("discard S1J").starts_with("1-02L  jam  register 3.00;")
+    expect register() == "4.00 3.00 1.80"
+  })
+}
+
 test "a stuck printer holds up only its own sheets, which are redone after a kill" with scenarios {
   with_monday(() => {
     Exec.register("lp", Script { steps: [:read_to_end, :sleep(1h)] })

@@ -35,6 +35,11 @@ test "a sheet" {
     """
 }
 
+test "a page that jams after its first row doesn't show the sheet's code" {
+  text = page([label(1, "Tea", 4), label(2, "Jam", 6), label(3, "Rye", 7)])
+  expect not text.cut_text("Rye").0.contains("S12E")
+}
+
 test "a full sheet fits a page, shows each price whole, and marks only reprints" (
   price: Price,
   name_length: u8,
