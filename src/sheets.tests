@@ -40,6 +40,22 @@ test "a page that jams after its first row doesn't show the sheet's code" {
   expect not text.cut_text("Rye").0.contains("S12E")
 }
 
+test "wherever a page is cut off, a code comes after every price that it confirms" {
+  earlier: Code? = if each(false, true) { Code { sheet: 9, slot: 4 } } else { none }
+  sheet = List.filled_by(
+    each(1..=stores.labels_per_sheet),
+    at => label(at + 1, "Tea", Money.units(700 + at), earlier),
+  )
+
+  text = page(sheet)
+  for label in sheet {
+    for code in ["S12E", "{label.code}"] {
+      (above, below) = text.cut_text(code)
+      expect below is not none and above.contains(label.wording.price.text())
+    }
+  }
+}
+
 test "a full sheet fits a page, shows each price whole, and marks only reprints" (
   price: Price,
   name_length: u8,

@@ -55,6 +55,7 @@ pub type Shop {
   dice: random.Rng,
   products: Map<Text, Product> = Map(),
   papers: List<Paper> = [],
+  doubtful_sheets: Set<Text> = Set(),
   clock: Int = 0,
 }
 
@@ -235,6 +236,7 @@ fn Shop.take_pages(edit self, from: Int, to: Int) {
 // Any part of the last page may have come out, and nothing after it did.
 fn Shop.clear_up_after_a_dead_print(edit self, first: Int) {
   doubtful = (@papers.last_where(paper => paper.sheet != "") else panic("one was sent")).sheet
+  @doubtful_sheets.add(doubtful)
   for at in first..@papers.size {
     edit paper = @papers[at]
     if paper.whereabouts is :unsent {
@@ -309,6 +311,18 @@ fn Shop.report_label(edit self, report: Report, at: Int) {
 
 // Staff deal with the exceptions first, and then give the sheet's code for the rest.
 fn Shop.report_sheet(edit self, report: Report, sheet: Str) {
+  // They can't see the exceptions that never came out, so the program mustn't take their word.
+  if report is :confirm and @doubtful_sheets.has(sheet) {
+    outcome = run_command("s confirm {sheet}")
+    @check_safety()
+    expect outcome.exit_code == 1
+    for at in @left_on(sheet) {
+      if @papers[at].was_hung { @report_label(:confirm, at) }
+    }
+
+    return @check_register()
+  }
+
   for at in @left_on(sheet) {
     if report is :confirm and not @papers[at].was_hung {
       @report_label(if @dice.chance(0.5) { :discard } else { :reprint }, at)
