@@ -11,6 +11,15 @@ pub NoSuchLabel is Shown {
   fn text(self) -> Text { "there's no label {@code}" }
 }
 
+pub data SheetInDoubt { number: Int }
+
+pub SheetInDoubt is Shown {
+  fn text(self) -> Text {
+    name = codes.sheet_code(@number)
+    "sheet {name} may not have come out whole, so confirm each label by its own code"
+  }
+}
+
 // Takes a report about a label or a whole sheet, given all that was printed on that sheet. Returns
 // the labels that it was applied to.
 pub fn report(edit store: Store, action: Action, target: Target, sheet: [Label]) -> List<Label> {
@@ -28,10 +37,19 @@ pub fn report(edit store: Store, action: Action, target: Target, sheet: [Label])
     action is :discard and names(target, sheet, old store, label)
   }
 
+  // Staff who hang all of a half-printed sheet can't tell what's missing from it.
+  claim if target is :sheet(number) and (old store).is_in_doubt(number) {
+    Store.confirm never called
+  }
+
   claim if succeeds {
     every label in sheet {
       if target is :sheet(_) and names(target, sheet, old store, label) { result.has(label) }
     }
+  }
+
+  if action is :confirm and target is :sheet(number) and store.is_in_doubt(number) {
+    fail SheetInDoubt { number }
   }
 
   labels: List<Label> = match target {

@@ -8,6 +8,11 @@ pub fn price_of(text: Str) -> Price {
   Price.of(Money.read(text) else panic("not a number")) else panic("not a price")
 }
 
+pub fn sheet_code_on(page: Str) -> Str {
+  (_, some(foot)) = page.cut_text("all up, confirm ") else panic("a page has a code")
+  foot.cut('.').0
+}
+
 // Cuts up the pages, and returns each label whose five lines all came out.
 pub fn labels_on(pages: Str) -> List<Printed> {
   var found = List<Printed>()

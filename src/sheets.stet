@@ -10,8 +10,8 @@ const label_width = 35
 pub fn page(sheet: [Label]) -> Text {
   require not sheet.is_empty()
 
-  name = codes.sheet_code(sheet[0].code.sheet)
-  var text = "SHEET {name}: aisle {sheet[0].wording.place.aisle}, "
+  number = sheet[0].code.sheet
+  var text = "SHEET {number}: aisle {sheet[0].wording.place.aisle}, "
   text.add("{sheet.size.with_noun("label", "labels")}\n")
   reprints = sheet.count(label => label.reprint_of is not none)
   if reprints > 0 {
@@ -29,6 +29,8 @@ pub fn page(sheet: [Label]) -> Text {
     text.add(border(row.size))
   }
 
+  // The sheet's code is only at the foot, so a page that was cut off doesn't offer it.
+  name = codes.sheet_code(number)
   text.add("Bin each label that you take down. When these are all up, confirm {name}.\n\u{c}")
   text
 }

@@ -15,7 +15,7 @@ test "a sheet" {
   ]
 
   expect page(sheet) == """
-    SHEET S12E: aisle 3, 3 labels
+    SHEET 12: aisle 3, 3 labels
     REPRINT of 1 label. If an earlier copy turns up, bin it and discard its code.
     +-------------------------------------+-------------------------------------+
     | Crème fraîche                       | Stone-ground wholemeal spelt flo... |

@@ -7,7 +7,7 @@ import exec { Script }
 import random
 import server/scenarios { power_loss, read_file, run_command, start_command, wait, write_file }
 import ./labels { Money, Price }
-import ./pages { labels_on, price_of }
+import ./pages { labels_on, price_of, sheet_code_on }
 
 with scenarios
 
@@ -214,7 +214,7 @@ fn Shop.print(edit self, ending: Ending) {
 fn Shop.take_pages(edit self, from: Int, to: Int) {
   for number in from..to {
     page = Exec.stdin_of(number)
-    sheet = page.trim_prefix("SHEET ").cut(':').0
+    sheet = sheet_code_on(page)
     for label in labels_on(page) {
       at = @papers.find_where(paper => paper.whereabouts is :unsent) else panic("it wasn't due")
       due = @papers[at]

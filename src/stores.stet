@@ -20,11 +20,15 @@ pub ListError is Shown {
   }
 }
 
+// A print that died. It had released the sheets `first..end`, and begun those up to `last_begun`.
+pub data DeadPrint { first: Int, end: Int, last_begun: Int }
+
 pub type Store {
   pub readonly items: Map<Text, Item>,
   pub readonly next_sheet: Int,
   // The sheets from this one on were released, but aren't known to have reached the printer.
   pub readonly printing_from: Int? = none,
+  pub readonly dead_prints: List<DeadPrint> = [],
 }
   claim every sku, item in @items { item.sku == sku }
 
@@ -62,6 +66,9 @@ pub type Store {
       @items.get(sku) is some(now) and (now.register <= was.register or now.stage is :up(_))
     }
   }
+
+  // Only a recovery changes what's known of dead prints.
+  claim every method except [recover] { @dead_prints == old @dead_prints }
 
   // Only a list changes what an item should cost.
   claim every method except [apply] {
@@ -310,9 +317,22 @@ pub fn Store.recover(edit self, last_begun: Int) {
     }
   }
 
+  // The sheet that it was sending is in doubt from now on, along with those that already were.
+  claim every sheet: Int {
+    @is_in_doubt(sheet)
+      == ((old self).is_in_doubt(sheet)
+        or (old @printing_from is some(from) and from <= sheet and sheet == last_begun))
+  }
+
   first = @printing_from else return
   for _, edit item in @items { item.recover(first, last_begun) }
+  @dead_prints.push(DeadPrint { first, end: @next_sheet, last_begun })
   @printing_from = none
+}
+
+// Returns whether a print died on this sheet, so that any part of it may have come out.
+pub fn Store.is_in_doubt(self, sheet: Int) -> Bool {
+  @dead_prints.any(dead => dead.first <= sheet and sheet == dead.last_begun)
 }
 
 pub spec fn Store.is_expecting(self, label: Label) -> Bool {

@@ -14,7 +14,7 @@ wait_until() {
 cat > printer <<'END'
 #!/bin/sh
 cat >> tray
-if grep -q 'SHEET S2T' tray; then
+if grep -q 'SHEET 2:' tray; then
   # The lock shows whether this, or anything that it started, is still running.
   flock printer.lock sh -c 'touch jammed; sleep 60'
 fi

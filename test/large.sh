@@ -15,6 +15,6 @@ grep -o 'SKU [0-9]*' pages | cut -c5- | sort -n > printed
 seq 50000 | cmp - printed
 grep -o 'aisle [0-9]*, bay [0-9]*, shelf [0-9]*' pages | sort -c -k2,2n -k4,4n -k6,6n
 
-"$PROGRAM" store confirm $(grep -o 'SHEET S[0-9A-Z]*' pages | cut -c7-) > confirmed
+"$PROGRAM" store confirm $(grep -o 'confirm S[0-9A-Z]*' pages | cut -c9-) > confirmed
 cmp changes.csv store/register.csv
 "$PROGRAM" store status | grep -x 'To hang: 0 sheets'
