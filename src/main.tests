@@ -252,6 +252,7 @@ test "a sheet that's on record, but was never begun, can't be confirmed" with sc
 
     expect_refusal("confirm 1-02L", "there's no sheet S1J")
     expect print_sheets() == "3-01C 3-02D 4-01L"
+    expect_refusal("confirm 1-02L", "there's no sheet S1J")
   })
 }
 
