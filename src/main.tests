@@ -353,6 +353,18 @@ test "whatever fails in a print, its cheap label holds back a later increase" wi
   })
 }
 
+test "whatever fails in a print, just the labels that may have come out can be confirmed"
+    with scenarios {
+  with_monday(() => {
+    _ = simulate(() => run_command("s print"))
+    _ = print_sheets()
+    for (sku, code) in [("jam", "1-02L"), ("tea", "2-01U")] {
+      is_counted = shelf("show {sku}").contains("  {code}  ")
+      expect run_command("s confirm {code}").exit_code == if is_counted { 0 } else { 1 }
+    }
+  })
+}
+
 test "whatever fails, a report is taken whole or not at all" with scenarios {
   set_time_limit(120s)
   with_monday_printed(() => {
