@@ -79,6 +79,8 @@ pub fn print<E>(dir: Path, send: fn([Label]) fails E) -> List<Label> {
 
 // Returns what was printed on a sheet. Call it inside `change`.
 pub fn labels_on(dir: Path, store: Store, sheet: Int) -> List<Label> {
+  claim if store.was_never_sent(sheet) { fails }
+
   name = codes.sheet_code(sheet)
   last = last_begun(dir)
 
@@ -87,7 +89,8 @@ pub fn labels_on(dir: Path, store: Store, sheet: Int) -> List<Label> {
     fail error.other("sheet {name} is still being printed")
   }
 
-  if sheet > last or not io.exists(sheet_file(dir, sheet)) {
+  // A sheet's file is saved before the sheet is begun, so it doesn't show that any was sent.
+  if sheet > last or store.was_never_sent(sheet) or not io.exists(sheet_file(dir, sheet)) {
     fail error.other("there's no sheet {name}")
   }
 

@@ -324,6 +324,15 @@ pub fn Store.recover(edit self, last_begun: Int) {
         or (old @printing_from is some(from) and from <= sheet and sheet == last_begun))
   }
 
+  // The sheets after that one are known for good not to have been sent, and no others are.
+  claim every sheet: Int {
+    @was_never_sent(sheet)
+      == ((old self).was_never_sent(sheet)
+        or (old @printing_from is some(from)
+          and from <= sheet < @next_sheet
+          and sheet > last_begun))
+  }
+
   first = @printing_from else return
   for _, edit item in @items { item.recover(first, last_begun) }
   @dead_prints.push(DeadPrint { first, end: @next_sheet, last_begun })
@@ -333,6 +342,11 @@ pub fn Store.recover(edit self, last_begun: Int) {
 // Returns whether a print died on this sheet, so that any part of it may have come out.
 pub fn Store.is_in_doubt(self, sheet: Int) -> Bool {
   @dead_prints.any(dead => dead.first <= sheet and sheet == dead.last_begun)
+}
+
+// Returns whether a print released this sheet, and died before it began to send it.
+pub fn Store.was_never_sent(self, sheet: Int) -> Bool {
+  @dead_prints.any(dead => dead.first <= sheet < dead.end and sheet > dead.last_begun)
 }
 
 pub spec fn Store.is_expecting(self, label: Label) -> Bool {
