@@ -92,6 +92,13 @@ test "a store has to be started, and only once" with scenarios {
   })
 }
 
+test "starting a store doesn't overwrite a catalog that's named register.csv" with scenarios {
+  with_lists(() => {
+    write_file("s/register.csv", catalog)
+    expect_refusal("init s/register.csv", `"s/register.csv" would be overwritten, so move it first`)
+  })
+}
+
 test "a damaged state is refused, and the register is left alone" (at: u16, cuts: Bool)
     with scenarios {
   with_store(() => {
