@@ -99,6 +99,16 @@ test "starting a store doesn't overwrite a catalog that's named register.csv" wi
   })
 }
 
+test "starting a store harms no file that somebody else put in its folder" with scenarios {
+  with_lists(() => {
+    name = each("notes", "state", "register.csv", "last-sheet", "sheets")
+    contents = each("", "sku,price\nrye,1.00\n", catalog)
+    write_file("s/{name}", contents)
+    expect run_command("s init catalog").exit_code == if name == "notes" { 0 } else { 1 }
+    expect read_file("s/{name}") == contents
+  })
+}
+
 test "a damaged state is refused, and the register is left alone" (at: u16, cuts: Bool)
     with scenarios {
   with_store(() => {
