@@ -27,6 +27,7 @@
 - A new item is taken to have no label yet, so its first price goes to the register at once. Items
   are never removed.
 - A move leaves a label in the old place, which counts until it's discarded.
+- `init` refuses a folder that has a register.csv of somebody else's.
 - The labels that hung at `init` are sheet 0, and `show` gives their codes.
 - Either copy of a reprinted label can be confirmed. The other counts until it's discarded.
 - A label that's reported lost by its own code can only be confirmed or discarded by its own code.

@@ -34,6 +34,11 @@ pub fn create(dir: Path, store: Store) {
     fail error.other("{dir} has a store in it already")
   }
 
+  // The state is saved first, so a register file with no state isn't from an interrupted init.
+  if io.exists(register_file(dir)) and not io.exists(state_file(dir)) {
+    fail error.other("{register_file(dir)} would be overwritten, so move it first")
+  }
+
   io.make_folders("{dir}/sheets")
   begin_sheet(dir, 0, store.items.values().flat_map(item => item.papers.map(paper => paper.label)))
   commit(dir, store)
