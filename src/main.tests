@@ -250,6 +250,15 @@ test "discarding the rest of a sheet doesn't forget a label that was reported lo
   })
 }
 
+test "a label that's lost after it was confirmed is printed again" with scenarios {
+  with_monday_printed(() => {
+    _ = shelf("confirm S1J")
+    expect shelf("reprint 1-02L") == "1-02L  jam  register 3.50; print its label for 3.50 again\n"
+    expect print_sheets() == "3-01C *1-02L"
+    expect shelf("confirm 3-01C") == "3-01C  jam  register 3.50\n"
+  })
+}
+
 test "one wrong code refuses the whole report" with scenarios {
   with_monday_printed(() => {
     expect_refusal("confirm 1-02L 1-01L", `"1-01L" is mistyped`)
