@@ -369,7 +369,9 @@ fn Shop.note(edit self, report: Report, at: Int) {
         product.progress = :to_print
       }
     }
-    :reprint => if product.progress == :to_hang(at) { product.progress = :to_print }
+    :reprint => if product.progress == :to_hang(at) or product.progress == :up(at) {
+      product.progress = :to_print
+    }
   }
 }
 

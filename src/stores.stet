@@ -286,7 +286,8 @@ pub fn Store.discard(edit self, label: Label) {
 }
 
 pub fn Store.reprint(edit self, label: Label) {
-  claim if (old @items)[label.sku].stage is :out(code, _) and code == label.code {
+  // A current label is printed again, whether it was lost before it was hung or after.
+  claim if (old @items)[label.sku].stage is :out(code, _) | :up(code) and code == label.code {
     @items[label.sku].stage == :due(code)
   }
 
