@@ -32,8 +32,8 @@
 - Either copy of a reprinted label can be confirmed. The other counts until it's discarded.
 - A label that's reported lost by its own code can only be confirmed or discarded by its own code.
   A sheet that's reported lost as a whole can still be confirmed or discarded as a whole.
-- `reprint` prints nothing for a label that's confirmed or outdated. To have a confirmed one printed
-  again, discard it.
+- `reprint` prints nothing for a label that's outdated, or whose place another copy has taken. A
+  confirmed label is printed again only by its own code.
 - A label that's confirmed only after a newer one was printed may have been hung last, so it counts
   until it's discarded, or a still newer one is confirmed. If the newer one was confirmed first, that
   is printed again.

@@ -12,7 +12,9 @@ pub type Stage =
   | out(code: Code, reprint_of: Code?)  // It's on a sheet, for staff to hang.
   | up(Code)                            // Staff have confirmed it.
 
-pub fn Stage.is_out(self, code: Code) -> Bool { self is :out(current, _) and current == code }
+fn Stage.is_about(self, code: Code) -> Bool {
+  self is :out(current, _) | :up(current) and current == code
+}
 
 // A label that might be hanging, now or later.
 pub data Paper {
@@ -206,20 +208,19 @@ pub fn Item.confirm(edit self, label: Label, next_sheet: Int) {
 // Staff have destroyed this label, or know that it never came out of the printer.
 pub fn Item.discard(edit self, code: Code) {
   claim @papers == (old @papers).filter(paper => paper.label.code != code)
-  claim @stage
-    == if (old @stage).is_out(code) or old @stage == :up(code) { :due(code) } else { old @stage }
+  claim @stage == if (old @stage).is_about(code) { :due(code) } else { old @stage }
 
   @papers.retain(paper => paper.label.code != code)
-  if @stage.is_out(code) or @stage == :up(code) { @stage = :due(code) }
+  if @stage.is_about(code) { @stage = :due(code) }
   if may_raise(@stage, @papers, @wanted.price) { @register = @wanted.price }
 }
 
 // This label can't be counted on to be hung, but it might be.
 pub fn Item.reprint(edit self, code: Code) {
   claim @papers == old @papers and @register == old @register
-  claim @stage == if (old @stage).is_out(code) { :due(code) } else { old @stage }
+  claim @stage == if (old @stage).is_about(code) { :due(code) } else { old @stage }
 
-  if @stage.is_out(code) { @stage = :due(code) }
+  if @stage.is_about(code) { @stage = :due(code) }
 }
 
 // From now on, only this label's own code can confirm or discard it.
