@@ -35,6 +35,16 @@ test "a sheet" {
     """
 }
 
+fn label_at(place: Place, sheet: Int) -> Label {
+  tea = label(1, "Tea", 4)
+  Label { ..tea, code: Code { sheet, slot: 1 }, wording: Wording { ..tea.wording, place } }
+}
+
+test "a long code doesn't push the shelf's number off a label" {
+  tea = label_at(Place { aisle: 12, bay: 101, shelf: 10 }, 1000)
+  expect face(tea)[3] == "at 12/101/10               {tea.code}"
+}
+
 test "a page that jams after its first row doesn't show the sheet's code" {
   text = page([label(1, "Tea", 4), label(2, "Jam", 6), label(3, "Rye", 7)])
   expect not text.cut_text("Rye").0.contains("S12E")
