@@ -45,6 +45,19 @@ test "a long code doesn't push the shelf's number off a label" {
   expect face(tea)[3] == "at 12/101/10               {tea.code}"
 }
 
+test "a label shows all three numbers of its place, and its code" (
+  aisle: u16,
+  bay: u16,
+  shelf: u16,
+  sheet: u32,
+) {
+  tea = label_at(Place { aisle, bay, shelf }, sheet)
+  line = face(tea)[3]
+  expect line.size == label_width and line.ends_with(" {tea.code}")
+  expect line.split_in(ascii_set(" ,/")).filter_map(word => word.to_int())
+    == [Int(aisle), Int(bay), Int(shelf)]
+}
+
 test "a page that jams after its first row doesn't show the sheet's code" {
   text = page([label(1, "Tea", 4), label(2, "Jam", 6), label(3, "Rye", 7)])
   expect not text.cut_text("Rye").0.contains("S12E")
