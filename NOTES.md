@@ -45,4 +45,5 @@
 - A list is refused whole for one bad row or a repeated SKU, and a report for one bad code.
 - Lists are UTF-8 with commas, and other columns are ignored. A price is 0 or more, in whole cents.
   SKUs are compared exactly, so 007 isn't 7.
-- A name or SKU that's too long for its label is shortened. A price never is.
+- A name or SKU that's too long for its label is shortened. A price never is. A place that's too
+  long is written as `at 12/101/10`, for its aisle, bay and shelf.

@@ -41,9 +41,17 @@ fn face(label: Label) -> List<Text> {
     spread(label.wording.name, ""),
     spread("", label.wording.price.text()),
     spread("SKU {label.sku}", ""),
-    spread("{label.wording.place}", " {label.code}"),
+    place_line(label),
     spread(if label.reprint_of is some(earlier) { "REPRINT of {earlier}" } else { "" }, ""),
   ]
+}
+
+// Codes grow as a store prints more sheets. The place gives up its words before any of its numbers.
+fn place_line(label: Label) -> Text {
+  place = label.wording.place
+  code = " {label.code}"
+  if "{place}{code}".size <= label_width { return spread("{place}", code) }
+  spread("at {place.aisle}/{place.bay}/{place.shelf}", code)
 }
 
 // Only the left part is ever shortened.
