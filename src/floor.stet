@@ -48,6 +48,18 @@ pub fn report(edit store: Store, action: Action, target: Target, sheet: [Label])
     }
   }
 
+  // It's carried out on every label that it names, and only refused for these two reasons.
+  claim if succeeds {
+    every label in sheet {
+      if names(target, sheet, old store, label) { was_carried_out(action, label) }
+    }
+  }
+
+  claim fails == match target {
+    :label(code) => not (1 <= code.slot <= sheet.size)
+    :sheet(number) => action is :confirm and (old store).is_in_doubt(number)
+  }
+
   if action is :confirm and target is :sheet(number) and store.is_in_doubt(number) {
     fail SheetInDoubt { number }
   }
@@ -58,7 +70,9 @@ pub fn report(edit store: Store, action: Action, target: Target, sheet: [Label])
     :sheet(_) => sheet.filter(label => store.items[label.sku].is_left_on_sheet(label))
   }
 
-  for label in labels {
+  for at, label in labels {
+    invariant every done in labels[..at] { was_carried_out(action, done) }
+
     match action {
       :confirm => store.confirm(label)
       :discard => store.discard(label)
@@ -70,6 +84,14 @@ pub fn report(edit store: Store, action: Action, target: Target, sheet: [Label])
   }
 
   labels
+}
+
+spec fn was_carried_out(action: Action, label: Label) -> Bool {
+  match action {
+    :confirm => Store.confirm(_, label) called
+    :discard => Store.discard(_, label) called
+    :reprint => Store.reprint(_, label) called
+  }
 }
 
 // A sheet's code leaves out the labels that staff have already said something about.

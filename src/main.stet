@@ -58,6 +58,10 @@ fn run(options: Options) {
   claim before io.write_stdout(_) { last folder.commit returned _ }
   claim if succeeds { last folder.commit returned _ }
 
+  // Only staff can say that a label is up, or in the bin.
+  claim before Store.confirm(_, _) { options.command is :confirm(_) }
+  claim before Store.discard(_, _) { options.command is :discard(_) }
+
   // A dead print is recovered from the last sheet that's noted on the disk.
   claim before Store.recover(_, begun) {
     last folder.last_begun(options.dir.path()) returned found and begun == found

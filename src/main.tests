@@ -282,6 +282,24 @@ test "a sheet that's on record, but was never begun, can't be confirmed" with sc
   })
 }
 
+test "a print that hasn't begun a sheet holds up no report on the print before" with scenarios {
+  with_monday_printed(() => {
+    _ = shelf("change tuesday")
+    none_begun = read_file_bytes("s/last-sheet") else panic("the print saved it")
+    Exec.register("lp", Script { steps: [:read_to_end, :sleep(1h)] })
+    process = start_command("s print --via lp")
+    wait(1m)
+
+    // This is how the folder looks between releasing a sheet and noting that it's begun.
+    write_file("s/last-sheet", none_begun)
+    expect shelf("discard S2T").starts_with("2-01U  tea  outdated;")
+    expect_refusal("discard S3B", "sheet S3B is still being printed")
+
+    process.signal(:kill)
+    _ = process.wait_for_exit(1m)
+  })
+}
+
 test "status lists the sheets to hang by aisle, whenever they were printed" with scenarios {
   with_monday_printed(() => {
     _ = shelf("discard 1-02L")
