@@ -264,6 +264,8 @@ pub fn late_report_is_safe(take store: Store, late: Label, other: Label) -> Bool
   store.confirm(late)
   prove store.items[late.sku].papers.has(Paper { label: late, confirmed_before: now })
   store.confirm(other)
+
+  // `other` was released before `now`, so it doesn't replace `late`.
   prove store.items[late.sku].papers.has(Paper { label: late, confirmed_before: now })
   item = store.items[late.sku]
   prove every paper in item.papers { item.register <= paper.label.wording.price }
