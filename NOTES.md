@@ -8,6 +8,15 @@
   are a CSV file of `sku,price`, and pages of plain text.
 - **What is walking order?** Here it's by the number of the aisle, then the bay, then the shelf.
 - **Can an item hang in two places, such as its shelf and a display?** Here it has one place.
+- **Should staff be able to take back a mistaken confirmation?** Here `discard` and `reprint` print
+  the label again, but leave the price raised over the old label. It comes down by confirming the old
+  label's code, or by a list with the old price. An undo would have to remember the replaced labels.
+- **Should a label that's lost after it was confirmed hold back increases?** Here it stops counting
+  once a later label is confirmed in its place. If it's then found and hung again, the register is
+  too high until that's reported. Otherwise each fallen label would count until it's discarded.
+- **Should a sheet's code confirm labels at all?** Here it does, unless a print died on that sheet.
+  The program can't see a jam behind a print queue, and `status` gives that sheet's code, so staff can
+  still confirm labels that never came out. Confirming each label is safer, and much more typing.
 
 ## Rules that must always hold
 1. The register never charges more than any label that might be on the shelf, whenever the program
@@ -41,9 +50,10 @@
 - An increase is never made in part: the register stays where it is until it can go all the way.
 - While a print runs, a sheet that the printer hasn't taken can't be confirmed, discarded or
   reprinted, and a second print waits. Other commands go ahead.
+- A printing program that can't be started leaves its sheet in doubt, like any other failure.
 - A sheet's number is never used again, so there can be gaps after a crash.
 - A list is refused whole for one bad row or a repeated SKU, and a report for one bad code.
-- Lists are UTF-8 with commas, and other columns are ignored. A price is 0 or more, in whole cents.
-  SKUs are compared exactly, so 007 isn't 7.
+- Lists are UTF-8 with commas, and other columns are ignored, though no two may share a name. A price
+  is 0 or more, in whole cents. SKUs are compared exactly, so 007 isn't 7.
 - A name or SKU that's too long for its label is shortened. A price never is. A place that's too
   long is written as `at 12/101/10`, for its aisle, bay and shelf.
