@@ -259,6 +259,26 @@ test "a label that's lost after it was confirmed is printed again" with scenario
   })
 }
 
+test "a confirmed label that falls off holds back an increase until it's discarded" with scenarios {
+  with_monday(() => {
+    expect shelf("reprint 0-02C")
+      == "0-02C  jam  outdated; register 3.00; print its label for 3.50\n"
+    _ = print_sheets()
+    expect shelf("confirm S1J") == """
+      1-01K  oat  register 1.80
+      1-02L  jam  register 3.00; 3.50 is held until you discard 0-02C
+
+      """
+    expect shelf("status").ends_with(
+      "1 label\n  0-02C  jam  Plum jam  3.00  aisle 1, bay 4, shelf 2  holds back 3.50\n"
+    )
+
+    _ = shelf("{each("confirm", "discard")} S0A")
+    expect register() == "4.00 3.00 1.80"
+    expect shelf("discard 0-02C") == "0-02C  jam  outdated; register 3.50\n"
+  })
+}
+
 test "one wrong code refuses the whole report" with scenarios {
   with_monday_printed(() => {
     expect_refusal("confirm 1-02L 1-01L", `"1-01L" is mistyped`)
