@@ -106,6 +106,7 @@ type Step =
   | report_hung(Pick)
   | bin(Pick)
   | ask_for_reprint(Pick)
+  | fall_off(Pick)
 
 // The real paper. Staff hang any label that they hold, in any order, and bin the one that it
 // replaces. What they report is true, but it may be late, repeated, out of order or never made.
@@ -145,6 +146,14 @@ fn Floor.act(edit self, edit item: Item, step: Step) {
       item.discard(label.code)
     }
     :ask_for_reprint(which) => if pick(@released, which) is some(label) { item.reprint(label.code) }
+    // It's reported lost, and whoever finds it may hang it again.
+    :fall_off(which) => if pick(@on_shelf, which) is some(label) {
+      @on_shelf.retain(other => other != label)
+      @ever_hung.retain(other => other != label)
+      @in_hand.push(label)
+      item.reprint(label.code)
+      item.set_aside(label)
+    }
   }
 }
 
@@ -159,13 +168,17 @@ fn Floor.check(edit self, edit item: Item, step: Step) {
 }
 
 test "whatever staff do, nobody pays more than the real shelf says" (
-  rounds: List<(Pick, List<Step>)>,
+  rounds: List<(Pick, List<Step>, Bool)>,
 ) {
   var item = Item("tea", wording(2)), floor = Floor {}
-  for (dollars, steps) in rounds {
+  for (dollars, steps, finishes) in rounds {
     floor.check(edit item, :change(dollars, false))
     floor.check(edit item, :print(true))
     for step in steps { floor.check(edit item, step) }
+    if finishes {
+      floor.check(edit item, :hang(0))
+      floor.check(edit item, :report_hung(0))
+    }
   }
 
   // However it went, clearing out the old paper and hanging a new label settles the price.

@@ -263,7 +263,7 @@ fn Shop.do_a_chore(edit self) {
   at = @dice.choice(sent.last_items(if @dice.chance(0.7) { 5 } else { sent.size }))
     else panic("sheet 0 has labels")
   sheet = @papers[at].sheet
-  match @dice.below(12) {
+  match @dice.below(13) {
     0 => @hang(at)
     1 => for other in @positions(paper => paper.sheet == sheet) { @hang(other) }
     2..=5 => {
@@ -280,6 +280,11 @@ fn Shop.do_a_chore(edit self) {
       @report_sheet(:confirm, sheet)
     }
     10 => @report_sheet(:discard, sheet)
+    11 => if @dice.choice(@positions(paper => paper.whereabouts is :on_shelf)) is some(fallen) {
+      // Whoever finds it may hang it again.
+      @papers[fallen] = Paper { ..@papers[fallen], whereabouts: :in_hand, was_hung: false }
+      @report_label(:reprint, fallen)
+    }
     else => @report_sheet(:reprint, sheet)
   }
 
@@ -305,7 +310,7 @@ fn Shop.hang(edit self, at: Int) {
 fn Shop.report_label(edit self, report: Report, at: Int) {
   _ = @run("{report.name} {@papers[at].code}")
   @note(report, at)
-  if report is :reprint and @papers[at].known is :unconfirmed { @papers[at].known = :lost }
+  if report is :reprint and @papers[at].known is not :gone { @papers[at].known = :lost }
   @check_register()
 }
 

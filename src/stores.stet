@@ -296,7 +296,29 @@ pub fn Store.reprint(edit self, label: Label) {
   @items[label.sku].reprint(label.code)
 }
 
-pub fn Store.set_aside(edit self, label: Label) { @items[label.sku].set_aside(label) }
+pub fn Store.set_aside(edit self, label: Label) {
+  // A label that counted is now lost and unconfirmed, so no other replaces it. Any other is
+  // ignored.
+  claim if (old @items)[label.sku].papers.any(paper => paper.label == label) {
+    @items[label.sku].papers.has(Paper { label, confirmed_before: none, is_set_aside: true })
+  } else {
+    @items[label.sku] == (old @items)[label.sku]
+  }
+
+  @items[label.sku].set_aside(label)
+}
+
+// The harm: anybody may find a lost label and hang it, so confirming another can't take the
+// register above it.
+pub fn lost_label_is_safe(take store: Store, lost: Label, other: Label) -> Bool {
+  require other != lost and store.items[lost.sku].papers.any(paper => paper.label == lost)
+  claim result
+
+  store.reprint(lost)
+  store.set_aside(lost)
+  store.confirm(other)
+  store.items[lost.sku].register <= lost.wording.price
+}
 
 // The printer has taken every sheet that was released.
 pub fn Store.finish_printing(edit self) { @printing_from = none }
