@@ -11,9 +11,6 @@
 - **Should staff be able to take back a mistaken confirmation?** Here `discard` and `reprint` print
   the label again, but leave the price raised over the old label. It comes down by confirming the old
   label's code, or by a list with the old price. An undo would have to remember the replaced labels.
-- **Should a label that's lost after it was confirmed hold back increases?** Here it stops counting
-  once a later label is confirmed in its place. If it's then found and hung again, the register is
-  too high until that's reported. Otherwise each fallen label would count until it's discarded.
 - **Should a sheet's code confirm labels at all?** Here it does, unless a print died on that sheet.
   The program can't see a jam behind a print queue, and `status` gives that sheet's code, so staff can
   still confirm labels that never came out. Confirming each label is safer, and much more typing.
@@ -28,6 +25,8 @@
 5. A label that may have been printed before is marked as a reprint.
 6. Nothing that a command reported as done is lost, and a list of changes is taken whole or not at
    all.
+7. The register never charges more than a label that counted when it was reported lost, until staff
+   discard that label or confirm it afresh.
 
 ## Other rules
 - A pending label gets its sheet at the next `print`. Until then `status` counts it as to print.
@@ -39,6 +38,8 @@
 - `init` refuses a folder that has a register.csv of somebody else's.
 - The labels that hung at `init` are sheet 0, and `show` gives their codes.
 - Either copy of a reprinted label can be confirmed. The other counts until it's discarded.
+- A confirmed label that's reported lost becomes unconfirmed, even if it's outdated or from sheet 0.
+  No other label replaces it, and `status` lists it. `reprint` ignores a label that no longer counts.
 - A label that's reported lost by its own code can only be confirmed or discarded by its own code.
   A sheet that's reported lost as a whole can still be confirmed or discarded as a whole.
 - `reprint` prints nothing for a label that's outdated, or whose place another copy has taken. A

@@ -223,13 +223,18 @@ pub fn Item.reprint(edit self, code: Code) {
   if @stage.is_about(code) { @stage = :due(code) }
 }
 
-// From now on, only this label's own code can confirm or discard it.
+// This label is lost, so no other can take its place, even if it was confirmed. From now on, only
+// its own code can confirm or discard it. Call `reprint` first.
 pub fn Item.set_aside(edit self, label: Label) {
+  require not @stage.is_about(label.code)
   claim not @is_left_on_sheet(label)
   claim @stage == old @stage and @register == old @register
 
   for edit paper in @papers {
-    if paper.label == label and paper.confirmed_before is none { paper.is_set_aside = true }
+    if paper.label == label {
+      paper.confirmed_before = none
+      paper.is_set_aside = true
+    }
   }
 }
 

@@ -256,6 +256,23 @@ test "a label that's lost after it was confirmed is printed again" with scenario
     expect shelf("reprint 1-02L") == "1-02L  jam  register 3.50; print its label for 3.50 again\n"
     expect print_sheets() == "3-01C *1-02L"
     expect shelf("confirm 3-01C") == "3-01C  jam  register 3.50\n"
+    expect shelf("status")
+      .ends_with("1 label\n  1-02L  jam  Plum jam  3.50  aisle 1, bay 4, shelf 2\n")
+  })
+}
+
+test "a lost label that's hung and confirmed afresh can be replaced again" with scenarios {
+  with_store(() => {
+    _ = shelf("reprint 0-02C")
+    expect shelf("confirm 0-02C") == "0-02C  jam  register 3.00\n"
+    _ = shelf("change monday")
+    _ = print_sheets()
+    expect shelf("confirm 1-02L") == "1-02L  jam  register 3.50\n"
+
+    // It no longer counts, so it can't be lost.
+    state = read_file_bytes("s/state")
+    expect shelf("reprint 0-02C") == "0-02C  jam  outdated; register 3.50\n"
+    expect read_file_bytes("s/state") == state
   })
 }
 

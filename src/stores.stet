@@ -45,11 +45,15 @@ pub type Store {
   // Only a report from staff, or a recovery, makes the store forget a label.
   claim every method except [confirm, discard, recover] {
     every sku, was in old @items {
-      @items.get(sku) is some(now) and every paper in was.papers {
-        now.papers.any(
-          kept => kept.label == paper.label and kept.confirmed_before == paper.confirmed_before
-        )
-      }
+      @items.get(sku) is some(now)
+        and every paper in was.papers { now.papers.any(kept => kept.label == paper.label) }
+    }
+  }
+
+  // Only those, or a report that it's lost, change what's known of a label.
+  claim every method except [confirm, discard, recover, set_aside] {
+    every sku, was in old @items {
+      @items.get(sku) is some(now) and every paper in was.papers { now.papers.has(paper) }
     }
   }
 
