@@ -1,19 +1,13 @@
 # Notes
 
 ## Open questions
-- **Is confirming the new label enough for an increase, when a cheaper label is still on a trolley?**
-  Here it isn't, since somebody could hang that one later. The increase also waits until the cheaper
-  label is discarded. If it's simply lost, a person has to decide when to say so.
-- **What do the registers read, and what does the printer take?** The spec doesn't say. Here they
-  are a CSV file of `sku,price`, and pages of plain text.
-- **What is walking order?** Here it's by the number of the aisle, then the bay, then the shelf.
-- **Can an item hang in two places, such as its shelf and a display?** Here it has one place.
-- **Should staff be able to take back a mistaken confirmation?** Here `discard` and `reprint` print
-  the label again, but leave the price raised over the old label. It comes down by confirming the old
-  label's code, or by a list with the old price. An undo would have to remember the replaced labels.
-- **Should a sheet's code confirm labels at all?** Here it does, unless a print died on that sheet.
-  The program can't see a jam behind a print queue, and `status` gives that sheet's code, so staff can
-  still confirm labels that never came out. Confirming each label is safer, and much more typing.
+- **What should `unconfirm` do with two sheets, if a label on one replaced a label on the other?**
+  Here it takes the codes in order, as if they were separate commands. Newer first is refused, since
+  that goes back two steps. Older first leaves the replaced label out and then brings it back, so a
+  repeat of that command is refused.
+- **How far back should `unconfirm` go for a label that stopped counting, and was then confirmed
+  again?** Here it brings back what the label replaced before it stopped counting only if no other
+  label of the item was confirmed from then on. Anything more would need the store's history.
 
 ## Rules that must always hold
 1. The register never charges more than any label that might be on the shelf, whenever the program
@@ -27,8 +21,13 @@
    all.
 7. The register never charges more than a label that counted when it was reported lost, until staff
    discard that label or confirm it afresh.
+8. Once `unconfirm` has reported success, the register file charges no more than the labels that the
+   mistake had replaced and that weren't discarded, even after a kill or a power cut.
+9. `unconfirm` never raises a price, never stops a label counting, and changes no other item.
 
 ## Other rules
+- A cheaper label that's unaccounted for holds an increase, even once the new label is confirmed.
+- Walking order is by the number of the aisle, then the bay, then the shelf. An item has one place.
 - A pending label gets its sheet at the next `print`. Until then `status` counts it as to print.
 - Every change takes a new label, even a new name, a move, or a return to the price on the shelf. So
   undoing a mistaken cut is an increase like any other. A row that changes nothing takes none.
@@ -48,9 +47,20 @@
   until it's discarded, or a still newer one is confirmed. If the newer one was confirmed first, that
   is printed again.
 - Confirming a label that was thought to be gone brings the register back down to it.
+- `unconfirm` leaves a label unconfirmed and counting. The labels that its confirmations replaced
+  count again as they did before, except any discarded since, even if it was confirmed twice, is
+  outdated or was reported lost. The register falls to the lowest label that counts.
+- If the label stood as its item's current one, it's to hang again on its own sheet, even if it had
+  been lost before it was confirmed. A label that's due stays due, and a lost one stays lost.
+- If a replaced label has been confirmed again since, `unconfirm` keeps what staff last said of it.
+- To `unconfirm`, a sheet's code means all of its labels that still count, even if it's in doubt. A
+  label that was never confirmed, or is already taken back, succeeds and changes nothing.
+- `unconfirm` refuses sheet 0 and its labels, and the own code of a label that no longer counts. It
+  refuses a label that an earlier `unconfirm` brought back or an older build confirmed, by its own
+  code or its sheet's, for as long as that label counts, even if it's confirmed again.
 - An increase is never made in part: the register stays where it is until it can go all the way.
-- While a print runs, a sheet that the printer hasn't taken can't be confirmed, discarded or
-  reprinted, and a second print waits. Other commands go ahead.
+- While a print runs, a sheet that the printer hasn't taken can't be confirmed, unconfirmed,
+  discarded or reprinted, and a second print waits. Other commands go ahead.
 - A printing program that can't be started leaves its sheet in doubt, like any other failure.
 - A sheet's number is never used again, so there can be gaps after a crash.
 - A list is refused whole for one bad row or a repeated SKU, and a report for one bad code.
