@@ -23,7 +23,33 @@ pub data Paper {
   confirmed_before: Int?,
   // Staff singled it out as lost, so what they go on to say of its sheet isn't about it.
   is_set_aside: Bool = false,
+  no_undo: NoUndo? = none,
 }
+
+// Why it isn't known what a label's confirmations replaced, so that they can't be taken back.
+pub type NoUndo = brought_back | older_build
+
+pub Paper is Bytes {
+  version = 2
+
+  // Sheet 0 replaced nothing, and has to read as `init` makes it, so that `init` can be repeated.
+  fn upgrade(take old: PaperV1) -> Paper {
+    is_unrecorded = old.confirmed_before is not none and old.label.code.sheet != 0
+    Paper {
+      label: old.label,
+      confirmed_before: old.confirmed_before,
+      is_set_aside: old.is_set_aside,
+      no_undo: if is_unrecorded { :older_build } else { none },
+    }
+  }
+}
+
+data PaperV1 { label: Label, confirmed_before: Int?, is_set_aside: Bool = false }
+
+pub PaperV1 is Bytes
+
+// A label that stopped counting when its successor was confirmed, which may have been a mistake.
+pub data Replaced { label: Label, confirmed_before: Int, successor: Code }
 
 // Staff may report labels in another order than they hung them. So a label is only known to have
 // taken another's place if that one was already confirmed when this one's sheet was released.
@@ -53,6 +79,7 @@ pub type Item {
   pub readonly register: Price,
   pub readonly stage: Stage,
   pub readonly papers: List<Paper>,
+  pub readonly replaced: List<Replaced> = [],
 }
   // The register never charges more than a label that might be hanging, or than the latest list.
   claim every paper in @papers { @register <= paper.label.wording.price }
@@ -92,6 +119,17 @@ pub type Item {
     )
   }
 
+  // All of that still holds if a replaced label is brought back.
+  claim every gone in @replaced {
+    gone.label.sku == @sku
+      and gone.label.edition <= @edition
+      and (gone.label.edition < @edition or gone.label.wording == @wanted)
+      and gone.label.code.sheet < gone.confirmed_before
+  }
+  claim if @stage is :due(none) | :out(_, none) {
+    @replaced.all(gone => gone.label.edition != @edition)
+  }
+
 pub Item is Bytes
 
 // An item that has no label on any shelf yet.
@@ -111,11 +149,15 @@ pub fn Item.owns(self, label: Label) -> Bool {
 
 // Returns whether this label is still about, and nobody has said that it's up or set it aside.
 pub fn Item.is_left_on_sheet(self, label: Label) -> Bool {
-  @papers.has(Paper { label, confirmed_before: none, is_set_aside: false })
+  @papers.any(
+    paper => paper.label == label and paper.confirmed_before is none and not paper.is_set_aside
+  )
 }
 
 pub fn Item.is_set_aside(self, label: Label) -> Bool {
-  @papers.has(Paper { label, confirmed_before: none, is_set_aside: true })
+  @papers.any(
+    paper => paper.label == label and paper.confirmed_before is none and paper.is_set_aside
+  )
 }
 
 // Returns the labels that staff have to look for, since hanging the latest won't account for them.
@@ -125,9 +167,13 @@ pub fn Item.strays(self, next_sheet: Int) -> List<Label> {
     :out(code, _) | :up(code) => code
   }
 
+  // Once the latest is up it accounts for no more, even if `unconfirm` brings one back.
   sheet = latest?.sheet else next_sheet
   @papers
-    .filter(paper => paper.label.code != latest and not paper.gives_way_to(sheet, @wanted.place))
+    .filter(
+      paper => paper.label.code != latest
+        and (@stage is :up(_) or not paper.gives_way_to(sheet, @wanted.place))
+    )
     .map(paper => paper.label)
 }
 
@@ -175,7 +221,8 @@ pub fn Item.confirm(edit self, label: Label, next_sheet: Int) {
   // The label stands confirmed. Nothing else is added, and no moment but the present is recorded.
   claim @papers.any(paper => paper.label == label and paper.confirmed_before is not none)
   claim every paper in @papers {
-    (old @papers).has(paper) or paper == Paper { label, confirmed_before: next_sheet }
+    (old @papers).has(paper)
+      or paper == Paper { label, confirmed_before: next_sheet, no_undo: paper.no_undo }
   }
 
   // It takes the place of just those that were confirmed there before it was released. The others
@@ -189,12 +236,30 @@ pub fn Item.confirm(edit self, label: Label, next_sheet: Int) {
   }
 
   if label.wording.price < @register { @register = label.wording.price }
-  @papers.retain(paper => not paper.gives_way_to(label.code.sheet, label.wording.place))
-  confirmed = Paper { label, confirmed_before: next_sheet }
-  match @papers.find_where(paper => paper.label == label) {
-    some(at) => if @papers[at].confirmed_before is none { @papers[at] = confirmed }
-    none => @papers.push(confirmed)
+  for paper in @papers {
+    if paper.gives_way_to(label.code.sheet, label.wording.place)
+        and paper.confirmed_before is some(confirmed_before) {
+      @replaced.push(Replaced { label: paper.label, confirmed_before, successor: label.code })
+    }
   }
+
+  // If a replaced label has turned up again, this is the moment that it comes back with.
+  if not @papers.any(paper => paper.label == label and paper.confirmed_before is not none) {
+    for edit gone in @replaced {
+      if gone.label == label { gone.confirmed_before = next_sheet }
+    }
+  }
+
+  @papers.retain(paper => not paper.gives_way_to(label.code.sheet, label.wording.place))
+  match @papers.find_where(paper => paper.label == label) {
+    some(at) => if @papers[at].confirmed_before is none {
+      @papers[at] = Paper { ..@papers[at], confirmed_before: next_sheet, is_set_aside: false }
+    }
+    none => @papers.push(Paper { label, confirmed_before: next_sheet })
+  }
+
+  // Only a label that counts can be taken back, so no history builds up.
+  @replaced.retain(gone => @papers.any(paper => paper.label.code == gone.successor))
 
   if label.edition == @edition {
     @stage = :up(label.code)
@@ -205,12 +270,36 @@ pub fn Item.confirm(edit self, label: Label, next_sheet: Int) {
   if may_raise(@stage, @papers, @wanted.price) { @register = @wanted.price }
 }
 
+// This label wasn't up after all, so the ones that it was thought to replace might still be.
+pub fn Item.unconfirm(edit self, code: Code) {
+  for gone in @replaced {
+    if gone.successor == code and not @papers.any(paper => paper.label == gone.label) {
+      @papers.push(Paper {
+        label: gone.label,
+        confirmed_before: gone.confirmed_before,
+        no_undo: :brought_back,
+      })
+
+      if gone.label.wording.price < @register { @register = gone.label.wording.price }
+    }
+  }
+
+  @replaced.retain(gone => gone.successor != code)
+  for edit paper in @papers {
+    if paper.label.code == code { paper.confirmed_before = none }
+  }
+
+  // It has been printed, so any further copy is a reprint of it.
+  if @stage == :up(code) { @stage = :out(code, code) }
+}
+
 // Staff have destroyed this label, or know that it never came out of the printer.
 pub fn Item.discard(edit self, code: Code) {
   claim @papers == (old @papers).filter(paper => paper.label.code != code)
   claim @stage == if (old @stage).is_about(code) { :due(code) } else { old @stage }
 
   @papers.retain(paper => paper.label.code != code)
+  @replaced.retain(gone => gone.label.code != code)
   if @stage.is_about(code) { @stage = :due(code) }
   if may_raise(@stage, @papers, @wanted.price) { @register = @wanted.price }
 }

@@ -97,6 +97,96 @@ test "a label in a new place doesn't replace the one in the old place" {
   expect item.register == 6
 }
 
+// Lists a price, prints its label on this sheet, and confirms it.
+fn Item.reprice(edit self, price: Price, sheet: Int) -> Label {
+  @change(wording(price))
+  label = @print(sheet)
+  @confirm(label, next_sheet: sheet + 1)
+  label
+}
+
+fn Item.lose(edit self, label: Label) {
+  @reprint(label.code)
+  @set_aside(label)
+}
+
+test "a confirmation that's taken back leaves its label to hang, at the old price" {
+  var item = tea()
+  label = item.reprice(6, sheet: 1)
+  if each(false, true) {
+    if each(false, true) { item.lose(label) }
+    if each(false, true) { item.discard(label.code) }
+    item.confirm(label, next_sheet: 2)
+  }
+
+  item.unconfirm(label.code)
+  expect item.register == 5 and item.stage is :out(code, _) and code == label.code
+  expect item.is_left_on_sheet(label) and item.strays(next_sheet: 2).is_empty()
+
+  item.confirm(label, next_sheet: 2)
+  expect item.register == 6 and item.papers.size == 1
+}
+
+test "taking back a label that's lost or outdated leaves it so, and the next one due" {
+  var item = tea()
+  label = item.reprice(6, sheet: 1)
+  is_lost = each(false, true)
+  if is_lost { item.lose(label) } else { item.change(wording(7)) }
+  stage = item.stage
+  item.unconfirm(label.code)
+  expect item.register == 5 and item.stage == stage and item.is_set_aside(label) == is_lost
+}
+
+test "a replaced label that was discarded since doesn't come back" {
+  var item = tea()
+  label = item.reprice(6, sheet: 1)
+  item.discard(Code { sheet: 0, slot: 1 })
+  item.unconfirm(label.code)
+  expect item.register == 6 and item.papers == [Paper { label, confirmed_before: none }]
+}
+
+test "a replaced label that turned up, and was then lost, stays lost" {
+  var item = tea()
+  first = item.papers[0].label
+  second = item.reprice(6, sheet: 1)
+  item.confirm(first, next_sheet: 2)
+  item.lose(first)
+  item.unconfirm(second.code)
+  expect item.is_set_aside(first) and item.papers.size == 2
+}
+
+test "a label that was replaced twice comes back as it was last confirmed" {
+  var item = tea()
+  first = item.papers[0].label
+  second = item.reprice(6, sheet: 1)
+  item.lose(second)
+  item.confirm(first, next_sheet: 2)
+  third = item.reprice(6, sheet: 2)
+  for label in each([second, third], [third, second]) { item.unconfirm(label.code) }
+  item.confirm(second, next_sheet: 3)
+  expect item.register == 5 and item.papers.size == 3
+}
+
+test "a label that comes back under a copy that's still confirmed has to be looked for" {
+  var item = tea()
+  first = item.papers[0].label
+  second = item.reprice(6, sheet: 1)
+  item.lose(second)
+  third = item.reprice(6, sheet: 2)
+  item.unconfirm(second.code)
+  expect item.register == 5 and item.stage == :up(third.code)
+  expect item.strays(next_sheet: 3) == [second, first]
+}
+
+test "an item remembers one step, however often its price changes" {
+  var item = tea()
+  for sheet in 1..=20 {
+    _ = item.reprice(if sheet % 2 == 0 { 6 } else { 7 }, sheet)
+  }
+
+  expect item.replaced.map(gone => gone.label.code.sheet) == [19]
+}
+
 type Pick = Int where 0 <= it <= 3
 
 type Step =
@@ -151,8 +241,7 @@ fn Floor.act(edit self, edit item: Item, step: Step) {
       @on_shelf.retain(other => other != label)
       @ever_hung.retain(other => other != label)
       @in_hand.push(label)
-      item.reprint(label.code)
-      item.set_aside(label)
+      item.lose(label)
     }
   }
 }

@@ -1,6 +1,8 @@
 // These tests run the real main on a simulated machine.
+import codec
 import exec { Script }
 import tasks
+import ./old_states
 import ./pages { Printed, labels_on, price_of }
 import ./shop { Shop }
 import server/scenarios {
@@ -382,6 +384,27 @@ test "status lists the work that's left, and the labels that might be hanging" w
       Might be hanging, to find and discard: 0 labels
 
       """
+  })
+}
+
+fn write_state(base64: Str) {
+  write_file("s/state", codec.from_base64(base64) else panic("it's base64"))
+}
+
+test "starting a store can be finished, even if an older build began it" with scenarios {
+  with_lists(() => {
+    write_state(old_states.just_started)
+    expect shelf("init catalog") == "The register has 3 items.\n"
+  })
+}
+
+test "an older build's store opens as it was left" with scenarios {
+  with_monday_printed(() => {
+    _ = shelf("confirm 1-02L")
+    reads = ["status", "show tea", "show jam", "show oat"]
+    expected = reads.map(shelf)
+    write_state(old_states.jam_confirmed)
+    expect reads.map(shelf) == expected and register() == "4.00 3.50 1.80"
   })
 }
 

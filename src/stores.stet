@@ -40,6 +40,9 @@ pub type Store {
         and (paper.confirmed_before else @next_sheet) <= @next_sheet
     }
   }
+  claim every _, item in @items {
+    every gone in item.replaced { gone.confirmed_before <= @next_sheet }
+  }
   claim every method { @next_sheet >= old @next_sheet }
 
   // Only a report from staff, or a recovery, makes the store forget a label.
@@ -237,7 +240,8 @@ pub fn Store.confirm(edit self, label: Label) {
   )
   claim every sku, was in old @items {
     every paper in @items[sku].papers {
-      was.papers.has(paper) or paper == Paper { label, confirmed_before: @next_sheet }
+      was.papers.has(paper)
+        or paper == Paper { label, confirmed_before: @next_sheet, no_undo: paper.no_undo }
     }
   }
 
@@ -266,11 +270,15 @@ pub fn late_report_is_safe(take store: Store, late: Label, other: Label) -> Bool
 
   spec now = store.next_sheet
   store.confirm(late)
-  prove store.items[late.sku].papers.has(Paper { label: late, confirmed_before: now })
+  prove store.items[late.sku].papers.any(
+    paper => paper.label == late and paper.confirmed_before == now
+  )
   store.confirm(other)
 
   // `other` was released before `now`, so it doesn't replace `late`.
-  prove store.items[late.sku].papers.has(Paper { label: late, confirmed_before: now })
+  prove store.items[late.sku].papers.any(
+    paper => paper.label == late and paper.confirmed_before == now
+  )
   item = store.items[late.sku]
   prove every paper in item.papers { item.register <= paper.label.wording.price }
   item.register <= late.wording.price
@@ -304,7 +312,9 @@ pub fn Store.set_aside(edit self, label: Label) {
   // A label that counted is now lost and unconfirmed, so no other replaces it. Any other is
   // ignored.
   claim if (old @items)[label.sku].papers.any(paper => paper.label == label) {
-    @items[label.sku].papers.has(Paper { label, confirmed_before: none, is_set_aside: true })
+    @items[label.sku].papers.any(
+      paper => paper.label == label and paper.confirmed_before is none and paper.is_set_aside
+    )
   } else {
     @items[label.sku] == (old @items)[label.sku]
   }

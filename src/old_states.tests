@@ -1,0 +1,24 @@
+// State files, in base64, from the last build that didn't record what a confirmation replaced. They
+// were made from the lists in main.tests.
+
+// After `init catalog`.
+pub const just_started = """
+  hPYJWXZLfcWqZkN0ZWGGGQV3EqhcDXIxe66PAMFjSIJkHOQ3AAEZ9AGD3zBuTir6SUdyZWVuIHRlYRn0AYNYA0kFou
+  sBAgFDdGVhoQPhLsGNauEBAIUZBTF7xZV7zbP3AEN0ZWGCZBzkNwAB4IPfMG5OKvpJR3JlZW4gdGVhGfQBg1gDSQWi
+  6wECAUNqYW2GGQV3EqhcDXIxe66PAMFjSIJkHOQ3AAIZLAGD3zBuTir6SFBsdW0gamFtGSwBg1gDSQWi6wQBAkNqYW
+  2hA+EuwY1q4QEAhRkFMXvFlXvNs/cAQ2phbYJkHOQ3AALgg98wbk4q+khQbHVtIGphbRksAYNYA0kFousEAQJDb2F0
+  hhkFdxKoXA1yMXuujwDBY0iCZBzkNwADGMiD3zBuTir6SE9hdCBtaWxrGMiDWANJBaLrAQEDQ29hdKED4S7BjWrhAQ
+  CFGQUxe8WVe82z9wBDb2F0gmQc5DcAA+CD3zBuTir6SE9hdCBtaWxrGMiDWANJBaLrAQEDYOABhOp8/A==
+  """
+
+// After `change monday`, `print` and `confirm 1-02L` too.
+pub const jam_confirmed = """
+  hPYJWXZLfcWqZkN0ZWGGGQV3EqhcDXIxe66PAcJFnYJkHOQ3AgHgGZABg98wbk4q+klHcmVlbiB0ZWEZkAGDWANJBa
+  LrAQIBQ3RlYaID4S7BjWrhAQCFGQUxe8WVe82z9wBDdGVhgmQc5DcAAeCD3zBuTir6SUdyZWVuIHRlYRn0AYNYA0kF
+  ousBAgHgAIUZBTF7xZV7zbP3AUN0ZWGCZBzkNwIB4IPfMG5OKvpJR3JlZW4gdGVhGZABg1gDSQWi6wECAUNqYW2GGQ
+  V3EqhcDXIxe66PAcFjSIJkHOQ3AQIZXgGD3zBuTir6SFBsdW0gamFtGV4Bg1gDSQWi6wQBAkNqYW2hA+EuwY1q4QMA
+  hRkFMXvFlXvNs/cBQ2phbYJkHOQ3AQLgg98wbk4q+khQbHVtIGphbRleAYNYA0kFousEAQJDb2F0hhkFdxKoXA1yMX
+  uujwHCRZ2CZBzkNwEB4Bi0g98wbk4q+khPYXQgbWlsaxi0g1gDSQWi6wEBA0NvYXSiA+EuwY1q4QEAhRkFMXvFlXvN
+  s/cAQ29hdIJkHOQ3AAPgg98wbk4q+khPYXQgbWlsaxjIg1gDSQWi6wEBA+AAhRkFMXvFlXvNs/cBQ29hdIJkHOQ3AQ
+  Hgg98wbk4q+khPYXQgbWlsaxi0g1gDSQWi6wEBA2DgA74PSGU=
+  """
