@@ -18,6 +18,15 @@ pub fn sheet_code(sheet: Int) -> Text { "S{sheet}{check_letter(sheet, 0)}" }
 
 pub type Target = sheet(Int) | label(Code)
 
+pub Target is Shown {
+  fn text(self) -> Text {
+    match self {
+      :sheet(number) => sheet_code(number)
+      :label(code) => "{code}"
+    }
+  }
+}
+
 pub fn Target.sheet_number(self) -> Int {
   match self {
     :sheet(number) => number

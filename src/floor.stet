@@ -1,9 +1,10 @@
 // What staff report from the shop floor.
 import ./codes { Code, Target }
+import ./items { NoUndo }
 import ./labels { Label }
 import ./stores { Store }
 
-pub type Action = confirm | discard | reprint
+pub type Action = confirm | unconfirm | discard | reprint
 
 pub data NoSuchLabel { code: Code }
 
@@ -17,6 +18,23 @@ pub SheetInDoubt is Shown {
   fn text(self) -> Text {
     name = codes.sheet_code(@number)
     "sheet {name} may not have come out whole, so confirm each label by its own code"
+  }
+}
+
+pub data CantUnconfirm { target: Target, obstacle: Obstacle }
+
+pub type Obstacle = from_init | no_longer_counts | unrecorded(Code, NoUndo)
+
+pub CantUnconfirm is Shown {
+  fn text(self) -> Text {
+    why = match @obstacle {
+      :from_init => "sheet 0 is what hung at init"
+      :no_longer_counts => "it no longer counts"
+      :unrecorded(code, :brought_back) => "an earlier unconfirm made {code} count again"
+      :unrecorded(code, :older_build) => "an older build confirmed {code}"
+    }
+
+    "can't unconfirm {@target}: {why}. To bring the register down, list the shelf's price"
   }
 }
 
@@ -66,15 +84,18 @@ pub fn report(edit store: Store, action: Action, target: Target, sheet: [Label])
 
   labels: List<Label> = match target {
     :label(code) => [sheet.get(code.slot - 1) else fail NoSuchLabel { code }]
+    :sheet(_) if action is :unconfirm => sheet.filter(label => store.items[label.sku].counts(label))
     // So `discard` clears what's left on a sheet, and repeating a `confirm` changes nothing.
     :sheet(_) => sheet.filter(label => store.items[label.sku].is_left_on_sheet(label))
   }
 
+  if action is :unconfirm { check_unconfirm(store, target, labels) }
   for at, label in labels {
     invariant every done in labels[..at] { was_carried_out(action, done) }
 
     match action {
       :confirm => store.confirm(label)
+      :unconfirm => store.unconfirm(label)
       :discard => store.discard(label)
       :reprint => {
         store.reprint(label)
@@ -86,9 +107,24 @@ pub fn report(edit store: Store, action: Action, target: Target, sheet: [Label])
   labels
 }
 
+// Fails unless the store knows what each label's confirmations replaced.
+fn check_unconfirm(store: Store, target: Target, labels: [Label]) {
+  if target.sheet_number() == 0 { fail CantUnconfirm { target, obstacle: :from_init } }
+  for label in labels {
+    item = store.items[label.sku]
+    if not item.counts(label) { fail CantUnconfirm { target, obstacle: :no_longer_counts } }
+    for paper in item.papers {
+      if paper.label == label and paper.no_undo is some(why) {
+        fail CantUnconfirm { target, obstacle: :unrecorded(label.code, why) }
+      }
+    }
+  }
+}
+
 spec fn was_carried_out(action: Action, label: Label) -> Bool {
   match action {
     :confirm => Store.confirm(_, label) called
+    :unconfirm => Store.unconfirm(_, label) called
     :discard => Store.discard(_, label) called
     :reprint => Store.reprint(_, label) called
   }

@@ -147,6 +147,8 @@ pub fn Item.owns(self, label: Label) -> Bool {
     and (label.edition < @edition or label.wording == @wanted)
 }
 
+pub fn Item.counts(self, label: Label) -> Bool { @papers.any(paper => paper.label == label) }
+
 // Returns whether this label is still about, and nobody has said that it's up or set it aside.
 pub fn Item.is_left_on_sheet(self, label: Label) -> Bool {
   @papers.any(

@@ -29,6 +29,7 @@ type Command =
   | change(list: cli.File)   // take a CSV list of price changes, and charge the cuts at once
   | print(PrintOptions)      // print the sheets that are due, in walking order
   | confirm(code: Codes)     // these labels, or all that were left on these sheets, are up
+  | unconfirm(code: Codes)   // these labels or sheets weren't up after all: take the prices back
   | discard(code: Codes)     // these labels, or all that are left on these sheets, are in the bin
   | reprint(code: Codes)     // these labels or sheets are lost: have the next print repeat them
   | status                   // list what's left to print, to hang and to look for
@@ -73,6 +74,7 @@ fn run(options: Options) {
     :change(list) => change_prices(dir, list.path())
     :print(printing) => return print(dir, printing.via?.setting())
     :confirm(typed) => take_report(dir, :confirm, typed)
+    :unconfirm(typed) => take_report(dir, :unconfirm, typed)
     :discard(typed) => take_report(dir, :discard, typed)
     :reprint(typed) => take_report(dir, :reprint, typed)
     :status => folder.change(dir, (edit store) => reports.status(store))
@@ -151,7 +153,13 @@ fn take_report(dir: Path, action: floor.Action, typed: [Text]) -> Text {
       sheet = printed.get_or_insert_by(number, () => folder.labels_on(dir, store, number))
       labels = floor.report(edit store, action, target, sheet)
       if target is :sheet(_) {
-        notes.add(reports.left_out(store, number, sheet, labels.size))
+        notes.add(
+          if action is :unconfirm {
+            reports.no_longer_counted(number, sheet.size - labels.size)
+          } else {
+            reports.left_out(store, number, sheet, labels.size)
+          }
+        )
       }
 
       applied.append(labels)

@@ -300,10 +300,12 @@ test "a confirmed label that falls off holds back an increase until it's discard
 
 test "one wrong code refuses the whole report" with scenarios {
   with_monday_printed(() => {
-    expect_refusal("confirm 1-02L 1-01L", `"1-01L" is mistyped`)
-    expect_refusal("confirm 1-02L 1-03M", "there's no label 1-03M")
-    expect_refusal("confirm 1-00J", "there's no label 1-00J")
-    expect_refusal("confirm 1-02L S3B", "there's no sheet S3B")
+    report = each("confirm", "unconfirm")
+    if report == "unconfirm" { _ = shelf("confirm 1-02L") }
+    expect_refusal("{report} 1-02L 1-01L", `"1-01L" is mistyped`)
+    expect_refusal("{report} 1-02L 1-03M", "there's no label 1-03M")
+    expect_refusal("{report} 1-00J", "there's no label 1-00J")
+    expect_refusal("{report} 1-02L S3B", "there's no sheet S3B")
   })
 }
 
@@ -387,6 +389,115 @@ test "status lists the work that's left, and the labels that might be hanging" w
   })
 }
 
+test "the ticket's day: jam's label is lost, and tea's is confirmed by mistake" with scenarios {
+  with_lists(() => {
+    write_file(
+      "two",
+      "sku,price,name,aisle,bay,shelf\ntea,5.00,Green tea,1,1,1\njam,3.00,Plum jam,1,4,2\n",
+    )
+    write_file("today", "sku,price\ntea,6.00\njam,3.50\n")
+    expect shelf("init two") == "The register has 2 items.\n"
+    expect shelf("change today")
+      == "In the register: 0 prices\nHeld back: 2 increases\nTo print: 2 labels\n"
+    expect shelf("reprint 0-02C")
+      == "0-02C  jam  outdated; register 3.00; print its label for 3.50\n"
+    expect print_sheets() == "1-01K 1-02L"
+    expect shelf("confirm S1J") == """
+      1-01K  tea  register 6.00
+      1-02L  jam  register 3.00; 3.50 is held until you discard 0-02C
+
+      """
+    expect_no_undo("1-02L 0-02C", "0-02C: sheet 0 is what hung at init")
+    expect shelf("unconfirm 1-01K") == "1-01K  tea  register 5.00; hang 1-01K for 6.00\n"
+    expect shelf("status") == """
+      Held back: 2 increases
+      To print: 0 labels
+      To hang: 1 sheet
+        S1J in aisle 1: 1 label
+      Might be hanging, to find and discard: 1 label
+        0-02C  jam  Plum jam  3.00  aisle 1, bay 4, shelf 2  holds back 3.50
+
+      """
+  })
+}
+
+fn expect_no_undo(typed: Str, why: Str) {
+  expect_refusal(
+    "unconfirm {typed}",
+    "can't unconfirm {why}. To bring the register down, list the shelf's price",
+  )
+}
+
+test "a sheet that's taken back is to hang again, and taking it back twice changes nothing"
+    with scenarios {
+  with_monday_printed(() => {
+    reads = ["status", "show tea"]
+    before = reads.map(shelf)
+    if each(false, true) {
+      _ = shelf("confirm S1J")
+      _ = shelf("unconfirm S1J")
+    }
+
+    state = read_file_bytes("s/state")
+    expect shelf("unconfirm S1J") == """
+      1-01K  oat  register 1.80; hang 1-01K for 1.80
+      1-02L  jam  register 3.00; hang 1-02L for 3.50
+
+      """
+    expect read_file_bytes("s/state") == state and reads.map(shelf) == before
+    expect print_sheets() == ""
+    _ = shelf("confirm S1J")
+    expect register() == "4.00 3.50 1.80"
+  })
+}
+
+test "taking back a sheet includes a lost label, and leaves out a discarded one" with scenarios {
+  with_monday_printed(() => {
+    for command in ["confirm S1J", "discard 1-01K", "reprint 1-02L"] { _ = shelf(command) }
+    expect_no_undo("1-02L 1-01K", "1-01K: it no longer counts")
+    expect shelf("unconfirm S1J") == """
+      1-02L  jam  register 3.00; print its label for 3.50 again
+      S1J: left out 1 label already replaced or discarded.
+
+      """
+  })
+}
+
+test "unconfirm goes back one step only" with scenarios {
+  with_monday_printed(() => {
+    for command in ["confirm S2T", "change tuesday"] { _ = shelf(command) }
+    _ = print_sheets()
+    _ = shelf("confirm S3B")
+    expect_no_undo("S0A", "S0A: sheet 0 is what hung at init")
+    expect_no_undo("2-01U", "2-01U: it no longer counts")
+    expect_no_undo("S3B S2T", "S2T: an earlier unconfirm made 2-01U count again")
+    expect shelf("unconfirm S2T") == "S2T: left out 1 label already replaced or discarded.\n"
+    expect shelf("unconfirm S3B") == "3-01C  tea  register 4.00; hang 3-01C for 6.00\n"
+
+    for command in ["status", "confirm 2-01U", "reprint 2-01U", "confirm 2-01U"] {
+      _ = shelf(command)
+      expect_no_undo("2-01U", "2-01U: an earlier unconfirm made 2-01U count again")
+    }
+  })
+}
+
+test "whatever fails, a confirmation that's reported as taken back stays so" with scenarios {
+  with_monday_printed(() => {
+    _ = shelf("confirm S1J")
+    if simulate(() => run_command("s unconfirm S1J")).stdout == "" { _ = shelf("unconfirm S1J") }
+    power_loss()
+    expect register() == "4.00 3.00 1.80"
+  })
+}
+
+test "whatever fails, confirmations are taken back all together or not at all" with scenarios {
+  set_time_limit(120s)
+  with_monday_printed(() => {
+    _ = shelf("confirm S1J S2T")
+    check_all_or_nothing("s unconfirm S1J S2T", reads: ["s status", "s show jam"])
+  })
+}
+
 fn write_state(base64: Str) {
   write_file("s/state", codec.from_base64(base64) else panic("it's base64"))
 }
@@ -405,6 +516,27 @@ test "an older build's store opens as it was left" with scenarios {
     expected = reads.map(shelf)
     write_state(old_states.jam_confirmed)
     expect reads.map(shelf) == expected and register() == "4.00 3.50 1.80"
+  })
+}
+
+test "only a list brings down a price that an older build confirmed" with scenarios {
+  with_monday_printed(() => {
+    write_state(old_states.jam_confirmed)
+    for command in ["status", "confirm 1-02L", "reprint 1-02L", "confirm 1-02L"] {
+      _ = shelf(command)
+      for typed in ["1-02L", "S1J"] {
+        expect_no_undo(typed, "{typed}: an older build confirmed 1-02L")
+      }
+    }
+
+    write_file("list", "sku,price\njam,3.00\n")
+    _ = shelf("change list")
+    expect register() == "4.00 3.00 1.80"
+
+    // That build only printed this one.
+    if each(false, true) { _ = shelf("confirm 2-01U") }
+    expect shelf("unconfirm 2-01U") == "2-01U  tea  register 4.00; hang 2-01U for 4.00\n"
+    expect shelf("show tea").contains("  0-01B  5.00  aisle 2, bay 1, shelf 1  confirmed\n")
   })
 }
 
@@ -492,6 +624,7 @@ test "whatever fails, starting a store can be finished" with scenarios {
 table Concurrent | arguments: Str {
   change         | "s change tuesday"
   confirm        | "s confirm S1J S2T"
+  unconfirm      | "s unconfirm S1J S2T"
   discard        | "s discard S2T"
   status         | "s status"
 }
@@ -551,6 +684,8 @@ test "a sheet that a print died on is only confirmed label by label" with scenar
       "sheet S1J may not have come out whole, so confirm each label by its own code",
     )
     expect shelf("confirm 1-01K") == "1-01K  oat  register 1.80\n"
+    expect shelf("unconfirm S1J").starts_with("1-01K  oat  register 1.80; hang 1-01K for 1.80\n")
+    _ = shelf("confirm 1-01K")
     expect shelf("discard S1J").starts_with("1-02L  jam  register 3.00;")
     expect register() == "4.00 3.00 1.80"
   })
@@ -564,6 +699,7 @@ test "a stuck printer holds up only its own sheets, which are redone after a kil
     expect shelf("status").contains("A print is running.")
     expect_refusal("discard S1J", "sheet S1J is still being printed")
     expect_refusal("confirm 2-01U", "sheet S2T is still being printed")
+    expect_refusal("unconfirm S1J", "sheet S1J is still being printed")
     _ = shelf("change tuesday")
 
     process.signal(:kill)

@@ -96,6 +96,12 @@ pub fn left_out(store: Store, number: Int, sheet: [Label], applied: Int) -> Text
   text
 }
 
+// The same for `unconfirm`, which leaves out just the labels that no longer count.
+pub fn no_longer_counted(number: Int, count: Int) -> Text {
+  if count == 0 { return "" }
+  "{codes.sheet_code(number)}: left out {count_labels(count)} already replaced or discarded.\n"
+}
+
 fn standing(item: Item) -> Text {
   price = item.wanted.price
   cheaper = item.papers.filter(paper => paper.label.wording.price < price)

@@ -53,8 +53,8 @@ pub type Store {
     }
   }
 
-  // Only those, or a report that it's lost, change what's known of a label.
-  claim every method except [confirm, discard, recover, set_aside] {
+  // Only those, or a report that it's lost or wasn't up, change what's known of a label.
+  claim every method except [confirm, discard, recover, set_aside, unconfirm] {
     every sku, was in old @items {
       @items.get(sku) is some(now) and every paper in was.papers { now.papers.has(paper) }
     }
@@ -283,6 +283,8 @@ pub fn late_report_is_safe(take store: Store, late: Label, other: Label) -> Bool
   prove every paper in item.papers { item.register <= paper.label.wording.price }
   item.register <= late.wording.price
 }
+
+pub fn Store.unconfirm(edit self, label: Label) { @items[label.sku].unconfirm(label.code) }
 
 pub fn Store.discard(edit self, label: Label) {
   claim every sku, was in old @items {
