@@ -1,8 +1,9 @@
 // A whole shop, with real paper, that drives the program through its command line.
 //
 // Staff hang any label that they hold, in any order, and bin the one that it replaces. What they
-// report is true, but it may be late, repeated, out of order or never made. The model follows
-// NOTES.md and shares no code with the program. It tells time by a clock, and not by sheet numbers.
+// report is true, but it may be late, repeated, out of order or never made. The exception is a
+// mistaken confirmation, which they take back. The model follows NOTES.md and shares no code with
+// the program. It tells time by a clock, and not by sheet numbers.
 import exec { Script }
 import random
 import server/scenarios { power_loss, read_file, run_command, start_command, wait, write_file }
@@ -28,6 +29,9 @@ type Paper {
   whereabouts: Whereabouts = :unsent,
   was_hung: Bool = false,
   known: Known = :unconfirmed,
+  last_confirmed_at: Int = 0,
+  replaced: List<Int> = [],  // The positions of the labels that its confirmations replaced.
+  was_brought_back: Bool = false,
 }
 
 // A number is a position in the shop's `papers`.
@@ -57,6 +61,7 @@ pub type Shop {
   papers: List<Paper> = [],
   doubtful_sheets: Set<Text> = Set(),
   clock: Int = 0,
+  misled_about: List<Text> = [],  // The SKUs with a mistaken confirmation that still stands.
 }
 
 pub fn Shop.open(seed: u64) -> Shop {
@@ -83,7 +88,7 @@ pub fn Shop.open(seed: u64) -> Shop {
 pub fn Shop.work_a_day(edit self) {
   @take_a_list()
   @print(Ending.all[@dice.below(Ending.all.size)])
-  for _ in 0..@dice.below(9) { @do_a_chore() }
+  for _ in 0..@dice.below(12) { @do_a_chore() }
   if @dice.chance(0.2) { power_loss() }
   @check_safety()
   @check_reports()
@@ -255,7 +260,7 @@ fn Shop.clear_up_after_a_dead_print(edit self, first: Int) {
   @settle_prices()
 }
 
-type Report = confirm | discard | reprint
+type Report = confirm | unconfirm | discard | reprint
 
 fn Shop.do_a_chore(edit self) {
   // Most chores are about recent labels.
@@ -263,7 +268,7 @@ fn Shop.do_a_chore(edit self) {
   at = @dice.choice(sent.last_items(if @dice.chance(0.7) { 5 } else { sent.size }))
     else panic("sheet 0 has labels")
   sheet = @papers[at].sheet
-  match @dice.below(13) {
+  match @dice.below(17) {
     0 => @hang(at)
     1 => for other in @positions(paper => paper.sheet == sheet) { @hang(other) }
     2..=5 => {
@@ -285,6 +290,9 @@ fn Shop.do_a_chore(edit self) {
       @papers[fallen] = Paper { ..@papers[fallen], whereabouts: :in_hand, was_hung: false }
       @report_label(:reprint, fallen)
     }
+    12 => @take_back_label(at)
+    13 => @take_back_sheet(sheet)
+    14 | 15 => @confirm_by_mistake(sheet)
     else => @report_sheet(:reprint, sheet)
   }
 
@@ -341,6 +349,58 @@ fn Shop.report_sheet(edit self, report: Report, sheet: Str) {
   @check_register()
 }
 
+// They confirm a sheet whether it's up or not, and more may happen before they notice.
+fn Shop.confirm_by_mistake(edit self, sheet: Str) {
+  if @doubtful_sheets.has(sheet) or not @can_take_back(sheet, @counted_on(sheet)) { return }
+  mistaken = @left_on(sheet)
+  @misled_about = mistaken.map(at => @papers[at].sku)
+  _ = @run("confirm {sheet}")
+  for at in mistaken { @note(:confirm, at) }
+  @check_register()
+
+  if @dice.chance(0.3) { @take_a_list() }
+  for at in mistaken {
+    for report in [Report.reprint, Report.confirm] {
+      if @dice.chance(0.3) { @report_label(report, at) }
+    }
+
+    for other in copy @papers[at].replaced {
+      if @dice.chance(0.2) { @report_label(:discard, other) }
+    }
+  }
+
+  @misled_about = []
+  @take_back_sheet(sheet)
+}
+
+fn Shop.take_back_label(edit self, at: Int) {
+  @take_back(@papers[at].code, @papers[at].sheet, [at])
+}
+
+fn Shop.take_back_sheet(edit self, sheet: Str) { @take_back(sheet, sheet, @counted_on(sheet)) }
+
+fn Shop.take_back(edit self, code: Str, sheet: Str, named: [Int]) {
+  if @can_take_back(sheet, named) {
+    lines = @run("unconfirm {code}").lines().map(line => "{line.cut(' ').0}")
+    expect lines.filter(word => word != "{sheet}:") == named.map(at => @papers[at].code)
+    for at in named { @note(:unconfirm, at) }
+  } else {
+    outcome = run_command("s unconfirm {code}")
+    expect outcome.exit_code == 1 and outcome.stderr.contains(code)
+  }
+
+  @check_register()
+}
+
+fn Shop.can_take_back(self, sheet: Str, named: [Int]) -> Bool {
+  sheet != "S0A"
+    and named.all(at => @papers[at].known is not :gone and not @papers[at].was_brought_back)
+}
+
+fn Shop.counted_on(self, sheet: Str) -> List<Int> {
+  @positions(paper => paper.sheet == sheet and paper.known is not :gone)
+}
+
 fn Shop.left_on(self, sheet: Str) -> List<Int> {
   @positions(paper => paper.sheet == sheet and paper.known is :unconfirmed)
 }
@@ -351,25 +411,50 @@ fn Shop.note(edit self, report: Report, at: Int) {
   edit product = @products[label.sku]
   match report {
     :confirm => {
-      expect label.was_hung
-      for edit paper in @papers {
+      expect label.was_hung or @misled_about.has(label.sku)
+      for other, paper in copy @papers {
         if paper.sku == label.sku
             and paper.place == label.place
             and paper.known is :confirmed_at(time)
             and time < label.released_at {
-          paper.known = :gone
+          @papers[other].known = :gone
+          @papers[at].replaced.push(other)
         }
       }
 
-      if label.known is not :confirmed_at(_) { @papers[at].known = :confirmed_at(@clock) }
+      if label.known is :gone { @papers[at].was_brought_back = false }
+      if label.known is not :confirmed_at(_) {
+        @papers[at].known = :confirmed_at(@clock)
+        @papers[at].last_confirmed_at = @clock
+      }
+
+      // The program only goes back one step.
+      for edit paper in @papers {
+        if paper.sku == label.sku and paper.known is :gone { paper.replaced = [] }
+      }
+
       if label.change == product.change {
         product.progress = :up(at)
       } else if product.progress is :up(_) {
         product.progress = :to_print
       }
     }
+    :unconfirm => {
+      if label.known is :confirmed_at(_) { @papers[at].known = :unconfirmed }
+      @papers[at].replaced = []
+      for other in label.replaced {
+        edit paper = @papers[other]
+        if paper.known is :gone {
+          paper.known = :confirmed_at(paper.last_confirmed_at)
+          paper.was_brought_back = true
+        }
+      }
+
+      if product.progress == :up(at) { product.progress = :to_hang(at) }
+    }
     :discard => {
       @papers[at] = Paper { ..label, whereabouts: :nowhere, known: :gone }
+      for edit paper in @papers { paper.replaced.retain(other => other != at) }
       if product.progress == :to_hang(at) or product.progress == :up(at) {
         product.progress = :to_print
       }
@@ -404,10 +489,12 @@ fn Shop.check_register(edit self) {
   @check_safety()
 }
 
-// Nobody pays more than any real label says, whatever the rules are.
+// Nobody pays more than any real label says, whatever the rules are, so long as the reports are
+// true.
 fn Shop.check_safety(self) {
   for row in register_file().lines()[1..] {
     (sku, some(price)) = row.cut(',') else panic("a row has a price")
+    if @misled_about.has(sku) { continue }
     for paper in @papers {
       if paper.sku == sku and paper.whereabouts is :in_hand | :on_shelf {
         expect price_of(price) <= paper.price

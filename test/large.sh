@@ -18,3 +18,8 @@ grep -o 'aisle [0-9]*, bay [0-9]*, shelf [0-9]*' pages | sort -c -k2,2n -k4,4n -
 "$PROGRAM" store confirm $(grep -o 'confirm S[0-9A-Z]*' pages | cut -c9-) > confirmed
 cmp changes.csv store/register.csv
 "$PROGRAM" store status | grep -x 'To hang: 0 sheets'
+
+# None of it was up after all.
+"$PROGRAM" store unconfirm $(grep -o 'confirm S[0-9A-Z]*' pages | cut -c9-) > unconfirmed
+[ "$(grep -c '; hang ' unconfirmed)" = 50000 ]
+sed 's/6\.00/5.00/' changes.csv | cmp - store/register.csv
