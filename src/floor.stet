@@ -46,13 +46,23 @@ pub fn report(edit store: Store, action: Action, target: Target, sheet: [Label])
     every sku, was in old store.items { store.items.get(sku)?.register == was.register }
   }
 
+  claim if action is :unconfirm {
+    every sku, was in old store.items {
+      store.items.get(sku) is some(now) and now.register <= was.register
+    }
+  }
+
   // A report is only taken as what it is, and only for labels that it names.
   claim before Store.confirm(_, label) {
-    action is :confirm and names(target, sheet, old store, label)
+    action is :confirm and names(action, target, sheet, old store, label)
+  }
+
+  claim before Store.unconfirm(_, label) {
+    action is :unconfirm and names(action, target, sheet, old store, label)
   }
 
   claim before Store.discard(_, label) {
-    action is :discard and names(target, sheet, old store, label)
+    action is :discard and names(action, target, sheet, old store, label)
   }
 
   // Staff who hang all of a half-printed sheet can't tell what's missing from it.
@@ -62,20 +72,28 @@ pub fn report(edit store: Store, action: Action, target: Target, sheet: [Label])
 
   claim if succeeds {
     every label in sheet {
-      if target is :sheet(_) and names(target, sheet, old store, label) { result.has(label) }
+      if target is :sheet(_) and names(action, target, sheet, old store, label) {
+        result.has(label)
+      }
     }
   }
 
-  // It's carried out on every label that it names, and only refused for these two reasons.
+  // It's carried out on every label that it names, and only refused for these reasons.
   claim if succeeds {
     every label in sheet {
-      if names(target, sheet, old store, label) { was_carried_out(action, label) }
+      if names(action, target, sheet, old store, label) { was_carried_out(action, target, label) }
     }
   }
 
   claim fails == match target {
     :label(code) => not (1 <= code.slot <= sheet.size)
-    :sheet(number) => action is :confirm and (old store).is_in_doubt(number)
+      or (action is :unconfirm
+        and (code.sheet == 0
+          or not is_counted(old store, sheet[code.slot - 1])
+          or has_no_undo(old store, sheet[code.slot - 1])))
+    :sheet(number) => (action is :confirm and (old store).is_in_doubt(number))
+      or (action is :unconfirm
+        and (number == 0 or sheet.any(label => has_no_undo(old store, label))))
   }
 
   if action is :confirm and target is :sheet(number) and store.is_in_doubt(number) {
@@ -91,7 +109,7 @@ pub fn report(edit store: Store, action: Action, target: Target, sheet: [Label])
 
   if action is :unconfirm { check_unconfirm(store, target, labels) }
   for at, label in labels {
-    invariant every done in labels[..at] { was_carried_out(action, done) }
+    invariant every done in labels[..at] { was_carried_out(action, target, done) }
 
     match action {
       :confirm => store.confirm(label)
@@ -109,8 +127,16 @@ pub fn report(edit store: Store, action: Action, target: Target, sheet: [Label])
 
 // Fails unless the store knows what each label's confirmations replaced.
 fn check_unconfirm(store: Store, target: Target, labels: [Label]) {
+  claim fails
+    == (target.sheet_number() == 0
+      or labels.any(label => not is_counted(store, label) or has_no_undo(store, label)))
+
   if target.sheet_number() == 0 { fail CantUnconfirm { target, obstacle: :from_init } }
-  for label in labels {
+  for at, label in labels {
+    invariant every done in labels[..at] {
+      is_counted(store, done) and not has_no_undo(store, done)
+    }
+
     item = store.items[label.sku]
     if not item.counts(label) { fail CantUnconfirm { target, obstacle: :no_longer_counts } }
     for paper in item.papers {
@@ -121,23 +147,35 @@ fn check_unconfirm(store: Store, target: Target, labels: [Label]) {
   }
 }
 
-spec fn was_carried_out(action: Action, label: Label) -> Bool {
+spec fn was_carried_out(action: Action, target: Target, label: Label) -> Bool {
   match action {
     :confirm => Store.confirm(_, label) called
     :unconfirm => Store.unconfirm(_, label) called
     :discard => Store.discard(_, label) called
-    :reprint => Store.reprint(_, label) called
+    :reprint =>
+      Store.reprint(_, label) called and (target is :sheet(_) or Store.set_aside(_, label) called)
   }
 }
 
-// A sheet's code leaves out the labels that staff have already said something about.
-spec fn names(target: Target, sheet: [Label], store: Store, label: Label) -> Bool {
+// A sheet's code leaves out the labels that staff have already said something about. To
+// `unconfirm`, it only leaves out those that no longer count.
+spec fn names(action: Action, target: Target, sheet: [Label], store: Store, label: Label) -> Bool {
   match target {
     :label(code) => sheet.get(code.slot - 1) == label
     :sheet(_) => sheet.has(label)
       and store.items.get(label.sku) is some(item)
       and item.papers.any(
-        paper => paper.label == label and paper.confirmed_before is none and not paper.is_set_aside
+        paper => paper.label == label
+          and (action is :unconfirm or (paper.confirmed_before is none and not paper.is_set_aside))
       )
   }
+}
+
+spec fn is_counted(store: Store, label: Label) -> Bool {
+  store.items.get(label.sku) is some(item) and item.papers.any(paper => paper.label == label)
+}
+
+spec fn has_no_undo(store: Store, label: Label) -> Bool {
+  store.items.get(label.sku) is some(item)
+    and item.papers.any(paper => paper.label == label and paper.no_undo is not none)
 }

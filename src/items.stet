@@ -130,6 +130,8 @@ pub type Item {
     @replaced.all(gone => gone.label.edition != @edition)
   }
 
+  claim every method except [confirm, unconfirm, discard] { @replaced == old @replaced }
+
 pub Item is Bytes
 
 // An item that has no label on any shelf yet.
@@ -148,6 +150,10 @@ pub fn Item.owns(self, label: Label) -> Bool {
 }
 
 pub fn Item.counts(self, label: Label) -> Bool { @papers.any(paper => paper.label == label) }
+
+pub spec fn Item.remembers(self, label: Label, successor: Code) -> Bool {
+  @replaced.any(gone => gone.label == label and gone.successor == successor)
+}
 
 // Returns whether this label is still about, and nobody has said that it's up or set it aside.
 pub fn Item.is_left_on_sheet(self, label: Label) -> Bool {
@@ -237,6 +243,29 @@ pub fn Item.confirm(edit self, label: Label, next_sheet: Int) {
     }
   }
 
+  // Those are remembered, along with all that was replaced earlier by a label that still counts.
+  claim every paper in old @papers {
+    if is_replaced_by(paper, label) { @remembers(paper.label, label.code) }
+  }
+
+  claim every gone in old @replaced {
+    if @papers.any(paper => paper.label.code == gone.successor) {
+      @remembers(gone.label, gone.successor)
+    }
+  }
+
+  // Nothing else is, and no moment is made up.
+  claim every gone in @replaced {
+    (old @replaced).has(gone)
+      or (gone.label == label and gone.confirmed_before == next_sheet)
+      or (gone.successor == label.code
+        and (old @papers).any(
+          paper => paper.label == gone.label
+            and paper.confirmed_before == gone.confirmed_before
+            and is_replaced_by(paper, label)
+        ))
+  }
+
   if label.wording.price < @register { @register = label.wording.price }
   for paper in @papers {
     if paper.gives_way_to(label.code.sheet, label.wording.place)
@@ -274,6 +303,45 @@ pub fn Item.confirm(edit self, label: Label, next_sheet: Int) {
 
 // This label wasn't up after all, so the ones that it was thought to replace might still be.
 pub fn Item.unconfirm(edit self, code: Code) {
+  // The register never rises, and only falls as far as a label that counts.
+  claim @register <= old @register
+  claim @register == old @register or @papers.any(paper => paper.label.wording.price == @register)
+
+  // The label is unconfirmed. Nothing else changes about those that counted, so a lost one stays
+  // lost.
+  claim @papers.all(paper => paper.label.code != code or paper.confirmed_before is none)
+  claim every paper in old @papers {
+    @papers.has(
+      if paper.label.code == code { Paper { ..paper, confirmed_before: none } } else { paper }
+    )
+  }
+
+  // Just the labels that it replaced count again, confirmed as they were.
+  claim every paper in @papers {
+    (old self).counts(paper.label) or (old self).remembers(paper.label, code)
+  }
+
+  claim every gone in old @replaced {
+    if gone.successor == code { @counts(gone.label) }
+  }
+
+  claim every paper in @papers {
+    (old @papers).has(paper)
+      or paper.label.code == code
+      or (paper.no_undo == :brought_back
+        and (old @replaced).any(
+          gone => gone.successor == code
+            and gone.label == paper.label
+            and gone.confirmed_before == paper.confirmed_before
+        ))
+  }
+
+  claim if old @stage == :up(code) {
+    @stage is :out(current, _) and current == code
+  } else {
+    @stage == old @stage
+  }
+
   for gone in @replaced {
     if gone.successor == code and not @papers.any(paper => paper.label == gone.label) {
       @papers.push(Paper {
@@ -298,6 +366,7 @@ pub fn Item.unconfirm(edit self, code: Code) {
 // Staff have destroyed this label, or know that it never came out of the printer.
 pub fn Item.discard(edit self, code: Code) {
   claim @papers == (old @papers).filter(paper => paper.label.code != code)
+  claim @replaced == (old @replaced).filter(gone => gone.label.code != code)
   claim @stage == if (old @stage).is_about(code) { :due(code) } else { old @stage }
 
   @papers.retain(paper => paper.label.code != code)

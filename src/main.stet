@@ -59,8 +59,9 @@ fn run(options: Options) {
   claim before io.write_stdout(_) { last folder.commit returned _ }
   claim if succeeds { last folder.commit returned _ }
 
-  // Only staff can say that a label is up, or in the bin.
+  // Only staff can say that a label is up, or wasn't after all, or is in the bin.
   claim before Store.confirm(_, _) { options.command is :confirm(_) }
+  claim before Store.unconfirm(_, _) { options.command is :unconfirm(_) }
   claim before Store.discard(_, _) { options.command is :discard(_) }
 
   // A dead print is recovered from the last sheet that's noted on the disk.

@@ -284,7 +284,33 @@ pub fn late_report_is_safe(take store: Store, late: Label, other: Label) -> Bool
   item.register <= late.wording.price
 }
 
-pub fn Store.unconfirm(edit self, label: Label) { @items[label.sku].unconfirm(label.code) }
+pub fn Store.unconfirm(edit self, label: Label) {
+  // No price rises, and no other item changes.
+  claim every sku, was in old @items {
+    @items.get(sku) is some(now)
+      and now.register <= was.register
+      and (sku == label.sku or now == was)
+  }
+
+  claim every gone in (old @items)[label.sku].replaced {
+    if gone.successor == label.code { @items[label.sku].register <= gone.label.wording.price }
+  }
+
+  @items[label.sku].unconfirm(label.code)
+}
+
+// The harm: whichever label was really hanging, nobody pays more than it says once a mistaken
+// confirmation is taken back.
+pub fn mistake_is_undone(take store: Store, mistake: Label, hanging: Label) -> Bool {
+  require store.items[mistake.sku].counts(hanging)
+  claim result
+
+  store.confirm(mistake)
+  prove store.items[mistake.sku].counts(hanging)
+    or store.items[mistake.sku].remembers(hanging, mistake.code)
+  store.unconfirm(mistake)
+  store.items[mistake.sku].register <= hanging.wording.price
+}
 
 pub fn Store.discard(edit self, label: Label) {
   claim every sku, was in old @items {
