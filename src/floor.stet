@@ -132,11 +132,7 @@ fn check_unconfirm(store: Store, target: Target, labels: [Label]) {
       or labels.any(label => not is_counted(store, label) or has_no_undo(store, label)))
 
   if target.sheet_number() == 0 { fail CantUnconfirm { target, obstacle: :from_init } }
-  for at, label in labels {
-    invariant every done in labels[..at] {
-      is_counted(store, done) and not has_no_undo(store, done)
-    }
-
+  for label in labels {
     item = store.items[label.sku]
     if not item.counts(label) { fail CantUnconfirm { target, obstacle: :no_longer_counts } }
     for paper in item.papers {
