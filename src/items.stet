@@ -130,6 +130,7 @@ pub type Item {
     @replaced.all(gone => gone.label.edition != @edition)
   }
 
+  // No list, print, loss or recovery makes it forget what a label replaced.
   claim every method except [confirm, unconfirm, discard] { @replaced == old @replaced }
 
 pub Item is Bytes
@@ -254,7 +255,7 @@ pub fn Item.confirm(edit self, label: Label, next_sheet: Int) {
     }
   }
 
-  // Nothing else is, and no moment is made up.
+  // Nothing else is remembered, and no moment is made up.
   claim every gone in @replaced {
     (old @replaced).has(gone)
       or (gone.label == label and gone.confirmed_before == next_sheet)

@@ -296,6 +296,20 @@ pub fn Store.unconfirm(edit self, label: Label) {
     if gone.successor == label.code { @items[label.sku].register <= gone.label.wording.price }
   }
 
+  // The label is unconfirmed and takes no new print, and a lost label stays lost.
+  claim @items[label.sku].papers.all(
+    paper => paper.label != label or paper.confirmed_before is none
+  )
+  claim every paper in (old @items)[label.sku].papers {
+    if paper.confirmed_before is none { @items[label.sku].papers.has(paper) }
+  }
+
+  claim if (old @items)[label.sku].stage == :up(label.code) {
+    @items[label.sku].stage is :out(code, _) and code == label.code
+  } else {
+    @items[label.sku].stage == (old @items)[label.sku].stage
+  }
+
   @items[label.sku].unconfirm(label.code)
 }
 
