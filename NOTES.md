@@ -38,14 +38,15 @@
 - The labels that hung at `init` are sheet 0, and `show` gives their codes.
 - Either copy of a reprinted label can be confirmed. The other counts until it's discarded.
 - A confirmed label that's reported lost becomes unconfirmed, even if it's outdated or from sheet 0.
-  No other label replaces it, and `status` lists it. `reprint` ignores a label that no longer counts.
+  No other label replaces it, and `status` lists it. `reprint` ignores a label that no longer
+  counts.
 - A label that's reported lost by its own code can only be confirmed or discarded by its own code.
   A sheet that's reported lost as a whole can still be confirmed or discarded as a whole.
 - `reprint` prints nothing for a label that's outdated, or whose place another copy has taken. A
   confirmed label is printed again only by its own code.
 - A label that's confirmed only after a newer one was printed may have been hung last, so it counts
-  until it's discarded, or a still newer one is confirmed. If the newer one was confirmed first, that
-  is printed again.
+  until it's discarded, or a still newer one is confirmed. If the newer one was confirmed first,
+  that is printed again.
 - Confirming a label that was thought to be gone brings the register back down to it.
 - `unconfirm` leaves a label unconfirmed and counting. The labels that its confirmations replaced
   count again as they did before, except any discarded since, even if it was confirmed twice, is
@@ -64,7 +65,7 @@
 - A printing program that can't be started leaves its sheet in doubt, like any other failure.
 - A sheet's number is never used again, so there can be gaps after a crash.
 - A list is refused whole for one bad row or a repeated SKU, and a report for one bad code.
-- Lists are UTF-8 with commas, and other columns are ignored, though no two may share a name. A price
-  is 0 or more, in whole cents. SKUs are compared exactly, so 007 isn't 7.
+- Lists are UTF-8 with commas, and other columns are ignored, though no two may share a name. A
+  price is 0 or more, in whole cents. SKUs are compared exactly, so 007 isn't 7.
 - A name or SKU that's too long for its label is shortened. A price never is. A place that's too
   long is written as `at 12/101/10`, for its aisle, bay and shelf.
