@@ -1,22 +1,19 @@
 # Notes
 
 ## Open questions
-- **What should `unconfirm` do with two sheets, if a label on one replaced a label on the other?**
-  Here it takes the codes in order, as if they were separate commands. Newer first is refused, since
-  that goes back two steps. Older first leaves the replaced label out and then brings it back, so a
-  repeat of that command is refused.
-- **How far back should `unconfirm` go for a label that stopped counting, and was then confirmed
-  again?** Here it brings back what the label replaced before it stopped counting only if no other
-  label of the item was confirmed from then on. Anything more would need the store's history.
+- **Should `unplace` stop a label that a running print has already released?** Here it doesn't, just
+  as a list doesn't: the sheets are fixed when the print starts. The label counts, and is in `To
+  take down`. If that print dies, no later one repeats it.
 
 ## Rules that must always hold
-1. The register never charges more than any label that might be on the shelf, whenever the program
-   is killed or the power fails.
+1. The register never charges more than any label that might be hanging in any of an item's places,
+   ended ones included, whenever the program is killed or the power fails.
 2. A price cut is safe in the register file before its label goes to the printer.
-3. A price goes up only after staff confirm a label for that very change. Confirming an outdated
-   label never raises it.
-4. Every pending label is on exactly one current sheet, and sheets are in walking order.
-5. A label that may have been printed before is marked as a reprint.
+3. A price goes up only while every place that the item has holds a confirmed label for that very
+   change. Confirming an outdated label never raises it.
+4. Every pending label is on exactly one current sheet, and sheets are in walking order. A print
+   gives each place that's due a label exactly one, and an ended display none.
+5. A label that may have been printed before is marked as a reprint, and never of another place's.
 6. Nothing that a command reported as done is lost, and a list of changes is taken whole or not at
    all.
 7. The register never charges more than a label that counted when it was reported lost, until staff
@@ -26,16 +23,31 @@
 9. `unconfirm` never raises a price, never stops a label counting, and changes no other item.
 
 ## Other rules
-- A cheaper label that's unaccounted for holds an increase, even once the new label is confirmed.
-- Walking order is by the number of the aisle, then the bay, then the shelf. An item has one place.
+- An item has a home and any number of displays. Each of these places has its own label, and a
+  report or a recovery leaves the labels of the item's other places alone.
+- A cheaper label that's unaccounted for, in any place, holds an increase, even once the new labels
+  are confirmed.
+- Walking order is by the number of the aisle, then the bay, then the shelf.
 - A pending label gets its sheet at the next `print`. Until then `status` counts it as to print.
-- Every change takes a new label, even a new name, a move, or a return to the price on the shelf. So
-  undoing a mistaken cut is an increase like any other. A row that changes nothing takes none.
+- A new price or name takes a new label in every place, even a return to the price on the shelf. So
+  undoing a mistaken cut is an increase like any other. A move alone takes one only in the new home,
+  and a row that changes nothing takes none.
+- A new display gets a label at the latest listed price, which is never marked as a reprint. An
+  increase that's being held then waits for that label too.
+- Ending a display makes an increase that waited for nothing else. `To take down` has every label
+  that counts there, even an outdated one.
+- A display that's listed twice in one list is added, or ended, once.
 - A new item is taken to have no label yet, so its first price goes to the register at once. Items
   are never removed.
-- A move leaves a label in the old place, which counts until it's discarded.
+- A move or `unplace` leaves labels in the old place, which are outdated and count until they're
+  discarded. Confirming one replaces no label and has none printed again.
+- If the item returns there, they stay outdated, and are like any other outdated label in that
+  place. So the new label replaces one that was confirmed before it was printed.
+- A catalog's row that repeats a SKU has to give the name again, as well as the price.
 - `init` refuses a folder that has a register.csv of somebody else's.
-- The labels that hung at `init` are sheet 0, and `show` gives their codes.
+- The labels that hung at `init` are sheet 0, in the catalog's order, and `show` gives their codes.
+- A line that gives an item's next step gives that of the first place in walking order with a label
+  to print or hang, whichever label the line is about.
 - Either copy of a reprinted label can be confirmed. The other counts until it's discarded.
 - A confirmed label that's reported lost becomes unconfirmed, even if it's outdated or from sheet 0.
   No other label replaces it, and `status` lists it. `reprint` ignores a label that no longer
@@ -51,9 +63,15 @@
 - `unconfirm` leaves a label unconfirmed and counting. The labels that its confirmations replaced
   count again as they did before, except any discarded since, even if it was confirmed twice, is
   outdated or was reported lost. The register falls to the lowest label that counts.
-- If the label stood as its item's current one, it's to hang again on its own sheet, even if it had
+- If the label stood as its place's current one, it's to hang again on its own sheet, even if it had
   been lost before it was confirmed. A label that's due stays due, and a lost one stays lost.
 - If a replaced label has been confirmed again since, `unconfirm` keeps what staff last said of it.
+- `unconfirm` takes its codes in order, as if they were separate commands. So if a label on one
+  sheet replaced a label on another, newer first is refused. Older first leaves the replaced label
+  out and then brings it back, so a repeat of that command is refused.
+- For a label that stopped counting and was confirmed again, `unconfirm` brings back what it
+  replaced earlier only if no other label of its place was confirmed from then on. While the item
+  doesn't have that place, confirming any other label of the item has the same effect.
 - To `unconfirm`, a sheet's code means all of its labels that still count, even if it's in doubt. A
   label that was never confirmed, or is already taken back, succeeds and changes nothing.
 - `unconfirm` refuses sheet 0 and its labels, and the own code of a label that no longer counts. It
@@ -64,7 +82,9 @@
   discarded or reprinted, and a second print waits. Other commands go ahead.
 - A printing program that can't be started leaves its sheet in doubt, like any other failure.
 - A sheet's number is never used again, so there can be gaps after a crash.
-- A list is refused whole for one bad row or a repeated SKU, and a report for one bad code.
+- A list is refused whole for one bad row, and a report for one bad code. `change` also refuses a
+  repeated SKU, or a move onto one of that item's displays. `place` and `unplace` refuse an unknown
+  SKU, and `unplace` a home.
 - Lists are UTF-8 with commas, and other columns are ignored, though no two may share a name. A
   price is 0 or more, in whole cents. SKUs are compared exactly, so 007 isn't 7.
 - A name or SKU that's too long for its label is shortened. A price never is. A place that's too
