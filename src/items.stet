@@ -57,9 +57,11 @@ fn Paper.gives_way_to(self, newer_sheet: Int, place: Place) -> Bool {
   @confirmed_before is some(sheet) and sheet <= newer_sheet and @label.wording.place == place
 }
 
-// The same rule for claims, which mustn't share a slip with the code.
-pub spec fn is_replaced_by(paper: Paper, newer: Label) -> Bool {
-  paper.confirmed_before is some(first_unreleased)
+// The same rule for claims, which mustn't share a slip with the code. Nothing is replaced in a
+// place that the item has left.
+pub spec fn Item.would_replace(self, paper: Paper, newer: Label) -> Bool {
+  newer.wording.place == @wanted.place
+    and paper.confirmed_before is some(first_unreleased)
     and newer.code.sheet >= first_unreleased
     and newer.wording.place == paper.label.wording.place
 }
@@ -224,7 +226,12 @@ pub fn Item.confirm(edit self, label: Label, next_sheet: Int) {
   require @owns(label) and label.code.sheet < next_sheet
 
   // An outdated label never raises the price, and never stands in for the current one.
-  claim if label.edition != @edition { @register <= old @register and @stage is not :up(_) }
+  claim if label.edition != @edition { @register <= old @register }
+  claim if label.wording.place != @wanted.place { @stage == old @stage }
+  claim if label.edition != @edition and label.wording.place == @wanted.place {
+    @stage is not :up(_)
+  }
+
   claim if label.edition == @edition { @stage == :up(label.code) }
 
   // The label stands confirmed. Nothing else is added, and no moment but the present is recorded.
@@ -237,7 +244,7 @@ pub fn Item.confirm(edit self, label: Label, next_sheet: Int) {
   // It takes the place of just those that were confirmed there before it was released. The others
   // stay as they were, so a repeated confirmation keeps the moment of the first.
   claim every paper in old @papers {
-    if is_replaced_by(paper, label) {
+    if (old self).would_replace(paper, label) {
       not @papers.has(paper)
     } else {
       @papers.has(paper) or (paper.label == label and paper.confirmed_before is none)
@@ -246,7 +253,7 @@ pub fn Item.confirm(edit self, label: Label, next_sheet: Int) {
 
   // Those are remembered, along with all that was replaced earlier by a label that still counts.
   claim every paper in old @papers {
-    if is_replaced_by(paper, label) { @remembers(paper.label, label.code) }
+    if (old self).would_replace(paper, label) { @remembers(paper.label, label.code) }
   }
 
   claim every gone in old @replaced {
@@ -263,13 +270,16 @@ pub fn Item.confirm(edit self, label: Label, next_sheet: Int) {
         and (old @papers).any(
           paper => paper.label == gone.label
             and paper.confirmed_before == gone.confirmed_before
-            and is_replaced_by(paper, label)
+            and (old self).would_replace(paper, label)
         ))
   }
 
   if label.wording.price < @register { @register = label.wording.price }
+  place = label.wording.place
+  has_place = place == @wanted.place
   for paper in @papers {
-    if paper.gives_way_to(label.code.sheet, label.wording.place)
+    if has_place
+        and paper.gives_way_to(label.code.sheet, place)
         and paper.confirmed_before is some(confirmed_before) {
       @replaced.push(Replaced { label: paper.label, confirmed_before, successor: label.code })
     }
@@ -282,7 +292,10 @@ pub fn Item.confirm(edit self, label: Label, next_sheet: Int) {
     }
   }
 
-  @papers.retain(paper => not paper.gives_way_to(label.code.sheet, label.wording.place))
+  if has_place {
+    @papers.retain(paper => not paper.gives_way_to(label.code.sheet, place))
+  }
+
   match @papers.find_where(paper => paper.label == label) {
     some(at) => if @papers[at].confirmed_before is none {
       @papers[at] = Paper { ..@papers[at], confirmed_before: next_sheet, is_set_aside: false }
@@ -295,7 +308,7 @@ pub fn Item.confirm(edit self, label: Label, next_sheet: Int) {
 
   if label.edition == @edition {
     @stage = :up(label.code)
-  } else if @stage is :up(covered) {
+  } else if has_place and @stage is :up(covered) {
     @stage = :due(covered)
   }
 

@@ -97,6 +97,20 @@ test "a label in a new place doesn't replace the one in the old place" {
   expect item.register == 6
 }
 
+test "confirming a label in the old place replaces nothing, and calls for no reprint" {
+  var item = tea()
+  item.change(wording(6))
+  left_behind = item.print(1)
+  item.change(wording(6, aisle: 2))
+  moved = item.print(2)
+  for label in each([moved, left_behind], [left_behind, moved]) {
+    item.confirm(label, next_sheet: 3)
+  }
+
+  expect item.register == 5 and item.stage == :up(moved.code)
+  expect item.strays(next_sheet: 3).map(label => label.code.sheet) == [0, 1]
+}
+
 // Lists a price, prints its label on this sheet, and confirms it.
 fn Item.reprice(edit self, price: Price, sheet: Int) -> Label {
   @change(wording(price))

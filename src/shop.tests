@@ -412,8 +412,10 @@ fn Shop.note(edit self, report: Report, at: Int) {
   match report {
     :confirm => {
       expect label.was_hung or @misled_about.has(label.sku)
+      has_place = label.place == product.place()
       for other, paper in copy @papers {
-        if paper.sku == label.sku
+        if has_place
+            and paper.sku == label.sku
             and paper.place == label.place
             and paper.known is :confirmed_at(time)
             and time < label.released_at {
@@ -435,7 +437,7 @@ fn Shop.note(edit self, report: Report, at: Int) {
 
       if label.change == product.change {
         product.progress = :up(at)
-      } else if product.progress is :up(_) {
+      } else if has_place and product.progress is :up(_) {
         product.progress = :to_print
       }
     }

@@ -1,7 +1,7 @@
 // All of a store's items, and the grouping of their labels into sheets.
 import bytes { Bytes }
 import ./codes { Code }
-import ./items { Item, Paper, is_replaced_by }
+import ./items { Item, Paper }
 import ./labels { Label, Place, Price, Wording }
 
 pub const labels_per_sheet = 16
@@ -228,6 +228,8 @@ pub fn Store.confirm(edit self, label: Label) {
   claim every sku, was in old @items {
     if sku != label.sku {
       @items[sku] == was
+    } else if label.wording.place != was.wanted.place {
+      @items[sku].stage == was.stage
     } else {
       (@items[sku].stage is :up(_)) == (label.edition == was.edition)
     }
@@ -248,7 +250,7 @@ pub fn Store.confirm(edit self, label: Label) {
   // It replaces just the labels of its own item that were confirmed before it was released.
   claim every sku, was in old @items {
     every paper in was.papers {
-      if sku == label.sku and is_replaced_by(paper, label) {
+      if sku == label.sku and was.would_replace(paper, label) {
         not @items[sku].papers.has(paper)
       } else {
         @items[sku].papers.has(paper) or (paper.label == label and paper.confirmed_before is none)
