@@ -1,12 +1,14 @@
-// One item's price, on the shelf and at the register.
+// One item's price, in each place where it hangs and at the register.
 //
 // Paper can't be called back. So from the moment that a label is released, the item counts it as
 // one that might be hanging, until staff say something that rules that out.
+part old_items
+
 import bytes { Bytes }
 import ./codes { Code }
 import ./labels { Label, Place, Price, Wording }
 
-// How far the label for the latest change has got.
+// How far a place's latest label has got.
 pub type Stage =
   | due(reprint_of: Code?)              // It has to be printed.
   | out(code: Code, reprint_of: Code?)  // It's on a sheet, for staff to hang.
@@ -15,6 +17,19 @@ pub type Stage =
 fn Stage.is_about(self, code: Code) -> Bool {
   self is :out(current, _) | :up(current) and current == code
 }
+
+// What one of an item's places needs. A label there of any other edition is outdated.
+pub data Spot { edition: Int, stage: Stage }
+
+pub type Spots = Map<Place, Spot>
+
+// Returns the stage of this label's place, or none if the label is outdated.
+fn stage_for(spots: Spots, label: Label) -> Stage? {
+  spot = try spots.get(label.wording.place)
+  if spot.edition == label.edition { spot.stage } else { none }
+}
+
+fn are_all_up(spots: Spots) -> Bool { spots.all((_, spot) => spot.stage is :up(_)) }
 
 // A label that might be hanging, now or later.
 pub data Paper {
@@ -60,14 +75,14 @@ fn Paper.gives_way_to(self, newer_sheet: Int, place: Place) -> Bool {
 // The same rule for claims, which mustn't share a slip with the code. Nothing is replaced in a
 // place that the item has left.
 pub spec fn Item.would_replace(self, paper: Paper, newer: Label) -> Bool {
-  newer.wording.place == @wanted.place
+  @spots.has(newer.wording.place)
     and paper.confirmed_before is some(first_unreleased)
     and newer.code.sheet >= first_unreleased
     and newer.wording.place == paper.label.wording.place
 }
 
-fn Paper.is_current(self, code: Code, edition: Int) -> Bool {
-  @label.code == code and @label.edition == edition
+fn Paper.is_current(self, code: Code, place: Place, edition: Int) -> Bool {
+  @label.code == code and @label.wording.place == place and @label.edition == edition
 }
 
 fn Paper.was_never_sent(self, first: Int, last_begun: Int) -> Bool {
@@ -76,10 +91,10 @@ fn Paper.was_never_sent(self, first: Int, last_begun: Int) -> Bool {
 
 pub type Item {
   pub readonly sku: Text,
-  pub readonly wanted: Wording,  // What the latest change asked for.
-  pub readonly edition: Int,     // How many changes there have been.
+  pub readonly wanted: Wording,  // What the latest change asked for. Its place is the home.
+  pub readonly edition: Int,     // The last one that any place was given.
   pub readonly register: Price,
-  pub readonly stage: Stage,
+  pub readonly spots: Spots,  // The home and the displays.
   pub readonly papers: List<Paper>,
   pub readonly replaced: List<Replaced> = [],
 }
@@ -87,24 +102,43 @@ pub type Item {
   claim every paper in @papers { @register <= paper.label.wording.price }
   claim @register <= @wanted.price
 
-  // A price only goes up once a label for the latest change is confirmed. It does go up then,
-  // unless a cheaper label might be hanging.
-  claim every method { @register <= old @register or @stage is :up(_) }
-  claim if @stage is :up(code) {
-    @papers.any(paper => paper.is_current(code, @edition) and paper.confirmed_before is not none)
+  // A price only goes up once every place has a confirmed label for the latest change. It does go
+  // up then, unless a cheaper label might be hanging.
+  claim @spots.has(@wanted.place)
+  claim every method { @register <= old @register or @is_up_everywhere() }
+  // allow(slow-guard): both loops are over one item's places.
+  claim every place, spot in @spots {
+    if spot.stage is :up(code) {
+      @papers.any(
+        paper => paper.is_current(code, place, spot.edition) and paper.confirmed_before is not none
+      )
+    }
   }
-  claim if @stage is :up(_) and @register < @wanted.price {
+  claim if @register < @wanted.price and are_all_up(@spots) {
     @papers.any(paper => paper.label.wording.price < @wanted.price)
   }
 
   // A label that staff are to hang exists, and says what the latest change asked for.
-  claim if @stage is :out(code, _) {
-    @papers.any(paper => paper.is_current(code, @edition) and paper.confirmed_before is none)
+  // allow(slow-guard): both loops are over one item's places.
+  claim every place, spot in @spots {
+    if spot.stage is :out(code, _) {
+      @papers.any(
+        paper => paper.is_current(code, place, spot.edition) and paper.confirmed_before is none
+      )
+    }
   }
   claim every paper in @papers {
     paper.label.sku == @sku
       and paper.label.edition <= @edition
-      and (paper.label.edition < @edition or paper.label.wording == @wanted)
+      and (stage_for(@spots, paper.label) is none or says(paper.label, @wanted))
+  }
+
+  // No edition is used again, so a label that's outdated stays so.
+  claim every _, spot in @spots { spot.edition <= @edition }
+  claim every method {
+    @edition >= old @edition and every place, spot in @spots {
+      spot.edition > old @edition or (old @spots).get(place)?.edition == spot.edition
+    }
   }
 
   // A label is confirmed only after its own release, so it never gives way to an earlier one.
@@ -113,43 +147,87 @@ pub type Item {
   }
 
   // A label only goes without the reprint mark if no copy of it might be about.
-  claim if @stage == :due(none) { @papers.all(paper => paper.label.edition != @edition) }
-  claim if @stage is :out(code, none) {
-    @papers.all(
-      paper => paper.label.edition != @edition
-        or (paper.label.code == code and paper.confirmed_before is none)
-    )
+  claim every paper in @papers {
+    match stage_for(@spots, paper.label) {
+      some(:due(none)) => false
+      some(:out(code, none)) => paper.label.code == code and paper.confirmed_before is none
+      else => true
+    }
   }
 
   // All of that still holds if a replaced label is brought back.
   claim every gone in @replaced {
     gone.label.sku == @sku
       and gone.label.edition <= @edition
-      and (gone.label.edition < @edition or gone.label.wording == @wanted)
+      and (stage_for(@spots, gone.label) is none or says(gone.label, @wanted))
       and gone.label.code.sheet < gone.confirmed_before
   }
-  claim if @stage is :due(none) | :out(_, none) {
-    @replaced.all(gone => gone.label.edition != @edition)
+  claim every gone in @replaced {
+    stage_for(@spots, gone.label) is not some(:due(none) | :out(_, none))
   }
 
   // No list, print, loss or recovery makes it forget what a label replaced.
   claim every method except [confirm, unconfirm, discard] { @replaced == old @replaced }
 
-pub Item is Bytes
+pub Item is Bytes {
+  version = 2
+
+  fn upgrade(take old: ItemV1) -> Item {
+    Item {
+      sku: old.sku,
+      wanted: old.wanted,
+      edition: old.edition,
+      register: old.register,
+      spots: just_home(old.wanted.place, Spot { edition: old.edition, stage: old.stage }),
+      papers: old.papers,
+      replaced: old.replaced,
+    }
+  }
+}
+
+fn just_home(place: Place, spot: Spot) -> Spots {
+  var spots = Spots()
+  spots[place] = spot
+  spots
+}
+
+fn says(label: Label, wanted: Wording) -> Bool {
+  label.wording.name == wanted.name and label.wording.price == wanted.price
+}
 
 // An item that has no label on any shelf yet.
 pub fn Item.new(sku: Str, wanted: Wording) -> Item {
   claim result.sku == sku and result.wanted == wanted and result.register == wanted.price
-  claim result.stage == :due(none) and result.papers.is_empty()
+  claim result.papers.is_empty()
+  claim every place, spot in result.spots { place == wanted.place and spot.stage == :due(none) }
 
-  Item { sku, wanted, edition: 0, register: wanted.price, stage: :due(none), papers: [] }
+  spots = just_home(wanted.place, Spot { edition: 0, stage: :due(none) })
+  Item { sku, wanted, edition: 0, register: wanted.price, spots, papers: [] }
+}
+
+pub fn Item.is_outdated(self, label: Label) -> Bool {
+  claim result == not @is_latest(label)
+
+  stage_for(@spots, label) is none
+}
+
+// The label is in a place that the item has, and was printed for the latest change there.
+pub spec fn Item.is_latest(self, label: Label) -> Bool {
+  @spots.get(label.wording.place) is some(spot) and spot.edition == label.edition
+}
+
+pub spec fn Item.is_up_everywhere(self) -> Bool {
+  every _, spot in @spots { spot.stage is :up(_) }
+}
+
+pub spec fn Item.has_same_places(self, was: Item) -> Bool {
+  (every place, _ in @spots { was.spots.has(place) })
+    and every place, spot in was.spots { @spots.get(place)?.edition == spot.edition }
 }
 
 // Returns whether this label could have been printed for this item.
 pub fn Item.owns(self, label: Label) -> Bool {
-  label.sku == @sku
-    and label.edition <= @edition
-    and (label.edition < @edition or label.wording == @wanted)
+  label.sku == @sku and label.edition <= @edition and (@is_outdated(label) or says(label, @wanted))
 }
 
 pub fn Item.counts(self, label: Label) -> Bool { @papers.any(paper => paper.label == label) }
@@ -173,19 +251,18 @@ pub fn Item.is_set_aside(self, label: Label) -> Bool {
 
 // Returns the labels that staff have to look for, since hanging the latest won't account for them.
 pub fn Item.strays(self, next_sheet: Int) -> List<Label> {
-  latest: Code? = match @stage {
-    :due(_) => none
-    :out(code, _) | :up(code) => code
-  }
+  @papers.filter(paper => @is_stray(paper, next_sheet)).map(paper => paper.label)
+}
 
-  // Once the latest is up it accounts for no more, even if `unconfirm` brings one back.
-  sheet = latest?.sheet else next_sheet
-  @papers
-    .filter(
-      paper => paper.label.code != latest
-        and (@stage is :up(_) or not paper.gives_way_to(sheet, @wanted.place))
-    )
-    .map(paper => paper.label)
+fn Item.is_stray(self, paper: Paper, next_sheet: Int) -> Bool {
+  place = paper.label.wording.place
+  spot = @spots.get(place) else return true
+  match spot.stage {
+    :due(_) => not paper.gives_way_to(next_sheet, place)
+    :out(code, _) => paper.label.code != code and not paper.gives_way_to(code.sheet, place)
+    // Once the latest is up it accounts for no more, even if `unconfirm` brings one back.
+    :up(code) => paper.label.code != code
+  }
 }
 
 pub fn Item.change(edit self, wanted: Wording) {
@@ -195,29 +272,34 @@ pub fn Item.change(edit self, wanted: Wording) {
   claim if wanted == old @wanted {
     self == old self
   } else {
-    @stage == :due(none) and @edition > old @edition
+    @spots[wanted.place].stage == :due(none) and @spots[wanted.place].edition > old @edition
   }
 
   if wanted == @wanted { return }
   if wanted.price < @register { @register = wanted.price }
-  @wanted = wanted
   @edition += 1
-  @stage = :due(none)
+  @spots = just_home(wanted.place, Spot { edition: @edition, stage: :due(none) })
+  @wanted = wanted
 }
 
-// Makes the label that's due, which might be hanging from now on.
-pub fn Item.release(edit self, code: Code) -> Label {
-  require @stage is :due(_)
+// Makes the label that's due in this place, which might be hanging from now on.
+pub fn Item.release(edit self, place: Place, code: Code) -> Label {
+  require @spots.get(place)?.stage is some(:due(_))
   claim result.code == code and result.sku == @sku
-  claim result.wording == @wanted and result.edition == @edition
-  claim old @stage == :due(result.reprint_of) and @stage == :out(code, result.reprint_of)
+  claim result.wording == Wording { ..@wanted, place } and @is_latest(result)
+  claim (old @spots)[place].stage == :due(result.reprint_of)
+  claim @spots[place].stage == :out(code, result.reprint_of)
+  claim @has_same_places(old self)
+  claim every other, was in old @spots { other == place or @spots[other] == was }
   claim @papers == old @papers + [Paper { label: result, confirmed_before: none }]
   claim @register == old @register
 
-  reprint_of = if @stage is :due(earlier) { earlier } else { none }
-  label = Label { code, sku: @sku, wording: @wanted, edition: @edition, reprint_of }
+  edit spot = @spots[place]
+  reprint_of = if spot.stage is :due(earlier) { earlier } else { none }
+  wording = Wording { ..@wanted, place }
+  label = Label { code, sku: @sku, wording, edition: spot.edition, reprint_of }
+  spot.stage = :out(code, reprint_of)
   @papers.push(Paper { label, confirmed_before: none })
-  @stage = :out(code, reprint_of)
   label
 }
 
@@ -226,13 +308,17 @@ pub fn Item.confirm(edit self, label: Label, next_sheet: Int) {
   require @owns(label) and label.code.sheet < next_sheet
 
   // An outdated label never raises the price, and never stands in for the current one.
-  claim if label.edition != @edition { @register <= old @register }
-  claim if label.wording.place != @wanted.place { @stage == old @stage }
-  claim if label.edition != @edition and label.wording.place == @wanted.place {
-    @stage is not :up(_)
+  claim if not (old self).is_latest(label) { @register <= old @register }
+  claim @has_same_places(old self)
+  claim every place, was in old @spots {
+    if place != label.wording.place {
+      @spots[place] == was
+    } else if label.edition == was.edition {
+      @spots[place].stage == :up(label.code)
+    } else {
+      @spots[place].stage == if was.stage is :up(covered) { :due(covered) } else { was.stage }
+    }
   }
-
-  claim if label.edition == @edition { @stage == :up(label.code) }
 
   // The label stands confirmed. Nothing else is added, and no moment but the present is recorded.
   claim @papers.any(paper => paper.label == label and paper.confirmed_before is not none)
@@ -276,7 +362,7 @@ pub fn Item.confirm(edit self, label: Label, next_sheet: Int) {
 
   if label.wording.price < @register { @register = label.wording.price }
   place = label.wording.place
-  has_place = place == @wanted.place
+  has_place = @spots.has(place)
   for paper in @papers {
     if has_place
         and paper.gives_way_to(label.code.sheet, place)
@@ -306,13 +392,15 @@ pub fn Item.confirm(edit self, label: Label, next_sheet: Int) {
   // Only a label that counts can be taken back, so no history builds up.
   @replaced.retain(gone => @papers.any(paper => paper.label.code == gone.successor))
 
-  if label.edition == @edition {
-    @stage = :up(label.code)
-  } else if has_place and @stage is :up(covered) {
-    @stage = :due(covered)
+  if edit @spots.get(place) is some(spot) {
+    if label.edition == spot.edition {
+      spot.stage = :up(label.code)
+    } else if spot.stage is :up(covered) {
+      spot.stage = :due(covered)
+    }
   }
 
-  if may_raise(@stage, @papers, @wanted.price) { @register = @wanted.price }
+  if may_raise(@spots, @papers, @wanted.price) { @register = @wanted.price }
 }
 
 // This label wasn't up after all, so the ones that it was thought to replace might still be.
@@ -350,10 +438,9 @@ pub fn Item.unconfirm(edit self, code: Code) {
         ))
   }
 
-  claim if old @stage == :up(code) {
-    @stage is :out(current, _) and current == code
-  } else {
-    @stage == old @stage
+  claim @has_same_places(old self)
+  claim every place, was in old @spots {
+    @spots[place].stage == if was.stage == :up(code) { :out(code, code) } else { was.stage }
   }
 
   for gone in @replaced {
@@ -374,35 +461,48 @@ pub fn Item.unconfirm(edit self, code: Code) {
   }
 
   // It has been printed, so any further copy is a reprint of it.
-  if @stage == :up(code) { @stage = :out(code, code) }
+  for _, edit spot in @spots {
+    if spot.stage == :up(code) { spot.stage = :out(code, code) }
+  }
 }
 
 // Staff have destroyed this label, or know that it never came out of the printer.
 pub fn Item.discard(edit self, code: Code) {
   claim @papers == (old @papers).filter(paper => paper.label.code != code)
   claim @replaced == (old @replaced).filter(gone => gone.label.code != code)
-  claim @stage == if (old @stage).is_about(code) { :due(code) } else { old @stage }
+  claim @has_same_places(old self)
+  claim every place, was in old @spots {
+    @spots[place].stage == if was.stage.is_about(code) { :due(code) } else { was.stage }
+  }
 
   @papers.retain(paper => paper.label.code != code)
   @replaced.retain(gone => gone.label.code != code)
-  if @stage.is_about(code) { @stage = :due(code) }
-  if may_raise(@stage, @papers, @wanted.price) { @register = @wanted.price }
+  for _, edit spot in @spots {
+    if spot.stage.is_about(code) { spot.stage = :due(code) }
+  }
+
+  if may_raise(@spots, @papers, @wanted.price) { @register = @wanted.price }
 }
 
 // This label can't be counted on to be hung, but it might be.
 pub fn Item.reprint(edit self, code: Code) {
   claim @papers == old @papers and @register == old @register
-  claim @stage == if (old @stage).is_about(code) { :due(code) } else { old @stage }
+  claim @has_same_places(old self)
+  claim every place, was in old @spots {
+    @spots[place].stage == if was.stage.is_about(code) { :due(code) } else { was.stage }
+  }
 
-  if @stage.is_about(code) { @stage = :due(code) }
+  for _, edit spot in @spots {
+    if spot.stage.is_about(code) { spot.stage = :due(code) }
+  }
 }
 
 // This label is lost, so no other can take its place, even if it was confirmed. From now on, only
 // its own code can confirm or discard it. Call `reprint` first.
 pub fn Item.set_aside(edit self, label: Label) {
-  require not @stage.is_about(label.code)
+  require not @spots.any((_, spot) => spot.stage.is_about(label.code))
   claim not @is_left_on_sheet(label)
-  claim @stage == old @stage and @register == old @register
+  claim identical(@spots, old @spots) and @register == old @register
 
   for edit paper in @papers {
     if paper.label == label {
@@ -419,22 +519,26 @@ pub fn Item.recover(edit self, first: Int, last_begun: Int) {
   claim every paper in old @papers { paper.label.code.sheet > last_begun or @papers.has(paper) }
 
   // A label is due again just when it may not have come out.
-  claim if old @stage is :out(code, reprint_of)
-      and code.sheet >= first
-      and code.sheet >= last_begun {
-    @stage is :due(earlier) and earlier == if code.sheet > last_begun { reprint_of } else { code }
-  } else {
-    @stage == old @stage
+  claim @has_same_places(old self)
+  claim every place, was in old @spots {
+    if was.stage is :out(code, reprint_of) and code.sheet >= first and code.sheet >= last_begun {
+      @spots[place].stage is :due(earlier)
+        and earlier == if code.sheet > last_begun { reprint_of } else { code }
+    } else {
+      @spots[place] == was
+    }
   }
 
-  if @stage is :out(code, reprint_of) and code.sheet >= first and code.sheet >= last_begun {
-    @stage = :due(if code.sheet == last_begun { code } else { reprint_of })
+  for _, edit spot in @spots {
+    if spot.stage is :out(code, reprint_of) and code.sheet >= first and code.sheet >= last_begun {
+      spot.stage = :due(if code.sheet == last_begun { code } else { reprint_of })
+    }
   }
 
   @papers.retain(paper => not paper.was_never_sent(first, last_begun))
-  if may_raise(@stage, @papers, @wanted.price) { @register = @wanted.price }
+  if may_raise(@spots, @papers, @wanted.price) { @register = @wanted.price }
 }
 
-fn may_raise(stage: Stage, papers: [Paper], price: Price) -> Bool {
-  stage is :up(_) and papers.all(paper => paper.label.wording.price >= price)
+fn may_raise(spots: Spots, papers: [Paper], price: Price) -> Bool {
+  are_all_up(spots) and papers.all(paper => paper.label.wording.price >= price)
 }

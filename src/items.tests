@@ -4,7 +4,9 @@ fn wording(price: Price, aisle: Int = 1) -> Wording {
   Wording { name: "Tea", place: Place { aisle, bay: 1, shelf: 1 }, price }
 }
 
-fn Item.print(edit self, sheet: Int) -> Label { @release(Code { sheet, slot: 1 }) }
+fn Item.print(edit self, sheet: Int) -> Label { @release(@wanted.place, Code { sheet, slot: 1 }) }
+
+fn Item.home_stage(self) -> Stage { @spots[@wanted.place].stage }
 
 // Tea whose label, from sheet 0, is up and says 5.00.
 fn tea() -> Item {
@@ -36,7 +38,7 @@ test "an outdated label raises nothing, even if it shows as much as the latest c
   item.change(wording(8))
   item.change(wording(each(6, 7, 9)))
   item.confirm(outdated, next_sheet: 2)
-  expect item.register == 5 and item.stage == :due(none)
+  expect item.register == 5 and item.home_stage() == :due(none)
 }
 
 test "a cheaper label that's unaccounted for holds an increase until it's discarded" {
@@ -107,7 +109,7 @@ test "confirming a label in the old place replaces nothing, and calls for no rep
     item.confirm(label, next_sheet: 3)
   }
 
-  expect item.register == 5 and item.stage == :up(moved.code)
+  expect item.register == 5 and item.home_stage() == :up(moved.code)
   expect item.strays(next_sheet: 3).map(label => label.code.sheet) == [0, 1]
 }
 
@@ -134,7 +136,7 @@ test "a confirmation that's taken back leaves its label to hang, at the old pric
   }
 
   item.unconfirm(label.code)
-  expect item.register == 5 and item.stage is :out(code, _) and code == label.code
+  expect item.register == 5 and item.home_stage() is :out(code, _) and code == label.code
   expect item.is_left_on_sheet(label) and item.strays(next_sheet: 2).is_empty()
 
   item.confirm(label, next_sheet: 2)
@@ -146,9 +148,9 @@ test "taking back a label that's lost or outdated leaves it so, and the next one
   label = item.reprice(6, sheet: 1)
   is_lost = each(false, true)
   if is_lost { item.lose(label) } else { item.change(wording(7)) }
-  stage = item.stage
+  stage = item.home_stage()
   item.unconfirm(label.code)
-  expect item.register == 5 and item.stage == stage and item.is_set_aside(label) == is_lost
+  expect item.register == 5 and item.home_stage() == stage and item.is_set_aside(label) == is_lost
 }
 
 test "a replaced label that was discarded since doesn't come back" {
@@ -188,7 +190,7 @@ test "a label that comes back under a copy that's still confirmed has to be look
   item.lose(second)
   third = item.reprice(6, sheet: 2)
   item.unconfirm(second.code)
-  expect item.register == 5 and item.stage == :up(third.code)
+  expect item.register == 5 and item.home_stage() == :up(third.code)
   expect item.strays(next_sheet: 3) == [second, first]
 }
 
@@ -228,7 +230,7 @@ fn Floor.act(edit self, edit item: Item, step: Step) {
   match step {
     :change(dollars, moves) =>
       item.change(wording(Money.units(dollars * 100), if moves { 2 } else { 1 }))
-    :print(comes_out) => if item.stage is :due(_) {
+    :print(comes_out) => if item.home_stage() is :due(_) {
       label = item.print(next_sheet)
       expect (label.reprint_of is not none)
         == @released.any(other => other.edition == label.edition)

@@ -22,6 +22,6 @@ pub data Label {
   code: Code,
   sku: Text,
   wording: Wording,
-  edition: Int,  // Which of the item's changes this label was printed for.
+  edition: Int,  // Which of the changes to its place this label was printed for.
   reprint_of: Code?,
 }

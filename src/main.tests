@@ -519,6 +519,16 @@ test "an older build's store opens as it was left" with scenarios {
   })
 }
 
+test "a store from before displays opens as if this build had done the same work" with scenarios {
+  with_monday_printed(() => {
+    write_file("move", "sku,price,aisle,bay,shelf\noat,1.80,3,1,1\n")
+    for command in ["confirm S1J", "change move"] { _ = shelf(command) }
+    expected = (shelf("status"), read_file_bytes("s/state"))
+    write_state(old_states.oat_moved)
+    expect (shelf("status"), read_file_bytes("s/state")) == expected
+  })
+}
+
 test "only a list brings down a price that an older build confirmed" with scenarios {
   with_monday_printed(() => {
     write_state(old_states.jam_confirmed)

@@ -1,7 +1,6 @@
-// State files, in base64, from the last build that didn't record what a confirmation replaced. They
-// were made from the lists in main.tests.
+// State files, in base64, from older builds. They were made from the lists in main.tests.
 
-// After `init catalog`.
+// From the last build that didn't record what a confirmation replaced, after `init catalog`.
 pub const just_started = """
   hPYJWXZLfcWqZkN0ZWGGGQV3EqhcDXIxe66PAMFjSIJkHOQ3AAEZ9AGD3zBuTir6SUdyZWVuIHRlYRn0AYNYA0kFou
   sBAgFDdGVhoQPhLsGNauEBAIUZBTF7xZV7zbP3AEN0ZWGCZBzkNwAB4IPfMG5OKvpJR3JlZW4gdGVhGfQBg1gDSQWi
@@ -21,4 +20,19 @@ pub const jam_confirmed = """
   uujwHCRZ2CZBzkNwEB4Bi0g98wbk4q+khPYXQgbWlsaxi0g1gDSQWi6wEBA0NvYXSiA+EuwY1q4QEAhRkFMXvFlXvN
   s/cAQ29hdIJkHOQ3AAPgg98wbk4q+khPYXQgbWlsaxjIg1gDSQWi6wEBA+AAhRkFMXvFlXvNs/cBQ29hdIJkHOQ3AQ
   Hgg98wbk4q+khPYXQgbWlsaxi0g1gDSQWi6wEBA2DgA74PSGU=
+  """
+
+// From the last build in which an item had one place, after `init catalog`, `change monday`,
+// `print`, `confirm S1J` and a list that moves oat milk to aisle 3, bay 1, shelf 1.
+pub const oat_moved = """
+  hPYJWXZLfcWqZkN0ZWGHGQV3EqhcDXIxe66PHaABwkWdgmQc5DcCAeAZkAGD3zBuTir6SUdyZWVuIHRlYRmQAYNYA0
+  kFousBAgFDdGVhogUAAOEuBmHBjWrhAgHgAIUZBTF7xZV7zbP3AEN0ZWGCZBzkNwAB4IPfMG5OKvpJR3JlZW4gdGVh
+  GfQBg1gDSQWi6wECAQLg4ACFGQUxe8WVe82z9wFDdGVhgmQc5DcCAeCD3zBuTir6SUdyZWVuIHRlYRmQAYNYA0kFou
+  sBAgFgQ2phbYcZBXcSqFwNcjF7ro8doAHBY0iCZBzkNwECGV4Bg98wbk4q+khQbHVtIGphbRleAYNYA0kFousEAQJD
+  amFtoQUAAOEuBmHBjWrhAgPgAIUZBTF7xZV7zbP3AUNqYW2CZBzkNwEC4IPfMG5OKvpIUGx1bSBqYW0ZXgGDWANJBa
+  LrBAECoQPIC+EuauGCZBzkNwECAYUZBTF7xZV7zbP3AENqYW2CZBzkNwAC4IPfMG5OKvpIUGx1bSBqYW0ZLAGDWANJ
+  BaLrBAECQ29hdIcZBXcSqFwNcjF7ro8doALBBPvgGLSD3zBuTir6SE9hdCBtaWxrGLSDWANJBaLrAQMBQ29hdKEFAA
+  DhLgZhwY1q4QID4ACFGQUxe8WVe82z9wFDb2F0gmQc5DcBAeCD3zBuTir6SE9hdCBtaWxrGLSDWANJBaLrAQEDoQPI
+  C+EuauGCZBzkNwEBAYUZBTF7xZV7zbP3AENvYXSCZBzkNwAD4IPfMG5OKvpIT2F0IG1pbGsYyINYA0kFousBAQNg4A
+  NnfqGt
   """

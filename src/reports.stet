@@ -11,13 +11,15 @@ pub fn status(store: Store) -> Text {
   var reprints = Map<Int, Int>(), to_hang = Map<(Int, Int), Int>(), strays = List<Label>()
   for _, item in store.items {
     if item.register < item.wanted.price { held += 1 }
-    match item.stage {
-      :due(earlier) => {
-        to_print += 1
-        if earlier is some(code) { reprints.increment(code.sheet) }
+    for place, spot in item.spots {
+      match spot.stage {
+        :due(earlier) => {
+          to_print += 1
+          if earlier is some(code) { reprints.increment(code.sheet) }
+        }
+        :out(code, _) => to_hang.increment((code.sheet, place.aisle))
+        :up(_) => {}
       }
-      :out(code, _) => to_hang.increment((code.sheet, item.wanted.place.aisle))
-      :up(_) => {}
     }
 
     strays.append(item.strays(store.next_sheet))
@@ -70,7 +72,7 @@ pub fn item_details(item: Item) -> Text {
 pub fn outcomes(store: Store, labels: [Label]) -> Text {
   rows: List<List<Text>> = labels.map(label => {
     item = store.items[label.sku]
-    outdated = if label.edition != item.edition { "outdated; " } else { "" }
+    outdated = if item.is_outdated(label) { "outdated; " } else { "" }
     ["{label.code}", label.sku, "{outdated}{standing(item)}"]
   })
 
@@ -105,7 +107,7 @@ pub fn no_longer_counted(number: Int, count: Int) -> Text {
 fn standing(item: Item) -> Text {
   price = item.wanted.price
   cheaper = item.papers.filter(paper => paper.label.wording.price < price)
-  next_step = match item.stage {
+  next_step = match item.spots[item.wanted.place].stage {
     :due(none) => "; print its label for {price}"
     :due(some(_)) => "; print its label for {price} again"
     :out(code, _) => "; hang {code} for {price}"

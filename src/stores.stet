@@ -9,6 +9,9 @@ pub const labels_per_sheet = 16
 // One row of a list. What it leaves out stays as it was.
 pub data Change { sku: Text, price: Price, name: Text? = none, place: Place? = none }
 
+// An item in one place.
+pub data Posting { sku: Text, place: Place }
+
 pub type ListError = listed_twice(Text) | incomplete_new_item(Text)
 
 pub ListError is Shown {
@@ -60,27 +63,31 @@ pub type Store {
     }
   }
 
-  // Only a confirmation makes an item's label stand confirmed, and a price can't rise until then.
+  // Only a confirmation makes a place's label stand confirmed, and a price can't rise until all do.
   claim every method except [confirm] {
     every sku, now in @items {
-      if now.stage is :up(_) {
-        (old @items).get(sku) is some(was) and was.stage == now.stage and was.edition == now.edition
+      every place, spot in now.spots {
+        if spot.stage is :up(_) {
+          (old @items).get(sku) is some(was) and was.spots.get(place) == spot
+        }
       }
     }
   }
   claim every method {
     every sku, was in old @items {
-      @items.get(sku) is some(now) and (now.register <= was.register or now.stage is :up(_))
+      @items.get(sku) is some(now) and (now.register <= was.register or now.is_up_everywhere())
     }
   }
 
   // Only a recovery changes what's known of dead prints.
   claim every method except [recover] { @dead_prints == old @dead_prints }
 
-  // Only a list changes what an item should cost.
+  // Only a list changes what an item should cost, or where it hangs.
   claim every method except [apply] {
     every sku, was in old @items {
-      @items[sku].wanted == was.wanted and @items[sku].edition == was.edition
+      @items[sku].wanted == was.wanted
+        and @items[sku].edition == was.edition
+        and @items[sku].has_same_places(was)
     }
   }
 
@@ -110,7 +117,8 @@ pub fn Store.new(catalog: [Change]) -> Store {
     }
 
     edit item = store.items[row.sku]
-    item.confirm(item.release(Code { sheet: 0, slot: index + 1 }), store.next_sheet)
+    label = item.release(item.wanted.place, Code { sheet: 0, slot: index + 1 })
+    item.confirm(label, store.next_sheet)
   }
 
   store
@@ -171,17 +179,20 @@ pub fn Store.apply(edit self, changes: [Change]) {
   }
 }
 
-// Returns the SKUs whose labels have to be printed, in walking order.
-pub fn Store.due(self) -> List<Text> {
-  claim every sku: Text { result.has(sku) == (@items.get(sku)?.stage is some(:due(_))) }
-  claim every sku in result { @items.has(sku) }
-  claim every i in 1..result.size {
-    @items[result[i - 1]].wanted.place <= @items[result[i]].wanted.place
+// Returns the labels that have to be printed, in walking order.
+pub fn Store.due(self) -> List<Posting> {
+  claim every posting: Posting { result.has(posting) == @is_due(posting) }
+  claim every i in 1..result.size { result[i - 1].place <= result[i].place }
+
+  var postings = List<Posting>()
+  for sku, item in @items {
+    for place, spot in item.spots {
+      if spot.stage is :due(_) { postings.push(Posting { sku, place }) }
+    }
   }
 
-  var skus = @items.keys().filter(sku => @items[sku].stage is :due(_))
-  skus.sort_by(sku => @items[sku].wanted.place)
-  skus
+  postings.sort_by(posting => posting.place)
+  postings
 }
 
 // Puts every label that's due on a new sheet, and returns them in walking order.
@@ -189,8 +200,12 @@ pub fn Store.release(edit self) -> List<Label> {
   require @printing_from is none
 
   // Each label that was due comes out once, and no other does.
-  claim result.map(label => label.sku) == (old self).due()
-  claim every _, item in @items { item.stage is not :due(_) }
+  claim result.map(label => Posting { sku: label.sku, place: label.wording.place })
+    == (old self).due()
+  claim every _, item in @items {
+    every _, spot in item.spots { spot.stage is not :due(_) }
+  }
+
   claim every label in result { @is_expecting(label) }
   claim every i in 1..result.size { follows(result[i - 1], result[i]) }
   claim every label in result {
@@ -198,15 +213,16 @@ pub fn Store.release(edit self) -> List<Label> {
   }
 
   var released = List<Label>()
-  skus = @due()
-  for at, sku in skus {
-    invariant every other, item in @items {
-      if item.stage is :due(_) { skus[at..].has(other) }
+  postings = @due()
+  for at, posting in postings {
+    invariant every sku, item in @items {
+      every place, spot in item.spots {
+        if spot.stage is :due(_) { postings[at..].has(Posting { sku, place }) }
+      }
     }
 
-    edit item = @items[sku]
-    code = next_code(released.last(), item.wanted.place, @next_sheet)
-    released.push(item.release(code))
+    code = next_code(released.last(), posting.place, @next_sheet)
+    released.push(@items[posting.sku].release(posting.place, code))
   }
 
   if released.last() is some(last) {
@@ -222,16 +238,16 @@ pub fn Store.confirm(edit self, label: Label) {
   // change.
   claim every sku, was in old @items {
     @items.get(sku) is some(now)
-      and (now.register <= was.register or (sku == label.sku and label.edition == was.edition))
+      and (now.register <= was.register or (sku == label.sku and was.is_latest(label)))
   }
 
-  claim every sku, was in old @items {
-    if sku != label.sku {
-      @items[sku] == was
-    } else if label.wording.place != was.wanted.place {
-      @items[sku].stage == was.stage
+  // Only its own place's label can come to stand confirmed, or stop doing so.
+  claim every sku, was in old @items { sku == label.sku or @items[sku] == was }
+  claim every place, was in (old @items)[label.sku].spots {
+    if place != label.wording.place {
+      @items[label.sku].spots[place] == was
     } else {
-      (@items[sku].stage is :up(_)) == (label.edition == was.edition)
+      (@items[label.sku].spots[place].stage is :up(_)) == (label.edition == was.edition)
     }
   }
 
@@ -306,10 +322,12 @@ pub fn Store.unconfirm(edit self, label: Label) {
     if paper.confirmed_before is none { @items[label.sku].papers.has(paper) }
   }
 
-  claim if (old @items)[label.sku].stage == :up(label.code) {
-    @items[label.sku].stage is :out(code, _) and code == label.code
-  } else {
-    @items[label.sku].stage == (old @items)[label.sku].stage
+  claim every place, was in (old @items)[label.sku].spots {
+    if was.stage == :up(label.code) {
+      @items[label.sku].spots[place].stage is :out(code, _) and code == label.code
+    } else {
+      @items[label.sku].spots[place] == was
+    }
   }
 
   @items[label.sku].unconfirm(label.code)
@@ -336,18 +354,14 @@ pub fn Store.discard(edit self, label: Label) {
 
   // The label stops counting, and if it was the current one, it's printed again.
   claim @items[label.sku].papers.all(paper => paper.label.code != label.code)
-  claim if (old @items)[label.sku].stage is :out(code, _) | :up(code) and code == label.code {
-    @items[label.sku].stage == :due(code)
-  }
+  claim is_due_again((old @items)[label.sku], @items[label.sku], label.code)
 
   @items[label.sku].discard(label.code)
 }
 
 pub fn Store.reprint(edit self, label: Label) {
   // A current label is printed again, whether it was lost before it was hung or after.
-  claim if (old @items)[label.sku].stage is :out(code, _) | :up(code) and code == label.code {
-    @items[label.sku].stage == :due(code)
-  }
+  claim is_due_again((old @items)[label.sku], @items[label.sku], label.code)
 
   @items[label.sku].reprint(label.code)
 }
@@ -391,12 +405,15 @@ pub fn Store.recover(edit self, last_begun: Int) {
 
   // The labels that may not have come out are due again, and nothing else changes its stage.
   claim every sku, was in old @items {
-    if old @printing_from is some(from)
-        and was.stage is :out(code, reprint_of)
-        and code.sheet >= max(from, last_begun) {
-      @items[sku].stage == :due(if code.sheet == last_begun { code } else { reprint_of })
-    } else {
-      @items[sku].stage == was.stage
+    every place, spot in was.spots {
+      if old @printing_from is some(from)
+          and spot.stage is :out(code, reprint_of)
+          and code.sheet >= max(from, last_begun) {
+        @items[sku].spots[place].stage
+          == :due(if code.sheet == last_begun { code } else { reprint_of })
+      } else {
+        @items[sku].spots[place] == spot
+      }
     }
   }
 
@@ -434,9 +451,24 @@ pub fn Store.was_never_sent(self, sheet: Int) -> Bool {
 
 pub spec fn Store.is_expecting(self, label: Label) -> Bool {
   @items.get(label.sku) is some(item)
-    and item.stage == :out(label.code, label.reprint_of)
-    and item.wanted == label.wording
+    and item.spots.get(label.wording.place)?.stage == :out(label.code, label.reprint_of)
+    and label.wording == Wording { ..item.wanted, place: label.wording.place }
     and item.papers.any(paper => paper.label == label)
+}
+
+spec fn Store.is_due(self, posting: Posting) -> Bool {
+  @items.get(posting.sku) is some(item) and item.spots.get(posting.place)?.stage is some(:due(_))
+}
+
+// The place whose current label had this code is due a reprint of it, and no other place changes.
+spec fn is_due_again(was: Item, now: Item, lost: Code) -> Bool {
+  every place, spot in was.spots {
+    if spot.stage is :out(code, _) | :up(code) and code == lost {
+      now.spots.get(place)?.stage == :due(code)
+    } else {
+      now.spots.get(place) == spot
+    }
+  }
 }
 
 spec fn has_taken(item: Item, change: Change) -> Bool {
