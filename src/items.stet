@@ -216,6 +216,12 @@ pub spec fn Item.is_latest(self, label: Label) -> Bool {
   @spots.get(label.wording.place) is some(spot) and spot.edition == label.edition
 }
 
+// The place is due a label that isn't a reprint, and all that were printed before are outdated
+// there.
+pub spec fn Item.is_due_afresh(self, place: Place, was: Item) -> Bool {
+  @spots.get(place) is some(spot) and spot.stage == :due(none) and spot.edition > was.edition
+}
+
 pub spec fn Item.is_up_everywhere(self) -> Bool {
   every _, spot in @spots { spot.stage is :up(_) }
 }
@@ -265,21 +271,60 @@ fn Item.is_stray(self, paper: Paper, next_sheet: Int) -> Bool {
   }
 }
 
+pub fn Item.has_display(self, place: Place) -> Bool { place != @wanted.place and @spots.has(place) }
+
 pub fn Item.change(edit self, wanted: Wording) {
+  require not @has_display(wanted.place)
+
   // A cut is charged at once, and an increase isn't.
   claim @register == if wanted.price < old @register { wanted.price } else { old @register }
   claim @wanted == wanted and @papers == old @papers
   claim if wanted == old @wanted {
     self == old self
   } else {
-    @spots[wanted.place].stage == :due(none) and @spots[wanted.place].edition > old @edition
+    @is_due_afresh(wanted.place, old self)
+  }
+
+  // The displays stay where they are, and take a new label just for a new price or name.
+  claim every place, _ in @spots {
+    place == wanted.place or (place != (old @wanted).place and (old @spots).has(place))
+  }
+
+  claim every place, was in old @spots {
+    if place != (old @wanted).place {
+      if wanted.price == (old @wanted).price and wanted.name == (old @wanted).name {
+        @spots.get(place) == was
+      } else {
+        @is_due_afresh(place, old self)
+      }
+    }
   }
 
   if wanted == @wanted { return }
   if wanted.price < @register { @register = wanted.price }
   @edition += 1
-  @spots = just_home(wanted.place, Spot { edition: @edition, stage: :due(none) })
+  due = Spot { edition: @edition, stage: :due(none) }
+  if wanted.price != @wanted.price or wanted.name != @wanted.name {
+    for _, edit spot in @spots { spot = due }
+  }
+
+  _ = @spots.swap_remove(@wanted.place)
+  @spots[wanted.place] = due
   @wanted = wanted
+}
+
+// Returns false if the item has this place already.
+pub fn Item.add_display(edit self, place: Place) -> Bool {
+  claim result == not (old @spots).has(place)
+  claim if result { @is_due_afresh(place, old self) } else { identical(self, old self) }
+  claim every other, was in old @spots { @spots.get(other) == was }
+  claim every other, _ in @spots { other == place or (old @spots).has(other) }
+  claim @register == old @register and @wanted == old @wanted and @papers == old @papers
+
+  if @spots.has(place) { return false }
+  @edition += 1
+  @spots[place] = Spot { edition: @edition, stage: :due(none) }
+  true
 }
 
 // Makes the label that's due in this place, which might be hanging from now on.
@@ -337,13 +382,16 @@ pub fn Item.confirm(edit self, label: Label, next_sheet: Int) {
     }
   }
 
-  // Those are remembered, along with all that was replaced earlier by a label that still counts.
+  // Those are remembered, along with all that was replaced earlier by a label that still counts, or
+  // in another of the item's places.
   claim every paper in old @papers {
     if (old self).would_replace(paper, label) { @remembers(paper.label, label.code) }
   }
 
   claim every gone in old @replaced {
-    if @papers.any(paper => paper.label.code == gone.successor) {
+    if @papers.any(paper => paper.label.code == gone.successor)
+        or (gone.label.wording.place != label.wording.place
+          and @spots.has(gone.label.wording.place)) {
       @remembers(gone.label, gone.successor)
     }
   }
@@ -389,8 +437,13 @@ pub fn Item.confirm(edit self, label: Label, next_sheet: Int) {
     none => @papers.push(Paper { label, confirmed_before: next_sheet })
   }
 
-  // Only a label that counts can be taken back, so no history builds up.
-  @replaced.retain(gone => @papers.any(paper => paper.label.code == gone.successor))
+  // Only a label that counts can be taken back, so no history builds up. Each of the item's other
+  // places waits for a confirmation of its own.
+  @replaced.retain(gone => {
+    there = gone.label.wording.place
+    (there != place and @spots.has(there))
+      or @papers.any(paper => paper.label.code == gone.successor)
+  })
 
   if edit @spots.get(place) is some(spot) {
     if label.edition == spot.edition {

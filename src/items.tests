@@ -1,7 +1,9 @@
 import ./labels { Money, Place }
 
+fn place_in(aisle: Int) -> Place { Place { aisle, bay: 1, shelf: 1 } }
+
 fn wording(price: Price, aisle: Int = 1) -> Wording {
-  Wording { name: "Tea", place: Place { aisle, bay: 1, shelf: 1 }, price }
+  Wording { name: "Tea", place: place_in(aisle), price }
 }
 
 fn Item.print(edit self, sheet: Int) -> Label { @release(@wanted.place, Code { sheet, slot: 1 }) }
@@ -201,6 +203,67 @@ test "an item remembers one step, however often its price changes" {
   }
 
   expect item.replaced.map(gone => gone.label.code.sheet) == [19]
+}
+
+const display = place_in(9)
+
+fn Item.print_display(edit self, sheet: Int) -> Label { @release(display, Code { sheet, slot: 2 }) }
+
+// Tea whose labels at home and on a display are both up, and say 5.00.
+fn promoted_tea() -> Item {
+  var item = tea()
+  expect item.add_display(display)
+  item.confirm(item.print_display(0), next_sheet: 1)
+  item
+}
+
+test "an increase waits for the label in every place, even one that never had a label" {
+  var item = if each(false, true) { promoted_tea() } else { tea() }
+  item.change(wording(6))
+  _ = item.add_display(display)
+  labels = [item.print(1), item.print_display(1)]
+  first = each(0, 1)
+  item.confirm(labels[first], next_sheet: 2)
+  expect item.register == 5
+
+  item.confirm(labels[1 - first], next_sheet: 2)
+  expect item.register == 6 and item.papers.size == 2
+}
+
+test "a new price or name takes a label in every place, and a move only at home" {
+  aisle = each(1, 2)
+  for wanted in [wording(4, aisle), Wording { ..wording(5, aisle), name: "Green tea" }] {
+    var item = promoted_tea()
+    item.change(wanted)
+    expect item.spots.size == 2 and item.spots.all((_, spot) => spot.stage == :due(none))
+  }
+
+  var item = promoted_tea()
+  shown = item.spots[display]
+  item.change(wording(5, aisle: 2))
+  expect item.home_stage() == :due(none) and item.spots.size == 2 and item.spots[display] == shown
+}
+
+test "a display's label that was printed before the home moved still counts toward an increase" {
+  var item = promoted_tea()
+  item.change(wording(6))
+  shown = item.print_display(1)
+  item.change(wording(6, aisle: 2))
+  item.discard(Code { sheet: 0, slot: 1 })
+  for label in [item.print(2), shown] { item.confirm(label, next_sheet: 3) }
+  expect item.register == 6
+}
+
+test "confirming a display's label leaves what was replaced at home to be taken back" {
+  var item = promoted_tea()
+  label = item.reprice(6, sheet: 1)
+  item.discard(label.code)
+  item.confirm(item.print_display(2), next_sheet: 3)
+  item.confirm(label, next_sheet: 3)
+  expect item.register == 6
+
+  item.unconfirm(label.code)
+  expect item.register == 5 and item.spots[display].stage is :up(_)
 }
 
 type Pick = Int where 0 <= it <= 3

@@ -12,13 +12,14 @@ pub data Change { sku: Text, price: Price, name: Text? = none, place: Place? = n
 // An item in one place.
 pub data Posting { sku: Text, place: Place }
 
-pub type ListError = listed_twice(Text) | incomplete_new_item(Text)
+pub type ListError = listed_twice(Text) | incomplete_new_item(Text) | moves_onto_display(Posting)
 
 pub ListError is Shown {
   fn text(self) -> Text {
     match self {
       :listed_twice(sku) => "SKU {sku} is listed twice"
       :incomplete_new_item(sku) => "SKU {sku} is new, so it needs a name, aisle, bay and shelf"
+      :moves_onto_display(at) => "SKU {at.sku} can't move to {at.place}, where it has a display"
     }
   }
 }
@@ -147,11 +148,17 @@ pub fn Store.apply(edit self, changes: [Change]) {
     (old @items).has(sku) or (item.register == item.wanted.price and item.papers.is_empty())
   }
 
-  // A list is only refused for a repeated SKU, or for a new one that lacks something.
+  claim if succeeds {
+    changes.all(change => not moves_onto_display(old @items, change))
+  }
+
+  // A list is only refused for a repeated SKU, a new one that lacks something, or a move onto a
+  // display.
   claim if fails {
     any at, change in changes {
       changes[..at].any(earlier => earlier.sku == change.sku)
         or (not (old @items).has(change.sku) and (change.name is none or change.place is none))
+        or moves_onto_display(old @items, change)
     }
   }
 
@@ -170,7 +177,12 @@ pub fn Store.apply(edit self, changes: [Change]) {
     if not seen.add(change.sku) { fail ListError.listed_twice(change.sku) }
     if edit @items.get(change.sku) is some(item) {
       name = change.name else item.wanted.name
-      item.change(Wording { name, place: change.place else item.wanted.place, price: change.price })
+      place = change.place else item.wanted.place
+      if item.has_display(place) {
+        fail ListError.moves_onto_display(Posting { sku: change.sku, place })
+      }
+
+      item.change(Wording { name, place, price: change.price })
     } else {
       (some(name), some(place)) =
         (change.name, change.place) else fail ListError.incomplete_new_item(change.sku)
@@ -476,6 +488,13 @@ spec fn has_taken(item: Item, change: Change) -> Bool {
     and item.register <= change.price
     and (change.name is none or change.name == item.wanted.name)
     and (change.place is none or change.place == item.wanted.place)
+}
+
+spec fn moves_onto_display(items: Map<Text, Item>, change: Change) -> Bool {
+  items.get(change.sku) is some(item)
+    and change.place is some(place)
+    and place != item.wanted.place
+    and item.spots.has(place)
 }
 
 spec fn follows(before: Label, after: Label) -> Bool {
