@@ -1,7 +1,7 @@
-// The CSV files: lists of prices that come in, and the register file that goes out.
+// The CSV files: lists of prices or places that come in, and the register file that goes out.
 import csv
 import ./labels { Place, Price }
-import ./stores { Change, Store }
+import ./stores { Change, Posting, Store }
 
 // This ends up at a printer, which would act on a control character.
 type Printable = Text
@@ -12,12 +12,17 @@ data Row { sku: Printable, price: Price, name: Printable?, aisle: Size?, bay: Si
 
 Row is csv.Csv
 
-pub type FormatError = no_header | partial_place(line: Int)
+data PlaceRow { sku: Printable, aisle: Size, bay: Size, shelf: Size }
+
+PlaceRow is csv.Csv
+
+pub type FormatError = no_header | no_place_header | partial_place(line: Int)
 
 pub FormatError is Shown {
   fn text(self) -> Text {
     match self {
       :no_header => "the first line has to name the columns, including sku and price"
+      :no_place_header => "the first line has to name the columns sku, aisle, bay and shelf"
       :partial_place(line) => "line {line}: give all of aisle, bay and shelf, or none of them"
     }
   }
@@ -42,6 +47,23 @@ pub fn parse(text: Str) -> List<Change> {
   }
 
   changes
+}
+
+pub fn parse_places(text: Str) -> List<Posting> {
+  var reader = csv.named_reader(text, ',')
+  reader.rename_columns(name => name.trim().lower_ascii())
+  if not ["sku", "aisle", "bay", "shelf"].all(name => reader.names.has(name)) {
+    fail FormatError.no_place_header
+  }
+
+  var postings = List<Posting>()
+  while reader.next() {
+    row = reader.decode<PlaceRow>(csv.RecordOptions { trim_cells: true })
+    place = Place { aisle: row.aisle, bay: row.bay, shelf: row.shelf }
+    postings.push(Posting { sku: row.sku, place })
+  }
+
+  postings
 }
 
 pub fn register_file(store: Store) -> Text {

@@ -32,6 +32,18 @@ test "a damaged list is read or refused" (position: u16, byte: u8) {
   _ = parse(list.utf8_lossy()) catch _ { return }
 }
 
+test "a list of places is read like a list of prices, and its other columns are ignored" {
+  expect parse_places("\u{feff}Shelf,Bay,Aisle, SKU ,price\r\n1, 2 ,3, a ,x\r\n")
+    == [Posting { sku: "a", place: Place { aisle: 3, bay: 2, shelf: 1 } }]
+}
+
+test "a place is never guessed" {
+  row = each("b,,,", "b,1,2,", "b,1,2,-3", "b,1,2,x", " ,1,2,3")
+  expect parse_places("sku,aisle,bay,shelf\na,1,2,3\n{row}\n") fails csv.RecordError { line: 3, .. }
+}
+
+expect parse_places(each("", "a,1,2,3\n", "sku,aisle,bay\n")) fails FormatError.no_place_header
+
 test "the register file has what's charged, and not what's wanted" {
   var store = Store(parse("sku,price,name,aisle,bay,shelf\na,5,A,1,1,1\n\"b,c\",5,B,1,1,1"))
   store.apply(parse("sku,price\na,6\n\"b,c\",4.5"))

@@ -12,7 +12,7 @@ import ./lists
 import ./printer
 import ./reports
 import ./sheets
-import ./stores { Change, Store }
+import ./stores { Store }
 
 // So the claim on `print` covers every page.
 claim never uses printer.send except [print]
@@ -27,6 +27,7 @@ data Options { dir: cli.File, command: Command }
 type Command =
   | init(catalog: cli.File)  // start a store from a CSV list of the labels that hang today
   | change(list: cli.File)   // take a CSV list of price changes, and charge the cuts at once
+  | place(list: cli.File)    // add displays, from a CSV list of sku, aisle, bay and shelf
   | print(PrintOptions)      // print the sheets that are due, in walking order
   | confirm(code: Codes)     // these labels, or all that were left on these sheets, are up
   | unconfirm(code: Codes)   // these labels or sheets weren't up after all: take the prices back
@@ -73,6 +74,7 @@ fn run(options: Options) {
   report = match options.command {
     :init(catalog) => init(dir, catalog.path())
     :change(list) => change_prices(dir, list.path())
+    :place(list) => add_displays(dir, list.path())
     :print(printing) => return print(dir, printing.via?.setting())
     :confirm(typed) => take_report(dir, :confirm, typed)
     :unconfirm(typed) => take_report(dir, :unconfirm, typed)
@@ -87,25 +89,37 @@ fn run(options: Options) {
   io.write_stdout(report)
 }
 
-fn read_list(path: Path) -> List<Change> {
+fn read_list<T: Owned, E: Shown>(path: Path, parse: fn(Str) -> List<T> fails E) -> List<T> {
   text = io.read_text(path)
-  lists.parse(text) catch e { fail error.other("{path}: {system.unquoted_line("{e}")}") }
+  parse(text) catch e { fail error.other("{path}: {system.unquoted_line("{e}")}") }
 }
 
 fn init(dir: Path, catalog: Path) -> Text {
-  store = Store(read_list(catalog))
+  store = Store(read_list(catalog, lists.parse))
   folder.create(dir, store)
   "The register has {store.items.size.with_noun("item", "items")}.\n"
 }
 
 fn change_prices(dir: Path, list: Path) -> Text {
-  changes = read_list(list)
+  changes = read_list(list, lists.parse)
   folder.change(dir, (edit store) => {
     store.apply(changes)
     held = changes.count(change => store.items[change.sku].register < change.price)
     """
       In the register: {(changes.size - held).with_noun("price", "prices")}
       Held back: {held.with_noun("increase", "increases")}
+      To print: {store.due().size.with_noun("label", "labels")}
+
+      """
+  })
+}
+
+fn add_displays(dir: Path, list: Path) -> Text {
+  displays = read_list(list, lists.parse_places)
+  folder.change(dir, (edit store) => {
+    added = store.add_displays(displays)
+    """
+      Added: {added.with_noun("display", "displays")}
       To print: {store.due().size.with_noun("label", "labels")}
 
       """

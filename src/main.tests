@@ -550,6 +550,108 @@ test "only a list brings down a price that an older build confirmed" with scenar
   })
 }
 
+// Writes a list of places, to the file "places".
+fn list_places(rows: Str) { write_file("places", "sku,aisle,bay,shelf\n{rows}\n") }
+
+// Tea's home is in aisle 2, between its displays.
+const displays = "tea,10,1,1\ntea,1,9,1"
+
+// Tea's labels all say 5.00: 1-01K in aisle 1, 0-01B at home and 2-01U in aisle 10.
+fn with_displays(scene: fn()) {
+  with_store(() => {
+    list_places(displays)
+    expect shelf("place places") == "Added: 2 displays\nTo print: 2 labels\n"
+    expect print_sheets() == "1-01K 2-01U"
+    _ = shelf("confirm S1J S2T")
+    scene()
+  })
+}
+
+test "a display is added once, with a label at the latest listed price" with scenarios {
+  with_monday_printed(() => {
+    list_places("jam,9,1,1\njam,1,4,2\njam,9,1,1")
+    expect shelf("place places") == "Added: 1 display\nTo print: 1 label\n"
+    state = read_file_bytes("s/state")
+    expect shelf("place places") == "Added: 0 displays\nTo print: 1 label\n"
+    expect read_file_bytes("s/state") == state and register() == "4.00 3.00 1.80"
+    expect labels_on(run_command("s print").stdout) == [
+      Printed {
+        sku: "jam",
+        price: 3.50,
+        place: "aisle 9, bay 1, shelf 1",
+        code: "3-01C",
+        reprint_of: none,
+      },
+    ]
+  })
+}
+
+test "one bad row refuses a whole list of displays" with scenarios {
+  with_store(() => {
+    list_places("tea,9,1,1\nteb,9,1,1")
+    expect_refusal("place places", "there's no SKU teb")
+    list_places("tea,9,1,1\njam,9,1,x")
+    expect_refusal("place places", `"places": shelf: must be a whole number, on line 3`)
+    expect_refusal(
+      "place monday",
+      `"monday": the first line has to name the columns sku, aisle, bay and shelf`,
+    )
+  })
+}
+
+test "an increase waits for each place, and the next step is the first in walking order"
+    with scenarios {
+  with_displays(() => {
+    expect shelf("change tuesday")
+      == "In the register: 0 prices\nHeld back: 1 increase\nTo print: 3 labels\n"
+    expect print_sheets() == "3-01C 4-01L 5-01V"
+    expect shelf("status")
+      .starts_with("Held back: 1 increase\nTo print: 0 labels\nTo hang: 3 sheets")
+    expect shelf("reprint 5-01V") == "5-01V  tea  register 5.00; hang 3-01C for 6.00\n"
+    expect shelf("confirm 3-01C") == "3-01C  tea  register 5.00; hang 4-01L for 6.00\n"
+    expect shelf("confirm 4-01L") == "4-01L  tea  register 5.00; print its label for 6.00 again\n"
+    expect print_sheets() == "6-01D *5-01V"
+    expect shelf("confirm 6-01D") == "6-01D  tea  register 6.00\n"
+    expect shelf("unconfirm 3-01C") == "3-01C  tea  register 5.00; hang 3-01C for 6.00\n"
+    expect shelf("show tea") == """
+      tea (Green tea): register 5.00; hang 3-01C for 6.00
+        3-01C  6.00  aisle 1, bay 9, shelf 1   unconfirmed
+        4-01L  6.00  aisle 2, bay 1, shelf 1   confirmed
+        5-01V  6.00  aisle 10, bay 1, shelf 1  unconfirmed
+        6-01D  6.00  aisle 10, bay 1, shelf 1  confirmed
+        1-01K  5.00  aisle 1, bay 9, shelf 1   confirmed
+      Display: aisle 1, bay 9, shelf 1
+      Display: aisle 10, bay 1, shelf 1
+
+      """
+  })
+}
+
+test "a row moves only the home, and never onto one of its item's displays" with scenarios {
+  with_displays(() => {
+    write_file("list", "sku,price,aisle,bay,shelf\njam,1,10,1,1\ntea,5,10,1,1\n")
+    expect_refusal(
+      "change list",
+      "SKU tea can't move to aisle 10, bay 1, shelf 1, where it has a display",
+    )
+
+    write_file("list", "sku,price,aisle,bay,shelf\ntea,5,3,1,1\n")
+    expect shelf("change list").ends_with("To print: 1 label\n")
+    expect labels_on(run_command("s print").stdout).map(label => label.place)
+      == ["aisle 3, bay 1, shelf 1"]
+  })
+}
+
+test "a print that dies among an item's labels is redone place by place" with scenarios {
+  with_displays(() => {
+    _ = shelf("change tuesday")
+    Exec.register_once("lp", Script { steps: [:read_to_end] })
+    Exec.register("lp", Script { steps: [:read_to_end], code: 3 })
+    expect run_command("s print --via lp").exit_code == 1
+    expect print_sheets() == "6-01D *4-01L 7-01M"
+  })
+}
+
 fn expect_nobody_is_overcharged(paper: [Printed]) {
   charged = register().words().map(price_of)
   for label in paper {

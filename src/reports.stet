@@ -1,7 +1,7 @@
 // What the commands tell their user.
 import unicode
 import ./codes
-import ./items { Item }
+import ./items { Item, Stage }
 import ./labels { Label }
 import ./stores { Store }
 
@@ -57,7 +57,7 @@ fn stray_row(label: Label, item: Item) -> List<Text> {
   row
 }
 
-// Lists every label of an item that might be hanging.
+// Lists every label of an item that might be hanging, and then its displays.
 pub fn item_details(item: Item) -> Text {
   rows: List<List<Text>> = item.papers.map(paper => {
     label = paper.label
@@ -65,7 +65,9 @@ pub fn item_details(item: Item) -> Text {
     ["{label.code}", label.wording.price.text(), "{label.wording.place}", state]
   })
 
+  displays = item.spots.keys().filter(place => item.has_display(place)).sorted()
   "{item.sku} ({item.wanted.name}): {standing(item)}\n{indented_table(rows)}"
+    + displays.map(place => "Display: {place}\n").join("")
 }
 
 // Gives a line for each label, on where its item stands now.
@@ -107,7 +109,7 @@ pub fn no_longer_counted(number: Int, count: Int) -> Text {
 fn standing(item: Item) -> Text {
   price = item.wanted.price
   cheaper = item.papers.filter(paper => paper.label.wording.price < price)
-  next_step = match item.spots[item.wanted.place].stage {
+  next_step = match next_stage(item) {
     :due(none) => "; print its label for {price}"
     :due(some(_)) => "; print its label for {price} again"
     :out(code, _) => "; hang {code} for {price}"
@@ -117,6 +119,12 @@ fn standing(item: Item) -> Text {
   }
 
   "register {item.register}{next_step}"
+}
+
+// Returns the stage of the first place in walking order with a label to print or hang, if any has.
+fn next_stage(item: Item) -> Stage {
+  pending = item.spots.filter_map((place, spot) => if spot.stage is :up(_) { none } else { place })
+  item.spots[pending.min() else item.wanted.place].stage
 }
 
 fn count_labels(count: Int) -> Text { count.with_noun("label", "labels") }

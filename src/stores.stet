@@ -12,7 +12,11 @@ pub data Change { sku: Text, price: Price, name: Text? = none, place: Place? = n
 // An item in one place.
 pub data Posting { sku: Text, place: Place }
 
-pub type ListError = listed_twice(Text) | incomplete_new_item(Text) | moves_onto_display(Posting)
+pub type ListError =
+  | listed_twice(Text)
+  | incomplete_new_item(Text)
+  | moves_onto_display(Posting)
+  | unknown_sku(Text)
 
 pub ListError is Shown {
   fn text(self) -> Text {
@@ -20,6 +24,7 @@ pub ListError is Shown {
       :listed_twice(sku) => "SKU {sku} is listed twice"
       :incomplete_new_item(sku) => "SKU {sku} is new, so it needs a name, aisle, bay and shelf"
       :moves_onto_display(at) => "SKU {at.sku} can't move to {at.place}, where it has a display"
+      :unknown_sku(sku) => "there's no SKU {sku}"
     }
   }
 }
@@ -83,12 +88,13 @@ pub type Store {
   // Only a recovery changes what's known of dead prints.
   claim every method except [recover] { @dead_prints == old @dead_prints }
 
-  // Only a list changes what an item should cost, or where it hangs.
+  // Only a list of changes changes what an item should cost, and only lists change where it hangs.
   claim every method except [apply] {
+    every sku, was in old @items { @items[sku].wanted == was.wanted }
+  }
+  claim every method except [apply, add_displays] {
     every sku, was in old @items {
-      @items[sku].wanted == was.wanted
-        and @items[sku].edition == was.edition
-        and @items[sku].has_same_places(was)
+      @items[sku].edition == was.edition and @items[sku].has_same_places(was)
     }
   }
 
@@ -189,6 +195,17 @@ pub fn Store.apply(edit self, changes: [Change]) {
       @items[change.sku] = Item(change.sku, Wording { name, place, price: change.price })
     }
   }
+}
+
+// Returns how many were new. If this fails, don't save the store.
+pub fn Store.add_displays(edit self, displays: [Posting]) -> Int {
+  var added = 0
+  for display in displays {
+    edit item = @items.get(display.sku) else fail ListError.unknown_sku(display.sku)
+    if item.add_display(display.place) { added += 1 }
+  }
+
+  added
 }
 
 // Returns the labels that have to be printed, in walking order.
