@@ -327,6 +327,22 @@ pub fn Item.add_display(edit self, place: Place) -> Bool {
   true
 }
 
+// Returns false if the item has no display there. Its labels there go on counting.
+pub fn Item.end_display(edit self, place: Place) -> Bool {
+  claim result == (place != @wanted.place and (old @spots).has(place))
+  claim if result { not @spots.has(place) } else { identical(self, old self) }
+  claim every other: Place {
+    other == place or @spots.get(other) == (old @spots).get(other)
+  }
+
+  claim @wanted == old @wanted and @papers == old @papers
+
+  if not @has_display(place) { return false }
+  _ = @spots.swap_remove(place)
+  if may_raise(@spots, @papers, @wanted.price) { @register = @wanted.price }
+  true
+}
+
 // Makes the label that's due in this place, which might be hanging from now on.
 pub fn Item.release(edit self, place: Place, code: Code) -> Label {
   require @spots.get(place)?.stage is some(:due(_))

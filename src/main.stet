@@ -28,6 +28,7 @@ type Command =
   | init(catalog: cli.File)  // start a store from a CSV list of the labels that hang today
   | change(list: cli.File)   // take a CSV list of price changes, and charge the cuts at once
   | place(list: cli.File)    // add displays, from a CSV list of sku, aisle, bay and shelf
+  | unplace(list: cli.File)  // end displays, whose labels count until they're discarded
   | print(PrintOptions)      // print the sheets that are due, in walking order
   | confirm(code: Codes)     // these labels, or all that were left on these sheets, are up
   | unconfirm(code: Codes)   // these labels or sheets weren't up after all: take the prices back
@@ -75,6 +76,7 @@ fn run(options: Options) {
     :init(catalog) => init(dir, catalog.path())
     :change(list) => change_prices(dir, list.path())
     :place(list) => add_displays(dir, list.path())
+    :unplace(list) => end_displays(dir, list.path())
     :print(printing) => return print(dir, printing.via?.setting())
     :confirm(typed) => take_report(dir, :confirm, typed)
     :unconfirm(typed) => take_report(dir, :unconfirm, typed)
@@ -121,6 +123,22 @@ fn add_displays(dir: Path, list: Path) -> Text {
     """
       Added: {added.with_noun("display", "displays")}
       To print: {store.due().size.with_noun("label", "labels")}
+
+      """
+  })
+}
+
+fn end_displays(dir: Path, list: Path) -> Text {
+  displays = read_list(list, lists.parse_places)
+  folder.change(dir, (edit store) => {
+    ended = store.end_displays(displays)
+    left = ended.sum(display => {
+      store.items[display.sku].papers.count(paper => paper.label.wording.place == display.place)
+    })
+
+    """
+      Ended: {ended.size.with_noun("display", "displays")}
+      To take down: {left.with_noun("label", "labels")}
 
       """
   })

@@ -587,13 +587,14 @@ test "a display is added once, with a label at the latest listed price" with sce
 }
 
 test "one bad row refuses a whole list of displays" with scenarios {
-  with_store(() => {
-    list_places("tea,9,1,1\nteb,9,1,1")
-    expect_refusal("place places", "there's no SKU teb")
+  with_displays(() => {
+    command = each("place", "unplace")
+    list_places("tea,9,1,1\ntea,10,1,1\nteb,9,1,1")
+    expect_refusal("{command} places", "there's no SKU teb")
     list_places("tea,9,1,1\njam,9,1,x")
-    expect_refusal("place places", `"places": shelf: must be a whole number, on line 3`)
+    expect_refusal("{command} places", `"places": shelf: must be a whole number, on line 3`)
     expect_refusal(
-      "place monday",
+      "{command} monday",
       `"monday": the first line has to name the columns sku, aisle, bay and shelf`,
     )
   })
@@ -649,6 +650,97 @@ test "a print that dies among an item's labels is redone place by place" with sc
     Exec.register("lp", Script { steps: [:read_to_end], code: 3 })
     expect run_command("s print --via lp").exit_code == 1
     expect print_sheets() == "6-01D *4-01L 7-01M"
+  })
+}
+
+test "a home can't be ended" with scenarios {
+  with_displays(() => {
+    list_places("tea,10,1,1\ntea,2,1,1")
+    expect_refusal(
+      "unplace places",
+      "aisle 2, bay 1, shelf 1 is the home of SKU tea, so it can't be ended",
+    )
+  })
+}
+
+test "an ended display gets no label, and its old one holds an increase until it's discarded"
+    with scenarios {
+  with_displays(() => {
+    _ = shelf("change tuesday")
+    list_places("tea,10,1,1\ntea,10,1,1\njam,10,1,1")
+    expect shelf("unplace places") == "Ended: 1 display\nTo take down: 1 label\n"
+    expect shelf("unplace places") == "Ended: 0 displays\nTo take down: 0 labels\n"
+    expect print_sheets() == "3-01C 4-01L"
+    expect shelf("confirm S3B S4K").ends_with("6.00 is held until you discard 2-01U\n")
+    for report in ["confirm", "reprint"] {
+      expect shelf("{report} 2-01U")
+        == "2-01U  tea  outdated; register 5.00; 6.00 is held until you discard 2-01U\n"
+    }
+
+    expect shelf("discard 2-01U") == "2-01U  tea  outdated; register 6.00\n"
+    expect print_sheets() == ""
+  })
+}
+
+// Jam's increase to 3.50 waits only for a new display, whose label is due.
+fn with_jam_waiting(scene: fn()) {
+  with_monday_printed(() => {
+    list_places("jam,9,1,1")
+    for command in ["place places", "confirm S1J"] { _ = shelf(command) }
+    expect register() == "4.00 3.00 1.80"
+    scene()
+  })
+}
+
+test "ending the last display that an increase waited for makes it" with scenarios {
+  with_jam_waiting(() => {
+    left = if each(false, true) { print_sheets().words().count() } else { 0 }
+    expect shelf("unplace places")
+      == "Ended: 1 display\nTo take down: {left.with_noun("label", "labels")}\n"
+    expect register() == "4.00 3.50 1.80"
+  })
+}
+
+test "a label stays outdated when its display comes back" with scenarios {
+  with_monday_printed(() => {
+    list_places("jam,9,1,1")
+    _ = shelf("place places")
+    expect print_sheets() == "3-01C"
+    for command in ["unplace places", "place places", "confirm S1J"] { _ = shelf(command) }
+    expect shelf("confirm 3-01C")
+      == "3-01C  jam  outdated; register 3.00; print its label for 3.50\n"
+    expect print_sheets() == "4-01L"
+    expect shelf("confirm 4-01L") == "4-01L  jam  register 3.50\n"
+    expect shelf("status").ends_with("to find and discard: 0 labels\n")
+  })
+}
+
+test "a display that's ended during a print isn't printed again when that dies" with scenarios {
+  with_jam_waiting(() => {
+    Exec.register("lp", Script { steps: [:read_to_end, :sleep(1h)] })
+    process = start_command("s print --via lp")
+    wait(1m)
+    expect shelf("unplace places") == "Ended: 1 display\nTo take down: 1 label\n"
+
+    process.signal(:kill)
+    _ = process.wait_for_exit(1m)
+    expect print_sheets() == ""
+    expect shelf("status").ends_with("  3-01C  jam  Plum jam  3.50  aisle 9, bay 1, shelf 1\n")
+  })
+}
+
+test "whatever fails, a list of displays is taken whole or not at all" with scenarios {
+  set_time_limit(120s)
+  with_jam_waiting(() => {
+    list_places("jam,9,1,1\ntea,9,1,1\noat,9,1,1")
+    check_all_or_nothing("s {each("place", "unplace")} places", reads: ["s status", "s show jam"])
+  })
+}
+
+test "displays are added and ended in turn with other commands" with scenarios {
+  set_time_limit(120s)
+  with_jam_waiting(() => {
+    check_concurrent("s unplace places", "s {each("place places", "unconfirm S1J")}")
   })
 }
 

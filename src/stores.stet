@@ -17,6 +17,7 @@ pub type ListError =
   | incomplete_new_item(Text)
   | moves_onto_display(Posting)
   | unknown_sku(Text)
+  | ends_home(Posting)
 
 pub ListError is Shown {
   fn text(self) -> Text {
@@ -25,6 +26,7 @@ pub ListError is Shown {
       :incomplete_new_item(sku) => "SKU {sku} is new, so it needs a name, aisle, bay and shelf"
       :moves_onto_display(at) => "SKU {at.sku} can't move to {at.place}, where it has a display"
       :unknown_sku(sku) => "there's no SKU {sku}"
+      :ends_home(at) => "{at.place} is the home of SKU {at.sku}, so it can't be ended"
     }
   }
 }
@@ -92,7 +94,7 @@ pub type Store {
   claim every method except [apply] {
     every sku, was in old @items { @items[sku].wanted == was.wanted }
   }
-  claim every method except [apply, add_displays] {
+  claim every method except [apply, add_displays, end_displays] {
     every sku, was in old @items {
       @items[sku].edition == was.edition and @items[sku].has_same_places(was)
     }
@@ -206,6 +208,18 @@ pub fn Store.add_displays(edit self, displays: [Posting]) -> Int {
   }
 
   added
+}
+
+// Returns those that the items had. If this fails, don't save the store.
+pub fn Store.end_displays(edit self, displays: [Posting]) -> List<Posting> {
+  var ended = List<Posting>()
+  for display in displays {
+    edit item = @items.get(display.sku) else fail ListError.unknown_sku(display.sku)
+    if display.place == item.wanted.place { fail ListError.ends_home(display) }
+    if item.end_display(display.place) { ended.push(display) }
+  }
+
+  ended
 }
 
 // Returns the labels that have to be printed, in walking order.
