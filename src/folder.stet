@@ -40,7 +40,8 @@ pub fn create(dir: Path, store: Store) {
   }
 
   io.make_folders("{dir}/sheets")
-  begin_sheet(dir, 0, store.items.values().flat_map(item => item.papers.map(paper => paper.label)))
+  hanging = store.items.values().flat_map(item => item.papers.map(paper => paper.label))
+  begin_sheet(dir, 0, hanging.sorted_by(label => label.code.slot))
   commit(dir, store)
 }
 

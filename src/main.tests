@@ -744,6 +744,72 @@ test "displays are added and ended in turn with other commands" with scenarios {
   })
 }
 
+test "each row of a catalog is the label of sheet 0 with its number" with scenarios {
+  with_lists(() => {
+    write_file("list", "{catalog}\ntea,5,Green tea,1,1,1\nrye,1,Rye,1,1,2\njam,3,Plum jam,9,1,1")
+    for _ in 0..2 { expect shelf("init list") == "The register has 4 items.\n" }
+    expect register() == "5.00 3.00 2.00 1.00"
+    expect shelf("reprint 0-02C 0-04E 0-05F 0-06G").lines().map(line => line[..10])
+      == ["0-02C  jam", "0-04E  tea", "0-05F  rye", "0-06G  jam"]
+    expect print_sheets() == "1-01K *0-04E 1-02L *0-05F 1-03M *0-02C 2-01U *0-06G"
+  })
+}
+
+test "the ticket's promotion: tea's display ends while its increase is held" with scenarios {
+  with_lists(() => {
+    write_file(
+      "promotion",
+      """
+        sku,price,name,aisle,bay,shelf
+        tea,4.00,Green tea,1,1,1
+        jam,3.00,Plum jam,1,4,2
+        tea,4.00,Green tea,9,1,1
+        """,
+    )
+    expect shelf("init promotion") == "The register has 2 items.\n"
+    list_places("jam,9,1,2\ntea,9,1,1")
+    expect shelf("place places") == "Added: 1 display\nTo print: 1 label\n"
+    write_file("today", "sku,price\ntea,5.00\n")
+    expect shelf("change today")
+      == "In the register: 0 prices\nHeld back: 1 increase\nTo print: 3 labels\n"
+    expect run_command("s print").stdout == """
+      SHEET 1: aisle 1, 1 label
+      +-------------------------------------+
+      | Green tea                           |
+      |                                5.00 |
+      | SKU tea                             |
+      | aisle 1, bay 1, shelf 1       1-01K |
+      |                                     |
+      +-------------------------------------+
+      Bin each label that you take down. When these are all up, confirm S1J.
+      \u{c}SHEET 2: aisle 9, 2 labels
+      +-------------------------------------+-------------------------------------+
+      | Green tea                           | Plum jam                            |
+      |                                5.00 |                                3.00 |
+      | SKU tea                             | SKU jam                             |
+      | aisle 9, bay 1, shelf 1       2-01U | aisle 9, bay 1, shelf 2       2-02V |
+      |                                     |                                     |
+      +-------------------------------------+-------------------------------------+
+      Bin each label that you take down. When these are all up, confirm S2T.
+      \u{c}
+      """
+    expect shelf("confirm S1J") == "1-01K  tea  register 4.00; hang 2-01U for 5.00\n"
+    list_places("tea,9,1,1\njam,7,1,1")
+    expect shelf("unplace places") == "Ended: 1 display\nTo take down: 2 labels\n"
+    expect shelf("status") == """
+      Held back: 1 increase
+      To print: 0 labels
+      To hang: 1 sheet
+        S2T in aisle 9: 1 label
+      Might be hanging, to find and discard: 2 labels
+        0-03D  tea  Green tea  4.00  aisle 9, bay 1, shelf 1  holds back 5.00
+        2-01U  tea  Green tea  5.00  aisle 9, bay 1, shelf 1
+
+      """
+    expect shelf("discard 0-03D") == "0-03D  tea  outdated; register 5.00\n"
+  })
+}
+
 fn expect_nobody_is_overcharged(paper: [Printed]) {
   charged = register().words().map(price_of)
   for label in paper {

@@ -14,6 +14,7 @@ pub data Posting { sku: Text, place: Place }
 
 pub type ListError =
   | listed_twice(Text)
+  | bad_repeat(Text)
   | incomplete_new_item(Text)
   | moves_onto_display(Posting)
   | unknown_sku(Text)
@@ -23,6 +24,8 @@ pub ListError is Shown {
   fn text(self) -> Text {
     match self {
       :listed_twice(sku) => "SKU {sku} is listed twice"
+      :bad_repeat(sku) =>
+        "SKU {sku} is listed twice, which needs the same price and name in another place"
       :incomplete_new_item(sku) => "SKU {sku} is new, so it needs a name, aisle, bay and shelf"
       :moves_onto_display(at) => "SKU {at.sku} can't move to {at.place}, where it has a display"
       :unknown_sku(sku) => "there's no SKU {sku}"
@@ -102,7 +105,8 @@ pub type Store {
 
 pub Store is Bytes { is_saved = true }
 
-// Starts from the labels that are hanging already, which count as sheet 0.
+// Starts from the labels that are hanging already, which count as sheet 0. An item's first row is
+// its home, and the rest are its displays.
 pub fn Store.new(catalog: [Change]) -> Store {
   claim if succeeds {
     every row in catalog {
@@ -113,24 +117,29 @@ pub fn Store.new(catalog: [Change]) -> Store {
   }
 
   var store = Store { items: Map(), next_sheet: 1 }
-  store.apply(catalog)
   for index, row in catalog {
-    invariant every other in catalog {
-      store.items.get(other.sku) is some(item)
-        and item.register == other.price
-        and item.wanted.price == other.price
+    if edit store.items.get(row.sku) is some(item) {
+      place = row.place else fail ListError.bad_repeat(row.sku)
+      is_alike = row.price == item.wanted.price and row.name == item.wanted.name
+      if not (is_alike and item.add_display(place)) { fail ListError.bad_repeat(row.sku) }
+      hang_at_init(edit item, place, slot: index + 1)
+    } else {
+      var item = new_item(row)
+      hang_at_init(edit item, item.wanted.place, slot: index + 1)
+      store.items[row.sku] = item
     }
-
-    invariant every done in catalog[..index] {
-      store.items[done.sku].papers.any(paper => paper.label.wording.price == done.price)
-    }
-
-    edit item = store.items[row.sku]
-    label = item.release(item.wanted.place, Code { sheet: 0, slot: index + 1 })
-    item.confirm(label, store.next_sheet)
   }
 
   store
+}
+
+fn hang_at_init(edit item: Item, place: Place, slot: Int) {
+  item.confirm(item.release(place, Code { sheet: 0, slot }), next_sheet: 1)
+}
+
+fn new_item(row: Change) -> Item {
+  (some(name), some(place)) = (row.name, row.place) else fail ListError.incomplete_new_item(row.sku)
+  Item(row.sku, Wording { name, place, price: row.price })
 }
 
 // If this fails, some of the changes may have been made, so don't save the store.
@@ -192,9 +201,7 @@ pub fn Store.apply(edit self, changes: [Change]) {
 
       item.change(Wording { name, place, price: change.price })
     } else {
-      (some(name), some(place)) =
-        (change.name, change.place) else fail ListError.incomplete_new_item(change.sku)
-      @items[change.sku] = Item(change.sku, Wording { name, place, price: change.price })
+      @items[change.sku] = new_item(change)
     }
   }
 }

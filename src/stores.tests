@@ -17,6 +17,25 @@ test "a list is refused for a repeated SKU, or a new one with no place" {
   expect store.apply([Change { sku: "b", price: 1, name: "B" }]) fails :incomplete_new_item("b")
 }
 
+test "a catalog repeats a SKU only with the same price and name, in another place" {
+  elsewhere = row("a", 5, aisle: 3)
+  for repeat in [
+    row("a", 5, aisle: 1),
+    row("a", 5, aisle: 2),
+    Change { ..elsewhere, price: 4 },
+    Change { ..elsewhere, price: 6 },
+    Change { ..elsewhere, name: "Other" },
+    Change { ..elsewhere, name: none },
+    Change { ..elsewhere, place: none },
+  ] {
+    expect Store([row("a", 5, aisle: 2), row("a", 5, aisle: 1), repeat]) fails :bad_repeat("a")
+  }
+
+  store = Store([row("a", 5, aisle: 2), row("a", 5, aisle: 1), elsewhere])
+  expect store.items["a"].wanted.place.aisle == 2 and store.items["a"].spots.size == 3
+  expect store.due().is_empty()
+}
+
 test "a row that changes nothing needs no label" {
   var store = Store([row("a", 5)])
   store.apply([Change { sku: "a", price: 5 }])
