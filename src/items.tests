@@ -270,6 +270,8 @@ type Pick = Int where 0 <= it <= 3
 
 type Step =
   | change(dollars: Pick, moves: Bool)
+  | add_display(is_far: Bool)
+  | end_display(is_far: Bool)
   | print(comes_out: Bool)
   | hang(Pick)
   | report_hung(Pick)
@@ -288,15 +290,29 @@ type Floor {
 
 fn pick(labels: [Label], from_end: Pick) -> Label? { labels.get(labels.size - 1 - from_end) }
 
+fn Item.due_places(self) -> List<Place> {
+  @spots.keys().filter(place => @spots[place].stage is :due(_))
+}
+
 fn Floor.act(edit self, edit item: Item, step: Step) {
   next_sheet = @released.size
   match step {
-    :change(dollars, moves) =>
-      item.change(wording(Money.units(dollars * 100), if moves { 2 } else { 1 }))
-    :print(comes_out) => if item.home_stage() is :due(_) {
-      label = item.print(next_sheet)
-      expect (label.reprint_of is not none)
-        == @released.any(other => other.edition == label.edition)
+    :change(dollars, moves) => {
+      aisle = if moves and not item.has_display(place_in(2)) { 2 } else { 1 }
+      item.change(wording(Money.units(dollars * 100), aisle))
+    }
+    :add_display(is_far) => _ = item.add_display(place_in(if is_far { 9 } else { 2 }))
+    :end_display(is_far) => _ = item.end_display(place_in(if is_far { 9 } else { 2 }))
+    :print(comes_out) => for place in item.due_places() {
+      label = item.release(place, Code { sheet: @released.size, slot: 1 })
+      copies =
+        @released.filter(other => other.edition == label.edition and other.wording.place == place)
+      expect if label.reprint_of is some(code) {
+        copies.any(other => other.code == code)
+      } else {
+        copies.is_empty()
+      }
+
       @released.push(label)
       if comes_out { @in_hand.push(label) }
     }
@@ -330,8 +346,10 @@ fn Floor.check(edit self, edit item: Item, step: Step) {
   @act(edit item, step)
   for label in @on_shelf + @in_hand { expect item.register <= label.wording.price }
   if item.register > before {
-    expect step is :report_hung(_) | :bin(_)
-    expect @ever_hung.any(label => label.edition == item.edition)
+    expect step is :report_hung(_) | :bin(_) | :end_display(_)
+    for place, spot in item.spots {
+      expect @ever_hung.any(label => label.wording.place == place and label.edition == spot.edition)
+    }
   }
 }
 
@@ -344,14 +362,21 @@ test "whatever staff do, nobody pays more than the real shelf says" (
     floor.check(edit item, :print(true))
     for step in steps { floor.check(edit item, step) }
     if finishes {
-      floor.check(edit item, :hang(0))
-      floor.check(edit item, :report_hung(0))
+      for _ in 0..item.spots.size {
+        floor.check(edit item, :hang(0))
+        floor.check(edit item, :report_hung(0))
+      }
     }
   }
 
-  // However it went, clearing out the old paper and hanging a new label settles the price.
+  // However it went, clearing out the old paper and hanging new labels settles the price.
   for label in floor.released { item.discard(label.code) }
-  label = item.print(floor.released.size)
-  item.confirm(label, floor.released.size + 1)
+  for slot, place in item.due_places() {
+    item.confirm(
+      item.release(place, Code { sheet: floor.released.size, slot }),
+      floor.released.size + 1,
+    )
+  }
+
   expect item.register == item.wanted.price
 }

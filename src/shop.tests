@@ -21,7 +21,7 @@ type Known = unconfirmed | lost | confirmed_at(Int) | gone
 type Paper {
   sku: Text,
   price: Price,
-  place: Text,
+  aisle: Int,
   change: Int,
   released_at: Int,
   code: Text = "",  // A label has these two once it's sent.
@@ -37,18 +37,20 @@ type Paper {
 // A number is a position in the shop's `papers`.
 type Progress = to_print | to_hang(Int) | up(Int)
 
-type Product {
-  aisle: Int,
-  bay: Int,
-  listed: Price,
-  charged: Price,
-  change: Int = 0,
-  progress: Progress = :to_print,
+// The label that one place needs, for the change that was made at this time.
+type Need { change: Int, progress: Progress = :to_print }
+
+// A product has the same bay in every aisle, so an aisle stands for a place.
+type Product { home: Int, bay: Int, listed: Price, charged: Price, needs: Map<Int, Need> = Map() }
+
+fn Product.place(self, aisle: Int) -> Text { "aisle {aisle}, bay {@bay}, shelf 1" }
+
+fn Product.row(self, sku: Str, aisle: Int) -> Text { "{sku},{@listed},{sku},{aisle},{@bay},1\n" }
+
+// If its place's progress is one of `from`, it becomes `to`.
+fn Product.advance(edit self, aisle: Int, from: [Progress], to: Progress) {
+  if edit @needs.get(aisle) is some(need) and from.has(need.progress) { need.progress = to }
 }
-
-fn Product.place(self) -> Text { "aisle {@aisle}, bay {@bay}, shelf 1" }
-
-fn Product.row(self, sku: Str) -> Text { "{sku},{@listed},{sku},{@aisle},{@bay},1\n" }
 
 const header = "sku,price,name,aisle,bay,shelf\n"
 
@@ -66,12 +68,17 @@ pub type Shop {
 
 pub fn Shop.open(seed: u64) -> Shop {
   var shop = Shop { dice: random.new(seed) }, catalog = "{header}"
-  for at, code in ["0-01B", "0-02C", "0-03D"] {
-    (sku, aisle, bay) = stock[at]
-    shop.products[sku] = Product { aisle, bay, listed: 3, charged: 3, progress: :up(at) }
-    catalog.add(shop.products[sku].row(sku))
+  for at, code in ["0-01B", "0-02C", "0-03D", "0-04E"] {
+    (sku, home, bay) = stock[at % 3]
+
+    // Tea may start with a display.
+    if at == 3 and shop.dice.chance(0.5) { break }
+    aisle = if at == 3 { 1 } else { home }
+    edit product = shop.products.get_or_insert(sku, Product { home, bay, listed: 3, charged: 3 })
+    product.needs[aisle] = Need { change: 0, progress: :up(at) }
+    catalog.add(product.row(sku, aisle))
     shop.papers.push(Paper {
-      ..shop.new_paper(sku),
+      ..shop.new_paper(sku, aisle),
       code,
       sheet: "S0A",
       whereabouts: :on_shelf,
@@ -86,6 +93,7 @@ pub fn Shop.open(seed: u64) -> Shop {
 }
 
 pub fn Shop.work_a_day(edit self) {
+  if @dice.chance(0.4) { @rearrange(adds: true) }
   @take_a_list()
   @print(Ending.all[@dice.below(Ending.all.size)])
   for _ in 0..@dice.below(12) { @do_a_chore() }
@@ -103,19 +111,17 @@ pub fn Shop.catch_up(edit self) {
   }
 
   @print(:finishes)
-  for _, product in copy @products {
+  for at in @to_hang() {
     // A label that never came out is only missed when somebody goes to hang it.
-    if product.progress is :to_hang(at) and not @papers[at].was_hung {
+    if not @papers[at].was_hung {
       if @papers[at].whereabouts is :in_hand { @hang(at) } else { @report_label(:discard, at) }
     }
   }
 
   @print(:finishes)
-  for _, product in copy @products {
-    if product.progress is :to_hang(at) {
-      @hang(at)
-      @report_label(:confirm, at)
-    }
+  for at in @to_hang() {
+    @hang(at)
+    @report_label(:confirm, at)
   }
 
   expect @products.all((_, product) => product.charged == product.listed)
@@ -129,40 +135,100 @@ fn Shop.run(edit self, command: Str) -> Text {
   outcome.stdout
 }
 
-fn Shop.new_paper(self, sku: Str) -> Paper {
+fn Shop.new_paper(self, sku: Str, aisle: Int) -> Paper {
   product = @products[sku]
   Paper {
     sku,
     price: product.listed,
-    place: product.place(),
-    change: product.change,
+    aisle,
+    change: product.needs[aisle].change,
     released_at: @clock,
   }
 }
 
+fn Shop.to_hang(self) -> List<Int> {
+  needs = @products.values().flat_map(product => product.needs.values())
+  needs.filter_map(need => if need.progress is :to_hang(at) { at } else { none })
+}
+
+// Returns the SKU and aisle of each label that's due, in walking order.
+fn Shop.to_print(self) -> List<(Text, Int)> {
+  var due = List<(Text, Int)>()
+  for sku, product in @products {
+    for aisle, need in product.needs {
+      if need.progress is :to_print { due.push((sku, aisle)) }
+    }
+  }
+
+  due.sorted_by(((sku, aisle)) => (aisle, @products[sku].bay))
+}
+
 fn Shop.take_a_list(edit self) {
   var list = "{header}"
-  for (sku, aisle, bay) in stock {
+  fresh = Need { change: @clock }
+  for (sku, home, bay) in stock {
     if @dice.chance(0.4) { continue }
     price = Price.of(Money.units(100 * @dice.between(1, 5))) else panic("it's positive")
-    edit product =
-      @products.get_or_insert(sku, Product { aisle, bay, listed: price, charged: price })
-    new_aisle = if @dice.chance(0.1) { @dice.between(1, 3) } else { product.aisle }
-    if (price, new_aisle) != (product.listed, product.aisle) {
-      product = Product {
-        ..product,
-        aisle: new_aisle,
-        listed: price,
-        change: product.change + 1,
-        progress: :to_print,
-      }
+    edit product = @products.get_or_insert(sku, Product {
+      home,
+      bay,
+      listed: price,
+      charged: price,
+      needs: Map.of_pairs([(home, fresh)]),
+    })
+
+    aisle = if @dice.chance(0.1) { @dice.between(1, 3) } else { product.home }
+    if aisle != product.home and product.needs.has(aisle) {
+      write_file("list", list + product.row(sku, aisle))
+      expect run_command("s change list").exit_code == 1
+    } else if aisle != product.home {
+      _ = product.needs.swap_remove(product.home)
+      product.needs[aisle] = fresh
+      product.home = aisle
     }
 
-    list.add(product.row(sku))
+    if price != product.listed {
+      product.listed = price
+      for _, edit need in product.needs { need = fresh }
+    }
+
+    list.add(product.row(sku, product.home))
   }
 
   write_file("list", list)
-  _ = @run("change list")
+  expect @run("change list").contains("To print: {@to_print().size} label")
+  @check_register()
+}
+
+// Adds or ends some displays. A place may be listed twice, or be as it's asked for already.
+fn Shop.rearrange(edit self, adds: Bool) {
+  var list = "sku,aisle,bay,shelf\n", changed = 0, to_take_down = 0
+  for _ in 0..@dice.below(if adds { 3 } else { 6 }) {
+    sku = stock[@dice.below(@products.size)].0
+    aisle = @dice.between(1, 3)
+    edit product = @products[sku]
+    row = "{sku},{aisle},{product.bay},1\n"
+    if not adds and aisle == product.home {
+      write_file("list", list + row)
+      expect run_command("s unplace list").exit_code == 1
+      continue
+    }
+
+    list.add(row)
+    if adds == product.needs.has(aisle) { continue }
+    changed += 1
+    if adds {
+      product.needs[aisle] = Need { change: @clock }
+    } else {
+      _ = product.needs.swap_remove(aisle)
+      to_take_down += @counted(sku).count(paper => paper.aisle == aisle)
+    }
+  }
+
+  write_file("list", list)
+  output = @run(if adds { "place list" } else { "unplace list" })
+  expect output.words().filter_map(word => word.to_int())
+    == [changed, if adds { @to_print().size } else { to_take_down }]
   @check_register()
 }
 
@@ -172,10 +238,9 @@ type Ending = finishes | jams | stalls_and_resumes | stalls_and_is_killed
 fn Shop.print(edit self, ending: Ending) {
   @clock += 1
   first = @papers.size
-  due = @products.keys().filter(sku => @products[sku].progress is :to_print)
-  for sku in due.sorted_by(sku => (@products[sku].aisle, @products[sku].bay)) {
-    @products[sku].progress = :to_hang(@papers.size)
-    @papers.push(@new_paper(sku))
+  for (sku, aisle) in @to_print() {
+    @products[sku].needs[aisle].progress = :to_hang(@papers.size)
+    @papers.push(@new_paper(sku, aisle))
   }
 
   printer = "lp{@clock}"
@@ -223,10 +288,13 @@ fn Shop.take_pages(edit self, from: Int, to: Int) {
     for label in labels_on(page) {
       at = @papers.find_where(paper => paper.whereabouts is :unsent) else panic("it wasn't due")
       due = @papers[at]
-      expect (label.sku, label.price, label.place) == (due.sku, due.price, due.place)
+      expect (label.sku, label.price) == (due.sku, due.price)
+      expect label.place == @products[due.sku].place(due.aisle)
       expect @papers.all(paper => paper.code != label.code)
 
-      copies = @papers.filter(p => p.sku == due.sku and p.change == due.change and p.code != "")
+      copies = @papers.filter(
+        p => (p.sku, p.aisle, p.change) == (due.sku, due.aisle, due.change) and p.code != ""
+      )
       expect if label.reprint_of is some(code) {
         copies.any(paper => paper.code == code)
       } else {
@@ -253,8 +321,7 @@ fn Shop.clear_up_after_a_dead_print(edit self, first: Int) {
       paper.whereabouts = :nowhere
     }
 
-    edit product = @products[paper.sku]
-    if product.progress == :to_hang(at) { product.progress = :to_print }
+    @products[paper.sku].advance(paper.aisle, [:to_hang(at)], :to_print)
   }
 
   @settle_prices()
@@ -268,7 +335,7 @@ fn Shop.do_a_chore(edit self) {
   at = @dice.choice(sent.last_items(if @dice.chance(0.7) { 5 } else { sent.size }))
     else panic("sheet 0 has labels")
   sheet = @papers[at].sheet
-  match @dice.below(17) {
+  match @dice.below(20) {
     0 => @hang(at)
     1 => for other in @positions(paper => paper.sheet == sheet) { @hang(other) }
     2..=5 => {
@@ -293,6 +360,8 @@ fn Shop.do_a_chore(edit self) {
     12 => @take_back_label(at)
     13 => @take_back_sheet(sheet)
     14 | 15 => @confirm_by_mistake(sheet)
+    16 => @rearrange(adds: true)
+    17 | 18 => @rearrange(adds: false)
     else => @report_sheet(:reprint, sheet)
   }
 
@@ -307,7 +376,7 @@ fn Shop.hang(edit self, at: Int) {
   new = copy @papers[at]
   if new.whereabouts is not :in_hand { return }
   for edit paper in @papers {
-    if paper.whereabouts is :on_shelf and paper.sku == new.sku and paper.place == new.place {
+    if paper.whereabouts is :on_shelf and paper.sku == new.sku and paper.aisle == new.aisle {
       paper.whereabouts = :nowhere
     }
   }
@@ -359,6 +428,7 @@ fn Shop.confirm_by_mistake(edit self, sheet: Str) {
   @check_register()
 
   if @dice.chance(0.3) { @take_a_list() }
+  if @dice.chance(0.3) { @rearrange(adds: false) }
   for at in mistaken {
     for report in [Report.reprint, Report.confirm] {
       if @dice.chance(0.3) { @report_label(report, at) }
@@ -412,11 +482,11 @@ fn Shop.note(edit self, report: Report, at: Int) {
   match report {
     :confirm => {
       expect label.was_hung or @misled_about.has(label.sku)
-      has_place = label.place == product.place()
+      has_place = product.needs.has(label.aisle)
       for other, paper in copy @papers {
         if has_place
             and paper.sku == label.sku
-            and paper.place == label.place
+            and paper.aisle == label.aisle
             and paper.known is :confirmed_at(time)
             and time < label.released_at {
           @papers[other].known = :gone
@@ -430,15 +500,21 @@ fn Shop.note(edit self, report: Report, at: Int) {
         @papers[at].last_confirmed_at = @clock
       }
 
-      // The program only goes back one step.
+      // The program only goes back one step, in each place that the product has.
       for edit paper in @papers {
-        if paper.sku == label.sku and paper.known is :gone { paper.replaced = [] }
+        if paper.sku == label.sku
+            and paper.known is :gone
+            and (paper.aisle == label.aisle or not product.needs.has(paper.aisle)) {
+          paper.replaced = []
+        }
       }
 
-      if label.change == product.change {
-        product.progress = :up(at)
-      } else if has_place and product.progress is :up(_) {
-        product.progress = :to_print
+      if edit product.needs.get(label.aisle) is some(need) {
+        if label.change == need.change {
+          need.progress = :up(at)
+        } else if need.progress is :up(_) {
+          need.progress = :to_print
+        }
       }
     }
     :unconfirm => {
@@ -452,18 +528,14 @@ fn Shop.note(edit self, report: Report, at: Int) {
         }
       }
 
-      if product.progress == :up(at) { product.progress = :to_hang(at) }
+      product.advance(label.aisle, [:up(at)], :to_hang(at))
     }
     :discard => {
       @papers[at] = Paper { ..label, whereabouts: :nowhere, known: :gone }
       for edit paper in @papers { paper.replaced.retain(other => other != at) }
-      if product.progress == :to_hang(at) or product.progress == :up(at) {
-        product.progress = :to_print
-      }
+      product.advance(label.aisle, [:to_hang(at), :up(at)], :to_print)
     }
-    :reprint => if product.progress == :to_hang(at) or product.progress == :up(at) {
-      product.progress = :to_print
-    }
+    :reprint => product.advance(label.aisle, [:to_hang(at), :up(at)], :to_print)
   }
 }
 
@@ -476,7 +548,7 @@ fn Shop.settle_prices(edit self) {
     prices = @counted(sku).map(paper => paper.price)
     edit product = @products[sku]
     lowest = min(product.listed, prices.min() else product.listed)
-    may_rise = product.progress is :up(_) and lowest == product.listed
+    may_rise = product.needs.all((_, need) => need.progress is :up(_)) and lowest == product.listed
     if lowest < product.charged or may_rise { product.charged = lowest }
   }
 }
@@ -505,16 +577,28 @@ fn Shop.check_safety(self) {
   }
 }
 
-// `show` lists just the labels that should be counted, and the one current label if it's pending.
+// `show` lists just the labels that should be counted, the first that's pending, and the displays.
+// `status` lists every label that's left in a place that its product no longer has.
 fn Shop.check_reports(edit self) {
+  status = @run("status")
   for sku, product in copy @products {
     lines = @run("show {sku}").lines().map(line => "{line}")
-    expect lines[1..].map(line => line.trim().cut(' ').0).sorted()
+    aisles = product.needs.keys().sorted()
+    displays = aisles.filter(aisle => aisle != product.home)
+    end = lines.size - displays.size
+    expect lines[end..] == displays.map(aisle => "Display: {product.place(aisle)}")
+    expect lines[1..end].map(line => line.trim().cut(' ').0).sorted()
       == @counted(sku).map(paper => paper.code[..]).sorted()
-    expect match product.progress {
-      :to_print => lines[0].contains("; print its label for {product.listed}")
-      :to_hang(at) => lines[0].ends_with("; hang {@papers[at].code} for {product.listed}")
-      :up(_) => not lines[0].contains("; hang") and not lines[0].contains("; print")
+
+    steps = aisles.map(aisle => product.needs[aisle].progress)
+    expect match steps.first_where(step => step is not :up(_)) {
+      some(:to_print) => lines[0].contains("; print its label for {product.listed}")
+      some(:to_hang(at)) => lines[0].ends_with("; hang {@papers[at].code} for {product.listed}")
+      else => not lines[0].contains("; hang") and not lines[0].contains("; print")
+    }
+
+    for paper in @counted(sku) {
+      expect aisles.has(paper.aisle) or status.contains(paper.code)
     }
   }
 
