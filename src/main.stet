@@ -66,6 +66,9 @@ fn run(options: Options) {
   claim before Store.unconfirm(_, _) { options.command is :unconfirm(_) }
   claim before Store.discard(_, _) { options.command is :discard(_) }
 
+  // Ending a display can raise a price, so only staff can ask for that.
+  claim before Store.end_displays(_, _) { options.command is :unplace(_) }
+
   // A dead print is recovered from the last sheet that's noted on the disk.
   claim before Store.recover(_, begun) {
     last folder.last_begun(options.dir.path()) returned found and begun == found

@@ -112,12 +112,29 @@ pub fn Store.new(catalog: [Change]) -> Store {
     every row in catalog {
       result.items.get(row.sku) is some(item)
         and item.register == row.price
-        and item.papers.any(paper => paper.label.wording.price == row.price)
+        and item.papers.any(
+          paper => paper.label.wording.price == row.price and paper.label.wording.place == row.place
+        )
+        and row.place is some(place)
+        and item.spots.has(place)
     }
   }
 
   var store = Store { items: Map(), next_sheet: 1 }
   for index, row in catalog {
+    invariant every done in catalog[..index] {
+      store.items.get(done.sku) is some(item)
+        and item.register == done.price
+        and item.papers.any(
+          paper => paper.label.wording.price == done.price
+            and paper.label.wording.place == done.place
+        )
+        and done.place is some(place)
+        and item.spots.has(place)
+    }
+
+    invariant every _, item in store.items { item.register == item.wanted.price }
+
     if edit store.items.get(row.sku) is some(item) {
       place = row.place else fail ListError.bad_repeat(row.sku)
       is_alike = row.price == item.wanted.price and row.name == item.wanted.name
@@ -134,6 +151,13 @@ pub fn Store.new(catalog: [Change]) -> Store {
 }
 
 fn hang_at_init(edit item: Item, place: Place, slot: Int) {
+  require item.papers.all(paper => paper.label.wording.place != place)
+  require item.register == item.wanted.price
+  claim item.wanted == old item.wanted and item.register == old item.register
+  claim item.sku == old item.sku and item.has_same_places(old item) and item.spots.has(place)
+  claim every paper in old item.papers { item.papers.has(paper) }
+  claim item.papers.any(paper => paper.label.wording == Wording { ..item.wanted, place })
+
   item.confirm(item.release(place, Code { sheet: 0, slot }), next_sheet: 1)
 }
 
@@ -165,8 +189,13 @@ pub fn Store.apply(edit self, changes: [Change]) {
     (old @items).has(sku) or (item.register == item.wanted.price and item.papers.is_empty())
   }
 
+  // No home lands on a display, and no display is added or ended.
   claim if succeeds {
     changes.all(change => not moves_onto_display(old @items, change))
+  }
+
+  claim every sku, was in old @items {
+    every place: Place { @items[sku].has_display(place) == was.has_display(place) }
   }
 
   // A list is only refused for a repeated SKU, a new one that lacks something, or a move onto a
@@ -191,6 +220,16 @@ pub fn Store.apply(edit self, changes: [Change]) {
       @items.get(done.sku) is some(item) and has_taken(item, done)
     }
 
+    invariant every sku, was in old @items {
+      @items.get(sku) is some(now)
+        and (every place: Place { now.has_display(place) == was.has_display(place) })
+        and every place, spot in now.spots {
+          spot.stage is not :up(_) or was.spots.get(place) == spot
+        }
+    }
+
+    invariant every done in changes[..at] { not moves_onto_display(old @items, done) }
+
     if not seen.add(change.sku) { fail ListError.listed_twice(change.sku) }
     if edit @items.get(change.sku) is some(item) {
       name = change.name else item.wanted.name
@@ -208,8 +247,32 @@ pub fn Store.apply(edit self, changes: [Change]) {
 
 // Returns how many were new. If this fails, don't save the store.
 pub fn Store.add_displays(edit self, displays: [Posting]) -> Int {
+  // Each is a place of its item now. No price changes, and no label but a new display's.
+  claim if succeeds { displays.all(display => @hangs(display)) }
+  claim fails == displays.any(display => not (old @items).has(display.sku))
+  claim every sku, was in old @items {
+    @items.get(sku) is some(now)
+      and now.register == was.register
+      and now.papers == was.papers
+      and (every place, spot in was.spots { now.spots.get(place) == spot })
+      and every place, _ in now.spots {
+        was.spots.has(place)
+          or (displays.has(Posting { sku, place }) and now.is_due_afresh(place, was))
+      }
+  }
+
   var added = 0
   for display in displays {
+    invariant every sku, was in old @items {
+      @items.get(sku) is some(now)
+        and now.edition >= was.edition
+        and (every place, spot in was.spots { now.spots.get(place) == spot })
+        and every place, _ in now.spots {
+          was.spots.has(place)
+            or (displays.has(Posting { sku, place }) and now.is_due_afresh(place, was))
+        }
+    }
+
     edit item = @items.get(display.sku) else fail ListError.unknown_sku(display.sku)
     if item.add_display(display.place) { added += 1 }
   }
@@ -219,6 +282,21 @@ pub fn Store.add_displays(edit self, displays: [Posting]) -> Int {
 
 // Returns those that the items had. If this fails, don't save the store.
 pub fn Store.end_displays(edit self, displays: [Posting]) -> List<Posting> {
+  // None of them is a place of its item now. Their labels still count, and no other place changes.
+  claim if succeeds { displays.all(display => not @hangs(display)) }
+  claim fails == displays.any(display => {
+    not (old @items).has(display.sku) or (old @items)[display.sku].wanted.place == display.place
+  })
+
+  claim every sku, was in old @items {
+    @items.get(sku) is some(now)
+      and now.papers == was.papers
+      and (every place, spot in now.spots { was.spots.get(place) == spot })
+      and every place, _ in was.spots {
+        now.spots.has(place) or displays.has(Posting { sku, place })
+      }
+  }
+
   var ended = List<Posting>()
   for display in displays {
     edit item = @items.get(display.sku) else fail ListError.unknown_sku(display.sku)
@@ -229,14 +307,50 @@ pub fn Store.end_displays(edit self, displays: [Posting]) -> List<Posting> {
   ended
 }
 
+// The harm: a label that was left on an ended display still holds the price, and confirming it
+// raises nothing, even once the item is back there.
+pub fn ended_display_is_safe(take item: Item, left: Label, returns: Bool, next_sheet: Int) -> Bool {
+  require item.counts(left) and item.has_display(left.wording.place)
+  claim result
+
+  _ = item.end_display(left.wording.place)
+  if returns { _ = item.add_display(left.wording.place) }
+  charged = item.register
+  item.confirm(left, next_sheet)
+  item.register <= charged and charged <= left.wording.price
+}
+
 // Returns the labels that have to be printed, in walking order.
 pub fn Store.due(self) -> List<Posting> {
   claim every posting: Posting { result.has(posting) == @is_due(posting) }
+  claim every posting: Posting { result.count(other => other == posting) <= 1 }
   claim every i in 1..result.size { result[i - 1].place <= result[i].place }
 
   var postings = List<Posting>()
   for sku, item in @items {
+    invariant every posting in postings { @is_due(posting) }
+    invariant every posting: Posting {
+      if @is_due(posting) { _rest.has(posting.sku) or postings.has(posting) }
+    }
+
+    invariant every posting in postings { not _rest.has(posting.sku) }
+    invariant every posting: Posting { postings.count(other => other == posting) <= 1 }
+
+    spec earlier = postings
     for place, spot in item.spots {
+      invariant every posting in postings { @is_due(posting) }
+      invariant every posting in earlier { postings.has(posting) }
+      invariant every posting in postings {
+        if posting.sku == sku { not _rest.has(posting.place) } else { earlier.has(posting) }
+      }
+
+      invariant every posting: Posting { postings.count(other => other == posting) <= 1 }
+      invariant every posting: Posting {
+        if @is_due(posting) and posting.sku == sku {
+          _rest.has(posting.place) or postings.has(posting)
+        }
+      }
+
       if spot.stage is :due(_) { postings.push(Posting { sku, place }) }
     }
   }
@@ -250,6 +364,12 @@ pub fn Store.release(edit self) -> List<Label> {
   require @printing_from is none
 
   // Each label that was due comes out once, and no other does.
+  claim every i in 0..result.size {
+    every j in 0..i {
+      result[i].sku != result[j].sku or result[i].wording.place != result[j].wording.place
+    }
+  }
+
   claim result.map(label => Posting { sku: label.sku, place: label.wording.place })
     == (old self).due()
   claim every _, item in @items {
@@ -504,6 +624,10 @@ pub spec fn Store.is_expecting(self, label: Label) -> Bool {
     and item.spots.get(label.wording.place)?.stage == :out(label.code, label.reprint_of)
     and label.wording == Wording { ..item.wanted, place: label.wording.place }
     and item.papers.any(paper => paper.label == label)
+}
+
+spec fn Store.hangs(self, posting: Posting) -> Bool {
+  @items.get(posting.sku) is some(item) and item.spots.has(posting.place)
 }
 
 spec fn Store.is_due(self, posting: Posting) -> Bool {
