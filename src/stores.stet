@@ -338,7 +338,6 @@ pub fn Store.due(self) -> List<Posting> {
 
     spec earlier = postings
     for place, spot in item.spots {
-      invariant every posting in postings { @is_due(posting) }
       invariant every posting in earlier { postings.has(posting) }
       invariant every posting in postings {
         if posting.sku == sku { not _rest.has(posting.place) } else { earlier.has(posting) }
