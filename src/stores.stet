@@ -133,7 +133,10 @@ pub fn Store.new(catalog: [Change]) -> Store {
         and item.spots.has(place)
     }
 
-    invariant every _, item in store.items { item.register == item.wanted.price }
+    invariant every _, item in store.items {
+      item.register == item.wanted.price
+        and every paper in item.papers { item.spots.has(paper.label.wording.place) }
+    }
 
     if edit store.items.get(row.sku) is some(item) {
       place = row.place else fail ListError.bad_repeat(row.sku)
@@ -151,12 +154,15 @@ pub fn Store.new(catalog: [Change]) -> Store {
 }
 
 fn hang_at_init(edit item: Item, place: Place, slot: Int) {
-  require item.papers.all(paper => paper.label.wording.place != place)
-  require item.register == item.wanted.price
+  proved require item.papers.all(paper => paper.label.wording.place != place)
+  proved require item.register == item.wanted.price
   claim item.wanted == old item.wanted and item.register == old item.register
   claim item.sku == old item.sku and item.has_same_places(old item) and item.spots.has(place)
   claim every paper in old item.papers { item.papers.has(paper) }
   claim item.papers.any(paper => paper.label.wording == Wording { ..item.wanted, place })
+  claim every paper in item.papers {
+    (old item.papers).has(paper) or paper.label.wording.place == place
+  }
 
   item.confirm(item.release(place, Code { sheet: 0, slot }), next_sheet: 1)
 }
