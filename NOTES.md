@@ -1,16 +1,16 @@
 # Notes
 
 ## Open questions
-- **Should `unplace` stop a label that a running print has already released?** Here it doesn't, just
-  as a list doesn't: the sheets are fixed when the print starts. The label counts, and is in `To
-  take down`. If that print dies, no later one repeats it.
+- **Is a reprint something to cancel, when no list has changed the item?** A confirmed label is
+  printed again if another may have been hung over it. Here `cancel` trusts the confirmed label, as
+  it does after a list, and drops the reprint. If that label is really gone, `discard` it.
 
 ## Rules that must always hold
 1. The register never charges more than any label that might be hanging in any of an item's places,
    ended ones included, whenever the program is killed or the power fails.
 2. A price cut is safe in the register file before its label goes to the printer.
 3. A price goes up only while every place that the item has holds a confirmed label for that very
-   change. Confirming an outdated label never raises it.
+   change, or for one that `cancel` has gone back to. Confirming an outdated label never raises it.
 4. Every pending label is on exactly one current sheet, and sheets are in walking order. A print
    gives each place that's due a label exactly one, and an ended display none.
 5. A label that may have been printed before is marked as a reprint, and never of another place's.
@@ -21,6 +21,9 @@
 8. Once `unconfirm` has reported success, the register file charges no more than the labels that the
    mistake had replaced and that weren't discarded, even after a kill or a power cut.
 9. `unconfirm` never raises a price, never stops a label counting, and changes no other item.
+10. `cancel` makes no label due, and changes no other item.
+11. A cancel is taken whole or not at all, even after a kill or a power cut, and repeating it
+    changes nothing.
 
 ## Other rules
 - An item has a home and any number of displays. Each of these places has its own label, and a
@@ -29,9 +32,18 @@
   are confirmed.
 - Walking order is by the number of the aisle, then the bay, then the shelf.
 - A pending label gets its sheet at the next `print`. Until then `status` counts it as to print.
-- A new price or name takes a new label in every place, even a return to the price on the shelf. So
-  undoing a mistaken cut is an increase like any other. A move alone takes one only in the new home,
-  and a row that changes nothing takes none.
+- A list's new price or name takes a new label in every place, even a return to the price on the
+  shelf, which is then an increase like any other. A move alone takes one only in the new home, and
+  a row that changes nothing takes none.
+- `cancel` goes back to the price and name on the confirmed labels that count in the item's home and
+  displays. They and their copies are current again. The labels of the cancelled lists are outdated,
+  even one that says the same, and count until they're discarded.
+- If a place has several confirmed labels that agree, `cancel` treats them as copies of one label.
+  The one that was printed last is taken to be up, and `status` lists the rest.
+- `cancel` leaves a place alone if its current label stands confirmed. An item has nothing to cancel
+  if all of its places do, but is still refused if its confirmed labels there disagree.
+- `cancel` undoes no move or display, so it refuses an item whose new place has no confirmed label.
+  A SKU that's given twice gets two lines. A refusal names the first SKU that can't be cancelled.
 - A new display gets a label at the latest listed price, which is never marked as a reprint. An
   increase that's being held then waits for that label too.
 - Ending a display makes an increase that waited for nothing else. `To take down` has every label
@@ -41,8 +53,8 @@
   are never removed.
 - A move or `unplace` leaves labels in the old place, which are outdated and count until they're
   discarded. Confirming one replaces no label and has none printed again.
-- If the item returns there, they stay outdated, and are like any other outdated label in that
-  place. So the new label replaces one that was confirmed before it was printed.
+- If the item returns there, they're like any other outdated label in that place. So the new label
+  replaces one that was confirmed before it was printed, and `cancel` can go back to one.
 - A catalog's row that repeats a SKU has to give the name again, as well as the price.
 - `init` refuses a folder that has a register.csv of somebody else's.
 - The labels that hung at `init` are sheet 0, in the catalog's order, and `show` gives their codes.
@@ -80,6 +92,8 @@
 - An increase is never made in part: the register stays where it is until it can go all the way.
 - While a print runs, a sheet that the printer hasn't taken can't be confirmed, unconfirmed,
   discarded or reprinted, and a second print waits. Other commands go ahead.
+- A print's sheets are fixed when it starts, so no list, `unplace` or `cancel` stops a label that it
+  has released. That label counts, but if the print dies, no later one repeats it.
 - A printing program that can't be started leaves its sheet in doubt, like any other failure.
 - A sheet's number is never used again, so there can be gaps after a crash.
 - A list is refused whole for one bad row, and a report for one bad code. `change` also refuses a
