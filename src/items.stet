@@ -133,9 +133,9 @@ pub type Item {
       and (stage_for(@spots, paper.label) is none or says(paper.label, @wanted))
   }
 
-  // No edition is used again, so a label that's outdated stays so.
+  // Only a cancel goes back to an earlier edition, so otherwise a label that's outdated stays so.
   claim every _, spot in @spots { spot.edition <= @edition }
-  claim every method {
+  claim every method except [cancel] {
     @edition >= old @edition and every place, spot in @spots {
       spot.edition > old @edition or (old @spots).get(place)?.edition == spot.edition
     }
@@ -166,7 +166,7 @@ pub type Item {
     stage_for(@spots, gone.label) is not some(:due(none) | :out(_, none))
   }
 
-  // No list, print, loss or recovery makes it forget what a label replaced.
+  // No list, cancel, print, loss or recovery makes it forget what a label replaced.
   claim every method except [confirm, unconfirm, discard] { @replaced == old @replaced }
 
 pub Item is Bytes {
@@ -341,6 +341,67 @@ pub fn Item.end_display(edit self, place: Place) -> Bool {
   _ = @spots.swap_remove(place)
   if may_raise(@spots, @papers, @wanted.price) { @register = @wanted.price }
   true
+}
+
+pub data CantCancel { sku: Text, doubt: Doubt }
+
+// Why it isn't known what an item's shelves say.
+pub type Doubt = none_confirmed(Place) | disagreement(Code, Code)
+
+pub CantCancel is Shown {
+  fn text(self) -> Text {
+    why = match @doubt {
+      :none_confirmed(place) => "it has no confirmed label in {place}"
+      :disagreement(one, other) =>
+        "its confirmed labels {one} and {other} disagree on the price or the name"
+    }
+
+    "can't cancel SKU {@sku}: {why}"
+  }
+}
+
+// Goes back to what the confirmed labels in the item's places say, and makes them current again.
+pub fn Item.cancel(edit self) {
+  at_home = @last_confirmed_in(@wanted.place)
+  var spots = Spots()
+  for place, spot in @spots {
+    last = @last_confirmed_in(place)
+    if @confirmed_in(place).first_where(label => not says(label, at_home.wording)) is some(odd) {
+      fail CantCancel { sku: @sku, doubt: :disagreement(at_home.code, odd.code) }
+    }
+
+    spots[place] = if spot.stage is :up(_) {
+      spot
+    } else {
+      Spot { edition: last.edition, stage: :up(last.code) }
+    }
+  }
+
+  wanted = at_home.wording
+  if not (@papers.all(paper => is_outdated_or_says(spots, paper.label, wanted))
+      and @replaced.all(gone => is_outdated_or_says(spots, gone.label, wanted))) {
+    panic("the copies of a label all say the same")
+  }
+
+  @wanted = wanted
+  @spots = spots
+  if may_raise(@spots, @papers, @wanted.price) { @register = @wanted.price }
+}
+
+fn is_outdated_or_says(spots: Spots, label: Label, wanted: Wording) -> Bool {
+  stage_for(spots, label) is none or says(label, wanted)
+}
+
+fn Item.confirmed_in(self, place: Place) -> List<Label> {
+  @papers
+    .filter(paper => paper.confirmed_before is not none and paper.label.wording.place == place)
+    .map(paper => paper.label)
+}
+
+// Of the confirmed labels in this place, returns the one that was printed last.
+fn Item.last_confirmed_in(self, place: Place) -> Label {
+  @confirmed_in(place).max_by(label => label.code.sheet)
+    else fail CantCancel { sku: @sku, doubt: :none_confirmed(place) }
 }
 
 // Makes the label that's due in this place, which might be hanging from now on.
