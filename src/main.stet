@@ -27,6 +27,7 @@ data Options { dir: cli.File, command: Command }
 type Command =
   | init(catalog: cli.File)  // start a store from a CSV list of the labels that hang today
   | change(list: cli.File)   // take a CSV list of price changes, and charge the cuts at once
+  | cancel(sku: Skus)        // put these items back to what their confirmed labels say
   | place(list: cli.File)    // add displays, from a CSV list of sku, aisle, bay and shelf
   | unplace(list: cli.File)  // end displays, whose labels count until they're discarded
   | print(PrintOptions)      // print the sheets that are due, in walking order
@@ -42,6 +43,7 @@ data PrintOptions {
 }
 
 type Codes = List<Text> where it.size > 0
+type Skus = List<Text> where it.size > 0
 
 Options is cli.Cli { dir as "DIR", command as "COMMAND" }
 PrintOptions is cli.Cli { via as "--via PROGRAM" }
@@ -66,8 +68,9 @@ fn run(options: Options) {
   claim before Store.unconfirm(_, _) { options.command is :unconfirm(_) }
   claim before Store.discard(_, _) { options.command is :discard(_) }
 
-  // Ending a display can raise a price, so only staff can ask for that.
+  // Ending a display or cancelling a cut can raise a price, so only staff can ask for those.
   claim before Store.end_displays(_, _) { options.command is :unplace(_) }
+  claim before Store.cancel(_, skus) { options.command is :cancel(given) and skus == given }
 
   // A dead print is recovered from the last sheet that's noted on the disk.
   claim before Store.recover(_, begun) {
@@ -78,6 +81,7 @@ fn run(options: Options) {
   report = match options.command {
     :init(catalog) => init(dir, catalog.path())
     :change(list) => change_prices(dir, list.path())
+    :cancel(skus) => cancel(dir, skus)
     :place(list) => add_displays(dir, list.path())
     :unplace(list) => end_displays(dir, list.path())
     :print(printing) => return print(dir, printing.via?.setting())
@@ -116,6 +120,13 @@ fn change_prices(dir: Path, list: Path) -> Text {
       To print: {store.due().size.with_noun("label", "labels")}
 
       """
+  })
+}
+
+fn cancel(dir: Path, skus: [Text]) -> Text {
+  folder.change(dir, (edit store) => {
+    store.cancel(skus)
+    skus.map(sku => reports.headline(store.items[sku])).join("")
   })
 }
 

@@ -810,6 +810,176 @@ test "the ticket's promotion: tea's display ends while its increase is held" wit
   })
 }
 
+test "the ticket's slip: tea's cut and jam's increase and name are cancelled" with scenarios {
+  with_lists(() => {
+    write_file(
+      "shelves",
+      """
+        sku,price,name,aisle,bay,shelf
+        tea,5.00,Green tea,1,1,1
+        jam,3.00,Plum jam,1,4,2
+        tea,5.00,Green tea,9,1,1
+        oat,2.00,Oats,1,2,1
+        """,
+    )
+    write_file(
+      "today",
+      """
+        sku,price,name,aisle,bay,shelf
+        tea,0.50,,,,
+        jam,35.00,Plum jma,,,
+        oat,1.80,,,,
+        fig,4.00,Dried figs,1,3,1
+        """,
+    )
+    expect shelf("init shelves") == "The register has 3 items.\n"
+    expect shelf("change today")
+      == "In the register: 3 prices\nHeld back: 1 increase\nTo print: 5 labels\n"
+    expect_refusal(
+      "cancel tea fig",
+      "can't cancel SKU fig: it has no confirmed label in aisle 1, bay 3, shelf 1",
+    )
+
+    write_file("again", "sku,price\ntea,5.00\n")
+    expect shelf("change again")
+      == "In the register: 0 prices\nHeld back: 1 increase\nTo print: 5 labels\n"
+    expect shelf("cancel tea jam")
+      == "tea (Green tea): register 5.00\njam (Plum jam): register 3.00\n"
+    expect register() == "5.00 3.00 1.80 4.00"
+    expect shelf("cancel jam") == "jam (Plum jam): register 3.00\n"
+    expect shelf("status") == """
+      Held back: 0 increases
+      To print: 2 labels
+      To hang: 0 sheets
+      Might be hanging, to find and discard: 0 labels
+
+      """
+
+    write_file("next", "sku,price\ntea,4.50\njam,3.00\n")
+    expect shelf("change next")
+      == "In the register: 2 prices\nHeld back: 0 increases\nTo print: 4 labels\n"
+  })
+}
+
+test "a cancel needs a SKU, and one that's unknown or in doubt refuses it all" with scenarios {
+  with_monday_printed(() => {
+    expect run_command("s cancel").exit_code == 2
+    expect_refusal("cancel jam teb", "there's no SKU teb")
+    _ = shelf("confirm 2-01U 0-01B")
+    expect_refusal(
+      "cancel jam tea",
+      "can't cancel SKU tea: its confirmed labels 2-01U and 0-01B disagree on the price or the name",
+    )
+  })
+}
+
+test "a cancel gives a line for each SKU, and changes nothing if there's nothing to cancel"
+    with scenarios {
+  with_monday(() => {
+    if each(false, true) {
+      _ = shelf("cancel tea oat")
+    } else {
+      _ = print_sheets()
+      _ = shelf("confirm S1J S2T")
+    }
+
+    state = read_file_bytes("s/state")
+    expect shelf("cancel oat tea oat")
+      == ["oat", "tea", "oat"].map(sku => "{shelf("show {sku}").lines()[0]}\n").join("")
+    expect read_file_bytes("s/state") == state
+  })
+}
+
+test "a cancelled label that was printed isn't to hang, and a cheaper one holds the price"
+    with scenarios {
+  with_monday_printed(() => {
+    expect shelf("cancel tea jam") == """
+      tea (Green tea): register 4.00; 5.00 is held until you discard 2-01U
+      jam (Plum jam): register 3.00
+
+      """
+    expect shelf("status") == """
+      Held back: 1 increase
+      To print: 0 labels
+      To hang: 1 sheet
+        S1J in aisle 1: 1 label
+      Might be hanging, to find and discard: 2 labels
+        1-02L  jam  Plum jam   3.50  aisle 1, bay 4, shelf 2
+        2-01U  tea  Green tea  4.00  aisle 2, bay 1, shelf 1  holds back 5.00
+
+      """
+    expect shelf("discard 2-01U") == "2-01U  tea  outdated; register 5.00\n"
+
+    // Jam's is hung with the rest of its sheet after all.
+    expect shelf("confirm S1J")
+      .ends_with("1-02L  jam  outdated; register 3.00; print its label for 3.00 again\n")
+    expect print_sheets() == "3-01C *0-02C"
+  })
+}
+
+test "a mistyped label that was confirmed by mistake can be taken back and cancelled"
+    with scenarios {
+  with_monday_printed(() => {
+    if each(false, true) { _ = shelf("cancel tea") }
+    for command in ["confirm S2T", "unconfirm S2T", "discard S2T"] { _ = shelf(command) }
+    expect shelf("cancel tea") == "tea (Green tea): register 5.00\n"
+    expect print_sheets() == ""
+  })
+}
+
+test "a label that's cancelled during a print holds the price, unless it's never sent"
+    with scenarios {
+  with_monday(() => {
+    Exec.register("lp", Script { steps: [:read_to_end, :sleep(1h)] })
+    process = start_command("s print --via lp")
+    wait(1m)
+    _ = shelf("cancel tea oat")
+    expect register() == "4.00 3.00 1.80"
+
+    process.signal(:kill)
+    _ = process.wait_for_exit(1m)
+    expect print_sheets() == "3-01C *1-02L"
+    expect register() == "5.00 3.00 1.80"
+  })
+}
+
+test "an older build's items can be cancelled" with scenarios {
+  with_monday_printed(() => {
+    write_state(each(old_states.jam_confirmed, old_states.oat_moved))
+    write_file("list", "sku,price\njam,0.35\n")
+    for command in ["change list", "discard 2-01U"] { _ = shelf(command) }
+    expect shelf("cancel tea jam")
+      == "tea (Green tea): register 5.00\njam (Plum jam): register 3.50\n"
+  })
+}
+
+test "whatever fails, items are cancelled all together or not at all" with scenarios {
+  set_time_limit(120s)
+  with_monday(() => check_all_or_nothing("s cancel tea jam oat", reads: ["s status", "s show tea"]))
+}
+
+test "whatever fails, a cancelled cut's label is never cheaper than the register" with scenarios {
+  with_monday(() => {
+    pages = simulate(() => {
+      _ = run_command("s cancel tea oat")
+      run_command("s print").stdout
+    })
+
+    power_loss()
+    expect_nobody_is_overcharged(labels_on(pages))
+  })
+}
+
+test "a cancel that races a print either stops the label or is held by it" with scenarios {
+  with_monday(() => {
+    commands = ["s print", "s cancel tea"]
+    outcomes = simulate(only: [], () => tasks.map_index(2, at => run_command(commands[at])))
+    expect outcomes.all(outcome => outcome.exit_code == 0)
+    expect (codes_on(outcomes[0].stdout), register()) is ("1-01K 1-02L", "5.00 3.00 1.80")
+      | ("1-01K 1-02L 2-01U", "4.00 3.00 1.80")
+  })
+}
+
 fn expect_nobody_is_overcharged(paper: [Printed]) {
   charged = register().words().map(price_of)
   for label in paper {
@@ -893,6 +1063,7 @@ test "whatever fails, starting a store can be finished" with scenarios {
 
 table Concurrent | arguments: Str {
   change         | "s change tuesday"
+  cancel         | "s cancel tea jam"
   confirm        | "s confirm S1J S2T"
   unconfirm      | "s unconfirm S1J S2T"
   discard        | "s discard S2T"

@@ -57,6 +57,8 @@ fn stray_row(label: Label, item: Item) -> List<Text> {
   row
 }
 
+pub fn headline(item: Item) -> Text { "{item.sku} ({item.wanted.name}): {standing(item)}\n" }
+
 // Lists every label of an item that might be hanging, and then its displays.
 pub fn item_details(item: Item) -> Text {
   rows: List<List<Text>> = item.papers.map(paper => {
@@ -66,8 +68,7 @@ pub fn item_details(item: Item) -> Text {
   })
 
   displays = item.spots.keys().filter(place => item.has_display(place)).sorted()
-  "{item.sku} ({item.wanted.name}): {standing(item)}\n{indented_table(rows)}"
-    + displays.map(place => "Display: {place}\n").join("")
+  headline(item) + indented_table(rows) + displays.map(place => "Display: {place}\n").join("")
 }
 
 // Gives a line for each label, on where its item stands now.

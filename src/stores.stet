@@ -74,8 +74,9 @@ pub type Store {
     }
   }
 
-  // Only a confirmation makes a place's label stand confirmed, and a price can't rise until all do.
-  claim every method except [confirm] {
+  // Only a confirmation or a cancel makes a place's label stand confirmed, and a price can't rise
+  // until all do.
+  claim every method except [confirm, cancel] {
     every sku, now in @items {
       every place, spot in now.spots {
         if spot.stage is :up(_) {
@@ -93,11 +94,12 @@ pub type Store {
   // Only a recovery changes what's known of dead prints.
   claim every method except [recover] { @dead_prints == old @dead_prints }
 
-  // Only a list of changes changes what an item should cost, and only lists change where it hangs.
-  claim every method except [apply] {
+  // Only a list of changes or a cancel changes what an item should cost. Only lists and cancels
+  // change where it hangs, or which of its labels are outdated.
+  claim every method except [apply, cancel] {
     every sku, was in old @items { @items[sku].wanted == was.wanted }
   }
-  claim every method except [apply, add_displays, end_displays] {
+  claim every method except [apply, add_displays, end_displays, cancel] {
     every sku, was in old @items {
       @items[sku].edition == was.edition and @items[sku].has_same_places(was)
     }
@@ -324,6 +326,14 @@ pub fn ended_display_is_safe(take item: Item, left: Label, returns: Bool, next_s
   charged = item.register
   item.confirm(left, next_sheet)
   item.register <= charged and charged <= left.wording.price
+}
+
+// If this fails, some of the items may have been cancelled, so don't save the store.
+pub fn Store.cancel(edit self, skus: [Text]) {
+  for sku in skus {
+    edit item = @items.get(sku) else fail ListError.unknown_sku(sku)
+    item.cancel()
+  }
 }
 
 // Returns the labels that have to be printed, in walking order.
