@@ -19,14 +19,21 @@ fn Stage.is_about(self, code: Code) -> Bool {
 }
 
 // What one of an item's places needs. A label there of any other edition is outdated.
-pub data Spot { edition: Int, stage: Stage }
+pub data Spot {
+  edition: Int,
+  stage: Stage,
+  // The editions of other confirmed labels that said the same when a cancel went back to them.
+  twins: List<Int> = [],
+}
+
+fn Spot.takes(self, edition: Int) -> Bool { edition == @edition or @twins.has(edition) }
 
 pub type Spots = Map<Place, Spot>
 
 // Returns the stage of this label's place, or none if the label is outdated.
 fn stage_for(spots: Spots, label: Label) -> Stage? {
   spot = try spots.get(label.wording.place)
-  if spot.edition == label.edition { spot.stage } else { none }
+  if spot.takes(label.edition) { spot.stage } else { none }
 }
 
 fn are_all_up(spots: Spots) -> Bool { spots.all((_, spot) => spot.stage is :up(_)) }
@@ -81,8 +88,8 @@ pub spec fn Item.would_replace(self, paper: Paper, newer: Label) -> Bool {
     and newer.wording.place == paper.label.wording.place
 }
 
-fn Paper.is_current(self, code: Code, place: Place, edition: Int) -> Bool {
-  @label.code == code and @label.wording.place == place and @label.edition == edition
+fn Paper.is_current(self, code: Code, place: Place, spot: Spot) -> Bool {
+  @label.code == code and @label.wording.place == place and spot.takes(@label.edition)
 }
 
 fn Paper.was_never_sent(self, first: Int, last_begun: Int) -> Bool {
@@ -110,7 +117,7 @@ pub type Item {
   claim every place, spot in @spots {
     if spot.stage is :up(code) {
       @papers.any(
-        paper => paper.is_current(code, place, spot.edition) and paper.confirmed_before is not none
+        paper => paper.is_current(code, place, spot) and paper.confirmed_before is not none
       )
     }
   }
@@ -122,9 +129,7 @@ pub type Item {
   // allow(slow-guard): both loops are over one item's places.
   claim every place, spot in @spots {
     if spot.stage is :out(code, _) {
-      @papers.any(
-        paper => paper.is_current(code, place, spot.edition) and paper.confirmed_before is none
-      )
+      @papers.any(paper => paper.is_current(code, place, spot) and paper.confirmed_before is none)
     }
   }
   claim every paper in @papers {
@@ -137,7 +142,8 @@ pub type Item {
   claim every _, spot in @spots { spot.edition <= @edition }
   claim every method except [cancel] {
     @edition >= old @edition and every place, spot in @spots {
-      spot.edition > old @edition or (old @spots).get(place)?.edition == spot.edition
+      (spot.edition > old @edition and spot.twins.is_empty())
+        or ((old @spots).get(place) is some(was) and spot.has_same_editions(was))
     }
   }
 
@@ -211,15 +217,24 @@ pub fn Item.is_outdated(self, label: Label) -> Bool {
   stage_for(@spots, label) is none
 }
 
-// The label is in a place that the item has, and was printed for the latest change there.
+// The label is in a place that the item has, and was printed for the latest change there, or for
+// one that a cancel has gone back to.
 pub spec fn Item.is_latest(self, label: Label) -> Bool {
-  @spots.get(label.wording.place) is some(spot) and spot.edition == label.edition
+  @spots.get(label.wording.place) is some(spot)
+    and (spot.edition == label.edition or spot.twins.has(label.edition))
+}
+
+spec fn Spot.has_same_editions(self, was: Spot) -> Bool {
+  @edition == was.edition and @twins == was.twins
 }
 
 // The place is due a label that isn't a reprint, and all that were printed before are outdated
 // there.
 pub spec fn Item.is_due_afresh(self, place: Place, was: Item) -> Bool {
-  @spots.get(place) is some(spot) and spot.stage == :due(none) and spot.edition > was.edition
+  @spots.get(place) is some(spot)
+    and spot.stage == :due(none)
+    and spot.edition > was.edition
+    and spot.twins.is_empty()
 }
 
 pub spec fn Item.is_up_everywhere(self) -> Bool {
@@ -227,8 +242,9 @@ pub spec fn Item.is_up_everywhere(self) -> Bool {
 }
 
 pub spec fn Item.has_same_places(self, was: Item) -> Bool {
-  (every place, _ in @spots { was.spots.has(place) })
-    and every place, spot in was.spots { @spots.get(place)?.edition == spot.edition }
+  (every place, _ in @spots { was.spots.has(place) }) and every place, spot in was.spots {
+    @spots.get(place) is some(now) and now.has_same_editions(spot)
+  }
 }
 
 // Returns whether this label could have been printed for this item.
@@ -366,14 +382,16 @@ pub fn Item.cancel(edit self) {
   var spots = Spots()
   for place, spot in @spots {
     last = @last_confirmed_in(place)
-    if @confirmed_in(place).first_where(label => not says(label, at_home.wording)) is some(odd) {
+    confirmed = @confirmed_in(place)
+    if confirmed.first_where(label => not says(label, at_home.wording)) is some(odd) {
       fail CantCancel { sku: @sku, doubt: :disagreement(at_home.code, odd.code) }
     }
 
     spots[place] = if spot.stage is :up(_) {
       spot
     } else {
-      Spot { edition: last.edition, stage: :up(last.code) }
+      twins = confirmed.map(label => label.edition).filter(edition => edition != last.edition)
+      Spot { edition: last.edition, stage: :up(last.code), twins }
     }
   }
 
@@ -435,7 +453,7 @@ pub fn Item.confirm(edit self, label: Label, next_sheet: Int) {
   claim every place, was in old @spots {
     if place != label.wording.place {
       @spots[place] == was
-    } else if label.edition == was.edition {
+    } else if (old self).is_latest(label) {
       @spots[place].stage == :up(label.code)
     } else {
       @spots[place].stage == if was.stage is :up(covered) { :due(covered) } else { was.stage }
@@ -523,7 +541,7 @@ pub fn Item.confirm(edit self, label: Label, next_sheet: Int) {
   })
 
   if edit @spots.get(place) is some(spot) {
-    if label.edition == spot.edition {
+    if spot.takes(label.edition) {
       spot.stage = :up(label.code)
     } else if spot.stage is :up(covered) {
       spot.stage = :due(covered)

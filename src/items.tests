@@ -345,6 +345,25 @@ test "a cancel is refused if confirmed labels disagree, in one place or in two" 
   expect item == before
 }
 
+test "confirmed labels that agree are all current after a cancel, until the next list" {
+  var item = tea()
+  first = item.papers[0].label
+  item.change(wording(6))
+  second = item.reprice(5, sheet: 1)
+  item.confirm(first, next_sheet: 2)
+  item.change(wording(0.50))
+  item.cancel()
+  expect item.register == 5 and item.home_stage() == :up(second.code)
+  expect item.strays(next_sheet: 2) == [first]
+
+  item.confirm(first, next_sheet: 2)
+  item.discard(second.code)
+  expect item.home_stage() == :up(first.code)
+
+  item.change(wording(6))
+  expect item.is_outdated(first)
+}
+
 test "a cancel doesn't go by an ended display's label, which still holds the price" {
   var item = promoted_tea()
   expect item.end_display(display)

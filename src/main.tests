@@ -953,6 +953,16 @@ test "an older build's items can be cancelled" with scenarios {
   })
 }
 
+test "a store from before cancel opens as if this build had done the same work" with scenarios {
+  with_displays(() => {
+    _ = shelf("change monday")
+    expected = (shelf("status"), read_file_bytes("s/state"))
+    write_state(old_states.tea_displayed)
+    expect (shelf("status"), read_file_bytes("s/state")) == expected
+    expect shelf("cancel tea") == "tea (Green tea): register 5.00\n"
+  })
+}
+
 test "whatever fails, items are cancelled all together or not at all" with scenarios {
   set_time_limit(120s)
   with_monday(() => check_all_or_nothing("s cancel tea jam oat", reads: ["s status", "s show tea"]))

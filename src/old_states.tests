@@ -36,3 +36,18 @@ pub const oat_moved = """
   C+EuauGCZBzkNwEBAYUZBTF7xZV7zbP3AENvYXSCZBzkNwAD4IPfMG5OKvpIT2F0IG1pbGsYyINYA0kFousBAQNg4A
   NnfqGt
   """
+
+// From the last build without `cancel`, after `init catalog`, placing and confirming tea's two
+// displays, and `change monday`.
+pub const tea_displayed = """
+  hPYJWXZLfcWqZkN0ZWGIAAAZBahcaGgNcjF7ro8doAIDGZABZoNYA0kFousJAQGCGQV3EgPBBPvgg1gDSQWi6wEKAY
+  IZBXcSA8EE++CDWANJBaLrAQIBghkFdxIDwQT74IPfMG5OKvpJR3JlZW4gdGVhGZABg1gDSQWi6wECAUN0ZWGjBQAA
+  4S4GYcGNauECAeAAhRkFMXvFlXvNs/cAQ3RlYYJkHOQ3AAHgg98wbk4q+klHcmVlbiB0ZWEZ9AGDWANJBaLrAQIBAg
+  PgAIUZBTF7xZV7zbP3AkN0ZWGCZBzkNwEB4IPfMG5OKvpJR3JlZW4gdGVhGfQBg1gDSQWi6wkBAQID4ACFGQUxe8WV
+  e82z9wFDdGVhgmQc5DcCAeCD3zBuTir6SUdyZWVuIHRlYRn0AYNYA0kFousBCgFgQ2phbYgAABkFqFxoaA1yMXuujx
+  2gAgEZLAFig1gDSQWi6wQBAoIZBXcSAcEE++CD3zBuTir6SFBsdW0gamFtGV4Bg1gDSQWi6wQBAkNqYW2hBQAA4S4G
+  YcGNauECAeAAhRkFMXvFlXvNs/cAQ2phbYJkHOQ3AALgg98wbk4q+khQbHVtIGphbRksAYNYA0kFousEAQJgQ29hdI
+  gAABkFqFxoaA1yMXuujx2gAgEYtGKDWANJBaLrAQEDghkFdxIBwQT74IPfMG5OKvpIT2F0IG1pbGsYtINYA0kFousB
+  AQNDb2F0oQUAAOEuBmHBjWrhAgHgAIUZBTF7xZV7zbP3AENvYXSCZBzkNwAD4IPfMG5OKvpIT2F0IG1pbGsYyINYA0
+  kFousBAQNgYOADny0Yqg==
+  """

@@ -432,7 +432,7 @@ pub fn Store.confirm(edit self, label: Label) {
     if place != label.wording.place {
       @items[label.sku].spots[place] == was
     } else {
-      (@items[label.sku].spots[place].stage is :up(_)) == (label.edition == was.edition)
+      (@items[label.sku].spots[place].stage is :up(_)) == (old @items)[label.sku].is_latest(label)
     }
   }
 
