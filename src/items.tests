@@ -390,6 +390,7 @@ type Pick = Int where 0 <= it <= 3
 
 type Step =
   | change(dollars: Pick, moves: Bool)
+  | cancel
   | add_display(is_far: Bool)
   | end_display(is_far: Bool)
   | print(comes_out: Bool)
@@ -414,6 +415,10 @@ fn Item.due_places(self) -> List<Place> {
   @spots.keys().filter(place => @spots[place].stage is :due(_))
 }
 
+fn is_for(label: Label, place: Place, spot: Spot) -> Bool {
+  label.wording.place == place and ([spot.edition] + spot.twins).has(label.edition)
+}
+
 fn Floor.act(edit self, edit item: Item, step: Step) {
   next_sheet = @released.size
   match step {
@@ -421,12 +426,15 @@ fn Floor.act(edit self, edit item: Item, step: Step) {
       aisle = if moves and not item.has_display(place_in(2)) { 2 } else { 1 }
       item.change(wording(Money.units(dollars * 100), aisle))
     }
+    :cancel => {
+      item.cancel() catch _ { return }
+      expect item.due_places().is_empty()
+    }
     :add_display(is_far) => _ = item.add_display(place_in(if is_far { 9 } else { 2 }))
     :end_display(is_far) => _ = item.end_display(place_in(if is_far { 9 } else { 2 }))
     :print(comes_out) => for place in item.due_places() {
       label = item.release(place, Code { sheet: @released.size, slot: 1 })
-      copies =
-        @released.filter(other => other.edition == label.edition and other.wording.place == place)
+      copies = @released.filter(other => is_for(other, place, item.spots[place]))
       expect if label.reprint_of is some(code) {
         copies.any(other => other.code == code)
       } else {
@@ -466,9 +474,11 @@ fn Floor.check(edit self, edit item: Item, step: Step) {
   @act(edit item, step)
   for label in @on_shelf + @in_hand { expect item.register <= label.wording.price }
   if item.register > before {
-    expect step is :report_hung(_) | :bin(_) | :end_display(_)
+    expect step is :report_hung(_) | :bin(_) | :end_display(_) | :cancel
     for place, spot in item.spots {
-      expect @ever_hung.any(label => label.wording.place == place and label.edition == spot.edition)
+      expect @ever_hung.any(
+        label => is_for(label, place, spot) and label.wording.price == item.register
+      )
     }
   }
 }

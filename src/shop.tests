@@ -22,7 +22,7 @@ type Paper {
   sku: Text,
   price: Price,
   aisle: Int,
-  change: Int,
+  changes: List<Int>,  // The first is its own. A cancel made the others' labels copies of it.
   released_at: Int,
   code: Text = "",  // A label has these two once it's sent.
   sheet: Text = "",
@@ -37,8 +37,9 @@ type Paper {
 // A number is a position in the shop's `papers`.
 type Progress = to_print | to_hang(Int) | up(Int)
 
-// The label that one place needs, for the change that was made at this time.
-type Need { change: Int, progress: Progress = :to_print }
+// The label that one place needs, for the change that was made at this time. A cancel may go back
+// to several.
+type Need { changes: List<Int>, progress: Progress = :to_print }
 
 // A product has the same bay in every aisle, so an aisle stands for a place.
 type Product { home: Int, bay: Int, listed: Price, charged: Price, needs: Map<Int, Need> = Map() }
@@ -75,7 +76,7 @@ pub fn Shop.open(seed: u64) -> Shop {
     if at == 3 and shop.dice.chance(0.5) { break }
     aisle = if at == 3 { 1 } else { home }
     edit product = shop.products.get_or_insert(sku, Product { home, bay, listed: 3, charged: 3 })
-    product.needs[aisle] = Need { change: 0, progress: :up(at) }
+    product.needs[aisle] = Need { changes: [0], progress: :up(at) }
     catalog.add(product.row(sku, aisle))
     shop.papers.push(Paper {
       ..shop.new_paper(sku, aisle),
@@ -95,6 +96,7 @@ pub fn Shop.open(seed: u64) -> Shop {
 pub fn Shop.work_a_day(edit self) {
   if @dice.chance(0.4) { @rearrange(adds: true) }
   @take_a_list()
+  if @dice.chance(0.3) { @cancel() }
   @print(Ending.all[@dice.below(Ending.all.size)])
   for _ in 0..@dice.below(12) { @do_a_chore() }
   if @dice.chance(0.2) { power_loss() }
@@ -141,7 +143,7 @@ fn Shop.new_paper(self, sku: Str, aisle: Int) -> Paper {
     sku,
     price: product.listed,
     aisle,
-    change: product.needs[aisle].change,
+    changes: product.needs[aisle].changes,
     released_at: @clock,
   }
 }
@@ -165,7 +167,7 @@ fn Shop.to_print(self) -> List<(Text, Int)> {
 
 fn Shop.take_a_list(edit self) {
   var list = "{header}"
-  fresh = Need { change: @clock }
+  fresh = Need { changes: [@clock] }
   for (sku, home, bay) in stock {
     if @dice.chance(0.4) { continue }
     price = Price.of(Money.units(100 * @dice.between(1, 5))) else panic("it's positive")
@@ -200,6 +202,48 @@ fn Shop.take_a_list(edit self) {
   @check_register()
 }
 
+// Cancels one or two items, which may be the same.
+fn Shop.cancel(edit self) {
+  var skus = List<Text>()
+  for _ in 0..@dice.between(1, 2) { skus.push(stock[@dice.below(stock.size)].0) }
+  command = "cancel {skus.join(" ")}"
+  if skus.first_where(sku => @shelf_price(sku) is none) is some(refused) {
+    outcome = run_command("s {command}")
+    expect outcome.exit_code == 1 and outcome.stdout == "" and outcome.stderr.contains(refused)
+    return @check_register()
+  }
+
+  output = @run(command)
+  for sku in skus {
+    @products[sku].listed = @shelf_price(sku) else panic("it wasn't refused")
+    for aisle, need in copy @products[sku].needs {
+      if need.progress is :up(_) { continue }
+      newest_first = @confirmed_in(sku, aisle).reversed()
+      @products[sku].needs[aisle] = Need {
+        changes: newest_first.map(at => @papers[at].changes[0]),
+        progress: :up(newest_first[0]),
+      }
+    }
+  }
+
+  expect output.lines().size == skus.size
+  for at, line in output.lines() { expect @run("show {skus[at]}").starts_with("{line}\n") }
+  @check_register()
+}
+
+fn Shop.confirmed_in(self, sku: Str, aisle: Int) -> List<Int> {
+  @positions(paper => paper.sku == sku and paper.aisle == aisle and paper.known is :confirmed_at(_))
+}
+
+// Returns none unless each of the product's places has a confirmed label, and they all agree.
+fn Shop.shelf_price(self, sku: Str) -> Price? {
+  product = try @products.get(sku)
+  by_place = product.needs.keys().map(aisle => @confirmed_in(sku, aisle))
+  prices = by_place.flat_map(confirmed => confirmed.map(at => @papers[at].price))
+  if by_place.any(confirmed => confirmed.is_empty()) or prices.min() != prices.max() { return none }
+  prices[0]
+}
+
 // Adds or ends some displays. A place may be listed twice, or be as it's asked for already.
 fn Shop.rearrange(edit self, adds: Bool) {
   var list = "sku,aisle,bay,shelf\n", changed = 0, to_take_down = 0
@@ -218,7 +262,7 @@ fn Shop.rearrange(edit self, adds: Bool) {
     if adds == product.needs.has(aisle) { continue }
     changed += 1
     if adds {
-      product.needs[aisle] = Need { change: @clock }
+      product.needs[aisle] = Need { changes: [@clock] }
     } else {
       _ = product.needs.swap_remove(aisle)
       to_take_down += @counted(sku).count(paper => paper.aisle == aisle)
@@ -293,7 +337,9 @@ fn Shop.take_pages(edit self, from: Int, to: Int) {
       expect @papers.all(paper => paper.code != label.code)
 
       copies = @papers.filter(
-        p => (p.sku, p.aisle, p.change) == (due.sku, due.aisle, due.change) and p.code != ""
+        p => (p.sku, p.aisle) == (due.sku, due.aisle)
+          and due.changes.has(p.changes[0])
+          and p.code != ""
       )
       expect if label.reprint_of is some(code) {
         copies.any(paper => paper.code == code)
@@ -335,7 +381,7 @@ fn Shop.do_a_chore(edit self) {
   at = @dice.choice(sent.last_items(if @dice.chance(0.7) { 5 } else { sent.size }))
     else panic("sheet 0 has labels")
   sheet = @papers[at].sheet
-  match @dice.below(20) {
+  match @dice.below(23) {
     0 => @hang(at)
     1 => for other in @positions(paper => paper.sheet == sheet) { @hang(other) }
     2..=5 => {
@@ -362,6 +408,7 @@ fn Shop.do_a_chore(edit self) {
     14 | 15 => @confirm_by_mistake(sheet)
     16 => @rearrange(adds: true)
     17 | 18 => @rearrange(adds: false)
+    19..=21 => @cancel()
     else => @report_sheet(:reprint, sheet)
   }
 
@@ -510,7 +557,7 @@ fn Shop.note(edit self, report: Report, at: Int) {
       }
 
       if edit product.needs.get(label.aisle) is some(need) {
-        if label.change == need.change {
+        if need.changes.has(label.changes[0]) {
           need.progress = :up(at)
         } else if need.progress is :up(_) {
           need.progress = :to_print

@@ -1,6 +1,6 @@
 #!/bin/sh
-# Gives each of 20,000 items a display, and one of them 2,000 more. Then raises every price, and
-# ends the displays.
+# Gives each of 20,000 items a display, and one of them 2,000 more. Then raises every price, ends
+# the displays, and cancels a cut once they're back.
 set -eu
 
 prices() { seq 20000 | awk -v price="$1" 'BEGIN { print "sku,price" } { print $1 "," price }'; }
@@ -25,3 +25,12 @@ sed 's/^1,6/1,5/' changes.csv | cmp - store/register.csv
 "$PROGRAM" store unplace displays.csv | grep -x 'To take down: 22,000 labels'
 cmp changes.csv store/register.csv
 "$PROGRAM" store status | grep -x 'Might be hanging, to find and discard: 22,000 labels'
+
+"$PROGRAM" store place displays.csv
+"$PROGRAM" store print > pages
+"$PROGRAM" store confirm $(sheets) > confirmed
+prices 0.60 > slip.csv
+"$PROGRAM" store change slip.csv | grep -x 'To print: 42,000 labels'
+"$PROGRAM" store cancel $(seq 20000) > cancelled
+cmp changes.csv store/register.csv
+"$PROGRAM" store status | grep -x 'To print: 0 labels'

@@ -23,3 +23,10 @@ cmp changes.csv store/register.csv
 "$PROGRAM" store unconfirm $(grep -o 'confirm S[0-9A-Z]*' pages | cut -c9-) > unconfirmed
 [ "$(grep -c '; hang ' unconfirmed)" = 50000 ]
 sed 's/6\.00/5.00/' changes.csv | cmp - store/register.csv
+
+# The whole list was a mistake. Each cut stands until its label is in the bin.
+"$PROGRAM" store cancel $(seq 50000) > cancelled
+[ "$(grep -c '5.00 is held until you discard' cancelled)" = 25000 ]
+"$PROGRAM" store discard $(grep -o 'confirm S[0-9A-Z]*' pages | cut -c9-) > discarded
+cut -d, -f1,2 catalog.csv | cmp - store/register.csv
+"$PROGRAM" store status | grep -x 'To print: 0 labels'
