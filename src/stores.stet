@@ -330,10 +330,47 @@ pub fn ended_display_is_safe(take item: Item, left: Label, returns: Bool, next_s
 
 // If this fails, some of the items may have been cancelled, so don't save the store.
 pub fn Store.cancel(edit self, skus: [Text]) {
-  for sku in skus {
+  claim succeeds == skus.all(sku => (old @items).get(sku) is some(was) and was.knows_its_shelves())
+  claim if succeeds {
+    every sku in skus { @items[sku].is_back_at_shelves((old @items)[sku]) }
+  }
+
+  // No other item changes, and nor does one with nothing to cancel.
+  claim every sku, was in old @items {
+    if not skus.has(sku) or was.is_up_everywhere() { @items[sku] == was }
+  }
+
+  for at, sku in skus {
+    invariant every other, was in old @items {
+      @items.get(other) is some(now)
+        and if skus[..at].has(other) {
+          was.knows_its_shelves()
+            and now.is_back_at_shelves(was)
+            and (now == was or not was.is_up_everywhere())
+        } else {
+          identical(now, was)
+        }
+    }
+
+    invariant every other, _ in @items { (old @items).has(other) }
+    invariant every done in skus[..at] { @items.has(done) }
+
     edit item = @items.get(sku) else fail ListError.unknown_sku(sku)
     item.cancel()
   }
+}
+
+// The harm: once a cancel is taken, nobody pays more than a mistyped label that's out on the floor,
+// and confirming that label doesn't make its price.
+pub fn cancelled_label_is_safe(take item: Item, mistyped: Label, next_sheet: Int) -> Bool {
+  require item.counts(mistyped) and mistyped.code.sheet < next_sheet
+  claim result
+
+  item.cancel() catch _ { return true }
+  charged = item.register
+  is_cancelled = mistyped.wording.price != item.wanted.price
+  item.confirm(mistyped, next_sheet)
+  charged <= mistyped.wording.price and (item.register <= charged or not is_cancelled)
 }
 
 // Returns the labels that have to be printed, in walking order.
@@ -400,6 +437,8 @@ pub fn Store.release(edit self) -> List<Label> {
   var released = List<Label>()
   postings = @due()
   for at, posting in postings {
+    invariant released.map(label => Posting { sku: label.sku, place: label.wording.place })
+      == postings[..at]
     invariant every sku, item in @items {
       every place, spot in item.spots {
         if spot.stage is :due(_) { postings[at..].has(Posting { sku, place }) }
