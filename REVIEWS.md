@@ -62,3 +62,76 @@ now lists both rules as only tested. The program itself keeps them.
 - `unconfirm` forgets what the item's other confirmations replaced. Only `stet test --thorough`
   caught this one.
 - `reprint` also has a label printed again that its code doesn't name. The tests caught it.
+
+## 2027-01-07, a second review, at 24b53b0
+
+**One bug found.** It only affects a store that has a name in a right-to-left script. Each case
+below starts with tea at 5.00 (0-01B) and jam at 3.00 (0-02C), in that order in aisle 1.
+
+### Bug: an Arabic or Hebrew name swaps names and prices with the label beside it
+**Input.** Give `change` this list, and `print` it. Tea's new name is the Arabic word for tea.
+
+```sh
+printf 'sku,price,name\ntea,3.90,\330\264\330\247\331\212\njam,1.90,Plum jam\n' > today.csv
+```
+
+**The right answer.** Tea's label, 1-01K, has tea's name and 3.90, and jam's, 1-02L, has jam's name
+and 1.90. Or else the list is refused. NOTES.md allows UTF-8, and SPEC.md says that the register
+never exceeds a price on the shelf.
+
+**What it did.** Both commands exit with 0, with no warning. The page's bytes are in the right
+order, but this is how Pango, GTK's text layout library, draws them with its default settings:
+
+```
+|                            Plum jam |                        (tea's name) |
+| 1.90                                | 3.90                                |
+| SKU tea                             | SKU jam                             |
+| aisle 1, bay 1, shelf 1       1-01K | aisle 1, bay 4, shelf 2       1-02L |
+```
+
+Once staff hang 1-01K in its place, **the shelf says 1.90 while the register charges 3.90**.
+
+With Pango's automatic direction off, the prices stay put and the names still swap, so tea's name is
+over 1.90. With FriBidi and the line forced left to right, two Hebrew names side by side swap too.
+Ending the name with a left-to-right mark (U+200E) is no way round, since the list is then refused.
+I saw this in a drawn page and in FriBidi's output, and had no real printer to try.
+
+### What I tried, on the released program
+- 5,400 runs with a SIGKILL, a SIGTERM, an I/O error or a full disk at one system call, going
+  through the file calls of `init`, `change`, `place`, `unplace`, `print` and the four reports. Each
+  was taken whole or not at all and could be repeated, and no label that came out was forgotten.
+  Only errors that can't really happen upset it: a `close` that leaves the printer's pipe open, and
+  a disk error from that pipe.
+- Six staff and two prints at once for a minute: 5,000 lists, 2,800 labels and 39 killed prints.
+  Each item ended with its last list's price as the listed one, no code came out twice, and the
+  register was never found above a label.
+- Five signals to a print, and a printing program's environment, descendants and terminal.
+- Missing files, a store inside another, odd folder names, an empty catalog, the register file's
+  owner and mode, and about 35 more odd lists.
+- A year of daily lists, with and without confirmations, and `reprint` and recovery of 50,000
+  labels. That print took 5 s, and the other commands on those stores at most 1.3 s.
+
+### For the owner to decide, worst first
+These follow on from the nine above, which are still open.
+
+10. **Should `change` say when it adds an item?** Start with the SKU 007 at 5.00. List it at 4.00
+    with its name and place, from a spreadsheet that has turned 007 into 7. `change` says "In the
+    register: 1 price", as for any cut, and the label has the same name and place. Once it's hung
+    and confirmed, **007 is charged 5.00 while the shelf says 4.00**, and `status` lists nothing.
+    The item 7 can't be removed.
+11. **Should `reprint` warn when it ignores a label?** List tea at 6.00, `print` and `confirm S1J`.
+    Then `reprint 0-01B`, since the old label had fallen off and was never binned. It exits with 0
+    and says "outdated; register 6.00", with a 5.00 label about that `status` doesn't list. The same
+    two reports in the other order hold tea at 5.00. The earlier ticket asked for this, but
+    README.md says that lost labels still count, and that reports may be out of order.
+12. **Should `init` refuse a folder that already has a `sheets` folder?** It overwrites somebody
+    else's `sheets/0` with no warning, and the first `print` does the same to `sheets/1`. It does
+    refuse a folder where somebody else has a `state`, `last-sheet` or `register.csv`.
+13. **Should a long name lose its end?** "Organic extra virgin olive oil cold pressed 500ml" comes
+    out as "Organic extra virgin olive oil c...", so the label doesn't say which size it prices.
+14. **Should README.md warn against `print | PROGRAM`?** If that program fails without reading a
+    short print, `print` still exits with 0, and `status` lists the sheets to hang. They need
+    `reprint`. `--via` does notice the failure.
+15. **Should a printing program be able to ask for a password?** One that reads the terminal is
+    stopped, and its sheet is left in doubt. That's safe, and the message says why, but README.md
+    doesn't mention it.
