@@ -917,6 +917,23 @@ test "a cancelled label that was printed isn't to hang, and a cheaper one holds 
   })
 }
 
+test "a sheet's code doesn't confirm a cancelled label, so another cancel can't charge its price"
+    with scenarios {
+  with_store(() => {
+    write_file("list", "sku,price\noat,2.50\njam,35.00\n")
+    _ = shelf("change list")
+    expect print_sheets() == "1-01K 1-02L"
+    _ = shelf("cancel jam")
+    confirmed = shelf("confirm S1J")
+    expect shelf("cancel jam") == "jam (Plum jam): register 3.00\n"
+    expect confirmed == """
+      1-01K  oat  register 2.50
+      S1J: left out 1-02L, which was cancelled. To include it, give its own code.
+
+      """
+  })
+}
+
 test "a mistyped label that was confirmed by mistake can be taken back and cancelled"
     with scenarios {
   with_monday_printed(() => {
