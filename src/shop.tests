@@ -32,6 +32,7 @@ type Paper {
   last_confirmed_at: Int = 0,
   replaced: List<Int> = [],  // The positions of the labels that its confirmations replaced.
   was_brought_back: Bool = false,
+  is_cancelled: Bool = false,
 }
 
 // A number is a position in the shop's `papers`.
@@ -98,6 +99,7 @@ pub fn Shop.work_a_day(edit self) {
   @take_a_list()
   if @dice.chance(0.3) { @cancel() }
   @print(Ending.all[@dice.below(Ending.all.size)])
+  if @dice.chance(0.4) { @cancel_what_was_printed() }
   for _ in 0..@dice.below(12) { @do_a_chore() }
   if @dice.chance(0.2) { power_loss() }
   @check_safety()
@@ -206,6 +208,22 @@ fn Shop.take_a_list(edit self) {
 fn Shop.cancel(edit self) {
   var skus = List<Text>()
   for _ in 0..@dice.between(1, 2) { skus.push(stock[@dice.below(stock.size)].0) }
+  @cancel_items(skus)
+}
+
+// Staff notice a slip on a label that's to hang. More may happen before they finish its sheet.
+fn Shop.cancel_what_was_printed(edit self) {
+  at = @dice.choice(@to_hang()) else return
+  @cancel_items([@papers[at].sku])
+  if @dice.chance(0.3) { @take_a_list() }
+  for _ in 0..@dice.below(3) { @do_a_chore() }
+
+  sheet = @papers[at].sheet
+  for other in @named_by(:confirm, sheet) { @hang(other) }
+  @report_sheet(:confirm, sheet)
+}
+
+fn Shop.cancel_items(edit self, skus: [Text]) {
   command = "cancel {skus.join(" ")}"
   if skus.first_where(sku => @shelf_price(sku) is none) is some(refused) {
     outcome = run_command("s {command}")
@@ -215,6 +233,7 @@ fn Shop.cancel(edit self) {
 
   output = @run(command)
   for sku in skus {
+    if @products[sku].needs.all((_, need) => need.progress is :up(_)) { continue }
     @products[sku].listed = @shelf_price(sku) else panic("it wasn't refused")
     for aisle, need in copy @products[sku].needs {
       if need.progress is :up(_) { continue }
@@ -224,11 +243,31 @@ fn Shop.cancel(edit self) {
         progress: :up(newest_first[0]),
       }
     }
+
+    @mark_cancelled(sku)
   }
 
   expect output.lines().size == skus.size
   for at, line in output.lines() { expect @run("show {skus[at]}").starts_with("{line}\n") }
   @check_register()
+}
+
+// A cancel has just left each of the product's places with a label that's up.
+fn Shop.mark_cancelled(edit self, sku: Str) {
+  product = copy @products[sku]
+  for aisle, need in product.needs {
+    :up(at) = need.progress else panic("it was cancelled")
+    since = @papers[at].released_at
+    for edit paper in @papers {
+      if paper.sku != sku { continue }
+      if paper.aisle == aisle and need.changes.has(paper.changes[0]) {
+        paper.is_cancelled = false
+      } else if paper.released_at > since
+          and (paper.aisle == aisle or paper.price != product.listed) {
+        paper.is_cancelled = true
+      }
+    }
+  }
 }
 
 fn Shop.confirmed_in(self, sku: Str, aisle: Int) -> List<Int> {
@@ -438,7 +477,8 @@ fn Shop.report_label(edit self, report: Report, at: Int) {
   @check_register()
 }
 
-// Staff deal with the exceptions first, and then give the sheet's code for the rest.
+// Staff deal with the exceptions first, and then give the sheet's code for the rest. A cancelled
+// label isn't to hang, so they don't think of it as an exception.
 fn Shop.report_sheet(edit self, report: Report, sheet: Str) {
   // They can't see the exceptions that never came out, so the program mustn't take their word.
   if report is :confirm and @doubtful_sheets.has(sheet) {
@@ -453,26 +493,38 @@ fn Shop.report_sheet(edit self, report: Report, sheet: Str) {
   }
 
   for at in @left_on(sheet) {
-    if report is :confirm and not @papers[at].was_hung {
+    if report is :confirm and not @papers[at].was_hung and not @papers[at].is_cancelled {
       @report_label(if @dice.chance(0.5) { :discard } else { :reprint }, at)
     } else if report is :discard and @papers[at].whereabouts is :on_shelf {
       @report_label(:confirm, at)
     }
   }
 
-  _ = @run("{report.name} {sheet}")
-  for at in @left_on(sheet) { @note(report, at) }
+  @give_sheet_code(report, sheet)
+}
+
+// The output has a line for each label that the code means, and ends with the cancelled ones.
+fn Shop.give_sheet_code(edit self, report: Report, sheet: Str) {
+  named = @named_by(report, sheet)
+  notes = @left_on(sheet).filter(at => not named.has(at)).map(at => {
+    code = @papers[at].code
+    "{sheet}: left out {code}, which was cancelled. To include it, give its own code.\n"
+  })
+
+  output = @run("{report.name} {sheet}")
+  expect output.lines().map(line => line.cut(' ').0).filter(word => word != "{sheet}:")
+    == named.map(at => @papers[at].code[..])
+  expect output.ends_with(notes.join("")) and output.count("cancelled") == notes.size
+  for at in named { @note(report, at) }
   @check_register()
 }
 
 // They confirm a sheet whether it's up or not, and more may happen before they notice.
 fn Shop.confirm_by_mistake(edit self, sheet: Str) {
   if @doubtful_sheets.has(sheet) or not @can_take_back(sheet, @counted_on(sheet)) { return }
-  mistaken = @left_on(sheet)
+  mistaken = @named_by(:confirm, sheet)
   @misled_about = mistaken.map(at => @papers[at].sku)
-  _ = @run("confirm {sheet}")
-  for at in mistaken { @note(:confirm, at) }
-  @check_register()
+  @give_sheet_code(:confirm, sheet)
 
   if @dice.chance(0.3) { @take_a_list() }
   if @dice.chance(0.3) { @rearrange(adds: false) }
@@ -520,6 +572,10 @@ fn Shop.counted_on(self, sheet: Str) -> List<Int> {
 
 fn Shop.left_on(self, sheet: Str) -> List<Int> {
   @positions(paper => paper.sheet == sheet and paper.known is :unconfirmed)
+}
+
+fn Shop.named_by(self, report: Report, sheet: Str) -> List<Int> {
+  @left_on(sheet).filter(at => not (report is :confirm and @papers[at].is_cancelled))
 }
 
 // Works out what the program should make of a report.
