@@ -1,9 +1,9 @@
 # Notes
 
 ## Open questions
-- **Is a reprint something to cancel, when no list has changed the item?** A confirmed label is
-  printed again if another may have been hung over it. Here `cancel` trusts the confirmed label, as
-  it does after a list, and drops the reprint. If that label is really gone, `discard` it.
+- **Can a sheet replace a cancelled label that staff confirmed by its own code?** Rule 12 says that
+  a sheet never stops a cancelled label counting. Here that ends once staff say that the label is
+  up: the next label in its place replaces it, like any other, even if it's confirmed by its sheet.
 
 ## Rules that must always hold
 1. The register never charges more than any label that might be hanging in any of an item's places,
@@ -24,6 +24,7 @@
 10. `cancel` makes no label due, and changes no other item.
 11. A cancel is taken whole or not at all, even after a kill or a power cut, and repeating it
     changes nothing.
+12. Confirming a sheet never confirms a cancelled label, or stops an unconfirmed one counting.
 
 ## Other rules
 - An item has a home and any number of displays. Each of these places has its own label, and a
@@ -38,6 +39,12 @@
 - `cancel` goes back to the price and name on the confirmed labels that count in the item's home and
   displays. They and their copies are current again. The labels of the cancelled lists are outdated,
   even one that says the same, and count until they're discarded.
+- A label is cancelled if it was printed after the confirmed label that `cancel` went back to in its
+  place, and isn't a copy. In any other place, ended ones included, it's cancelled if it was printed
+  after that label and has another price or name. It stays so unless a later `cancel` goes back to
+  it.
+- `cancel` also drops a reprint that's due when no list has changed the item, and trusts the
+  confirmed label.
 - If a place has several confirmed labels that agree, `cancel` treats them as copies of one label.
   The one that was printed last is taken to be up, and `status` lists the rest.
 - `cancel` leaves a place alone if its current label stands confirmed. An item has nothing to cancel

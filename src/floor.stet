@@ -104,7 +104,10 @@ pub fn report(edit store: Store, action: Action, target: Target, sheet: [Label])
     :label(code) => [sheet.get(code.slot - 1) else fail NoSuchLabel { code }]
     :sheet(_) if action is :unconfirm => sheet.filter(label => store.items[label.sku].counts(label))
     // So `discard` clears what's left on a sheet, and repeating a `confirm` changes nothing.
-    :sheet(_) => sheet.filter(label => store.items[label.sku].is_left_on_sheet(label))
+    :sheet(_) => sheet.filter(label => {
+      item = store.items[label.sku]
+      item.is_left_on_sheet(label) and not (action is :confirm and item.is_cancelled(label))
+    })
   }
 
   if action is :unconfirm { check_unconfirm(store, target, labels) }
@@ -153,13 +156,14 @@ spec fn was_carried_out(action: Action, target: Target, label: Label) -> Bool {
   }
 }
 
-// A sheet's code leaves out the labels that staff have already said something about. To
-// `unconfirm`, it only leaves out those that no longer count.
+// A sheet's code leaves out the labels that staff have already said something about, and to
+// `confirm`, the cancelled ones too. To `unconfirm`, it only leaves out those that no longer count.
 spec fn names(action: Action, target: Target, sheet: [Label], store: Store, label: Label) -> Bool {
   match target {
     :label(code) => sheet.get(code.slot - 1) == label
     :sheet(_) => sheet.has(label)
       and store.items.get(label.sku) is some(item)
+      and (action is not :confirm or not item.is_cancelled(label))
       and item.papers.any(
         paper => paper.label == label
           and (action is :unconfirm or (paper.confirmed_before is none and not paper.is_set_aside))

@@ -96,6 +96,21 @@ fn Paper.was_never_sent(self, first: Int, last_begun: Int) -> Bool {
   @label.code.sheet >= first and @label.code.sheet > last_begun and @confirmed_before is none
 }
 
+// How a cancel left an item. It's kept for good, since even a discarded label may turn up again.
+pub data Cancel { edition: Int, wanted: Wording, spots: Spots }
+
+fn Cancel.kept(self, label: Label) -> Bool { stage_for(@spots, label) is not none }
+
+// A cancel drops what was printed since the confirmed labels that it goes back to. A label from
+// another place is only dropped if it says something else.
+fn Cancel.dropped(self, label: Label) -> Bool {
+  label.edition <= @edition and not @kept(label) and @spots.any((place, spot) => {
+    spot.stage is :up(confirmed)
+      and confirmed.sheet < label.code.sheet
+      and (place == label.wording.place or not says(label, @wanted))
+  })
+}
+
 pub type Item {
   pub readonly sku: Text,
   pub readonly wanted: Wording,  // What the latest change asked for. Its place is the home.
@@ -104,6 +119,7 @@ pub type Item {
   pub readonly spots: Spots,  // The home and the displays.
   pub readonly papers: List<Paper>,
   pub readonly replaced: List<Replaced> = [],
+  pub readonly cancels: List<Cancel> = [],  // The oldest is first.
 }
   // The register never charges more than a label that might be hanging, or than the latest list.
   claim every paper in @papers { @register <= paper.label.wording.price }
@@ -215,6 +231,12 @@ pub fn Item.is_outdated(self, label: Label) -> Bool {
   claim result == not @is_latest(label)
 
   stage_for(@spots, label) is none
+}
+
+// Returns whether a cancel dropped this label, and no later one has gone back to it.
+pub fn Item.is_cancelled(self, label: Label) -> Bool {
+  @cancels.last_where(cancel => cancel.dropped(label) or cancel.kept(label)) is some(latest)
+    and latest.dropped(label)
 }
 
 // The label is in a place that the item has, and was printed for the latest change there, or for
@@ -410,6 +432,7 @@ pub fn Item.cancel(edit self) {
     panic("the copies of a label all say the same")
   }
 
+  if not are_all_up(@spots) { @cancels.push(Cancel { edition: @edition, wanted, spots }) }
   @wanted = wanted
   @spots = spots
   if may_raise(@spots, @papers, @wanted.price) { @register = @wanted.price }

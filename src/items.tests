@@ -274,7 +274,7 @@ test "a cancel goes back to the confirmed labels, however many lists came since"
   }
 
   item.cancel()
-  expect item == Item { ..before, edition: item.edition }
+  expect item == Item { ..before, edition: item.edition, cancels: item.cancels }
 }
 
 test "a cancelled label counts until it's discarded, even one for a list that came back" {
@@ -299,6 +299,51 @@ test "a cancelled label doesn't stand in for a later list's, even at the same pr
   if each(false, true) { item.change(wording(6)) }
   item.confirm(cancelled, next_sheet: 2)
   expect item.register == 5 and item.home_stage() is :due(_)
+}
+
+test "a cancel drops the labels since the confirmed one, whatever becomes of them" {
+  var item = tea()
+  item.change(wording(4))
+  earlier = item.print(1)
+  kept = item.reprice(6, sheet: 2)
+  item.change(wording(60))
+  mistyped = item.print(3)
+  item.change(wording(6))
+  alike = item.print(4)
+  if each(false, true) { item.discard(mistyped.code) }
+  item.cancel()
+  item.confirm(mistyped, next_sheet: 5)
+  item.unconfirm(mistyped.code)
+  item.change(wording(60))
+  later = item.print(5)
+  expect [earlier, kept, mistyped, alike, later].filter(label => item.is_cancelled(label))
+    == [mistyped, alike]
+}
+
+test "a cancel drops an ended display's label only if it's for what was cancelled" {
+  var item = tea()
+  is_mistyped = each(false, true)
+  if is_mistyped { item.change(wording(50)) }
+  expect item.add_display(display)
+  shown = item.print_display(1)
+  expect item.end_display(display)
+  item.change(wording(50))
+  item.cancel()
+  expect item.is_cancelled(shown) == is_mistyped
+}
+
+test "a cancel that goes to a cancelled label drops the reprint that was to replace it" {
+  var item = tea()
+  item.change(wording(6))
+  hung = item.print(1)
+  item.cancel()
+  item.confirm(hung, next_sheet: 2)
+  reprint = item.print(2)
+  expect item.is_cancelled(hung) and not item.is_cancelled(reprint)
+
+  item.cancel()
+  if each(false, true) { item.change(wording(7)) }
+  expect item.is_cancelled(reprint) and not item.is_cancelled(hung)
 }
 
 test "a label that a cancel went back to can be lost, taken back or swapped for its copy" {
@@ -473,6 +518,10 @@ fn Floor.check(edit self, edit item: Item, step: Step) {
   before = item.register
   @act(edit item, step)
   for label in @on_shelf + @in_hand { expect item.register <= label.wording.price }
+  for label in @released {
+    expect item.is_outdated(label) or not item.is_cancelled(label)
+  }
+
   if item.register > before {
     expect step is :report_hung(_) | :bin(_) | :end_display(_) | :cancel
     for place, spot in item.spots {

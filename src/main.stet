@@ -200,11 +200,12 @@ fn take_report(dir: Path, action: floor.Action, typed: [Text]) -> Text {
       sheet = printed.get_or_insert_by(number, () => folder.labels_on(dir, store, number))
       labels = floor.report(edit store, action, target, sheet)
       if target is :sheet(_) {
+        skipped = sheet.filter(label => not labels.has(label))
         notes.add(
           if action is :unconfirm {
-            reports.no_longer_counted(number, sheet.size - labels.size)
+            reports.no_longer_counted(number, skipped.size)
           } else {
-            reports.left_out(store, number, sheet, labels.size)
+            reports.left_out(store, number, skipped)
           }
         )
       }

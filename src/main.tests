@@ -910,9 +910,9 @@ test "a cancelled label that was printed isn't to hang, and a cheaper one holds 
       """
     expect shelf("discard 2-01U") == "2-01U  tea  outdated; register 5.00\n"
 
-    // Jam's is hung with the rest of its sheet after all.
-    expect shelf("confirm S1J")
-      .ends_with("1-02L  jam  outdated; register 3.00; print its label for 3.00 again\n")
+    // Jam's is hung after all.
+    expect shelf("confirm 1-02L")
+      == "1-02L  jam  outdated; register 3.00; print its label for 3.00 again\n"
     expect print_sheets() == "3-01C *0-02C"
   })
 }
@@ -929,6 +929,42 @@ test "a sheet's code doesn't confirm a cancelled label, so another cancel can't 
     expect confirmed == """
       1-01K  oat  register 2.50
       S1J: left out 1-02L, which was cancelled. To include it, give its own code.
+
+      """
+  })
+}
+
+test "a cancelled label that its sheet leaves out still holds the price, after later lists too"
+    with scenarios {
+  with_monday_printed(() => {
+    for command in ["cancel tea", "change tuesday"] { _ = shelf(command) }
+    expect print_sheets() == "3-01C"
+    expect shelf("confirm S2T S3B") == """
+      3-01C  tea  register 4.00; 6.00 is held until you discard 2-01U
+      S2T: left out 2-01U, which was cancelled. To include it, give its own code.
+
+      """
+    for report in ["unconfirm", "reprint", "discard"] {
+      expect shelf("{report} S2T").starts_with("2-01U  tea  outdated;")
+    }
+
+    expect register() == "6.00 3.00 1.80"
+  })
+}
+
+test "a cancelled label that's left out for another reason gets no line of its own" with scenarios {
+  with_monday_printed(() => {
+    report = each("confirm", "discard", "reprint")
+    for command in ["cancel oat jam", "{report} 1-02L"] { _ = shelf(command) }
+    other = if report == "reprint" {
+      "1-02L, which was reported lost. To include it"
+    } else {
+      "1 label already confirmed or discarded. To include one"
+    }
+
+    expect shelf("confirm S1J") == """
+      S1J: left out {other}, give its own code.
+      S1J: left out 1-01K, which was cancelled. To include it, give its own code.
 
       """
   })

@@ -83,22 +83,27 @@ pub fn outcomes(store: Store, labels: [Label]) -> Text {
 }
 
 // Accounts for the labels that a report on their sheet wasn't applied to.
-pub fn left_out(store: Store, number: Int, sheet: [Label], applied: Int) -> Text {
+pub fn left_out(store: Store, number: Int, skipped: [Label]) -> Text {
   name = codes.sheet_code(number)
-  lost = sheet.filter(label => store.items[label.sku].is_set_aside(label))
-  settled = sheet.size - applied - lost.size
+  lost = skipped.filter(label => store.items[label.sku].is_set_aside(label))
+
+  // Nothing else has a report skip a label that's left on its sheet.
+  cancelled = skipped.filter(label => store.items[label.sku].is_left_on_sheet(label))
+  settled = skipped.size - lost.size - cancelled.size
   var text = ""
   if settled > 0 {
     text.add("{name}: left out {count_labels(settled)} already confirmed or discarded. ")
     text.add("To include one, give its own code.\n")
   }
 
-  for label in lost {
-    text.add("{name}: left out {label.code}, which was reported lost. ")
-    text.add("To include it, give its own code.\n")
-  }
-
+  for label in lost { text.add(needs_own_code(label, "reported lost")) }
+  for label in cancelled { text.add(needs_own_code(label, "cancelled")) }
   text
+}
+
+fn needs_own_code(label: Label, why: Str) -> Text {
+  name = codes.sheet_code(label.code.sheet)
+  "{name}: left out {label.code}, which was {why}. To include it, give its own code.\n"
 }
 
 // The same for `unconfirm`, which leaves out just the labels that no longer count.
