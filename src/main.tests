@@ -463,6 +463,52 @@ test "taking back a sheet includes a lost label, and leaves out a discarded one"
   })
 }
 
+fn check_shelf(label: Str) -> Text {
+  "shelf: {label} was left out, so check that shelf and list its price\n"
+}
+
+test "unconfirm fails if a sheet's label was discarded, and saves the rest" with scenarios {
+  with_monday_printed(() => {
+    for command in ["confirm S1J", "discard 1-02L"] { _ = shelf(command) }
+    expect run_command("s unconfirm S1J") == CommandResult {
+      exit_code: 1,
+      stdout: """
+        1-01K  oat  register 1.80; hang 1-01K for 1.80
+        S1J: left out 1 label already replaced or discarded.
+
+        """,
+      stderr: check_shelf("1-02L (SKU jam, aisle 1, bay 4, shelf 2)"),
+    }
+
+    power_loss()
+    expect shelf("show oat").starts_with("oat (Oat milk): register 1.80; hang 1-01K for 1.80\n")
+  })
+}
+
+test "unconfirm fails if it can only take back the second of two mistaken increases"
+    with scenarios {
+  with_store(() => {
+    for (price, sheet) in [(6, "S1J"), (7, "S2T")] {
+      write_file("list", "sku,price\ntea,{price}\n")
+      _ = shelf("change list")
+      _ = print_sheets()
+      _ = shelf("confirm {sheet}")
+    }
+
+    expect run_command("s unconfirm S1J S2T") == CommandResult {
+      exit_code: 1,
+      stdout: """
+        2-01U  tea  register 6.00; hang 2-01U for 7.00
+        S1J: left out 1 label already replaced or discarded.
+
+        """,
+      stderr: check_shelf("1-01K (SKU tea, aisle 2, bay 1, shelf 1)"),
+    }
+
+    expect register() == "6.00 3.00 2.00"
+  })
+}
+
 test "unconfirm goes back one step only" with scenarios {
   with_monday_printed(() => {
     for command in ["confirm S2T", "change tuesday"] { _ = shelf(command) }
