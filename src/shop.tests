@@ -550,7 +550,19 @@ fn Shop.take_back_sheet(edit self, sheet: Str) { @take_back(sheet, sheet, @count
 
 fn Shop.take_back(edit self, code: Str, sheet: Str, named: [Int]) {
   if @can_take_back(sheet, named) {
-    lines = @run("unconfirm {code}").lines().map(line => "{line.cut(' ').0}")
+    @clock += 1
+    outcome = run_command("s unconfirm {code}")
+
+    // It only succeeds if it took back all that's printed under that code, and names the rest.
+    left_out = @positions(paper => paper.sheet == code).filter(at => not named.has(at))
+    expect outcome.exit_code == if left_out.is_empty() { 0 } else { 1 }
+    expect outcome.stderr.lines().size == left_out.size
+    for number, line in outcome.stderr.lines() {
+      paper = @papers[left_out[number]]
+      expect line.contains(" {paper.code} ") and line.contains("SKU {paper.sku},")
+    }
+
+    lines = outcome.stdout.lines().map(line => "{line.cut(' ').0}")
     expect lines.filter(word => word != "{sheet}:") == named.map(at => @papers[at].code)
     for at in named { @note(:unconfirm, at) }
   } else {
