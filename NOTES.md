@@ -25,6 +25,7 @@
 11. A cancel is taken whole or not at all, even after a kill or a power cut, and repeating it
     changes nothing.
 12. Confirming a sheet never confirms a cancelled label, or stops an unconfirmed one counting.
+13. `unconfirm` succeeds only if it left out no label of the sheets that it was given.
 
 ## Other rules
 - An item has a home and any number of displays. Each of these places has its own label, and a
@@ -87,7 +88,7 @@
 - If a replaced label has been confirmed again since, `unconfirm` keeps what staff last said of it.
 - `unconfirm` takes its codes in order, as if they were separate commands. So if a label on one
   sheet replaced a label on another, newer first is refused. Older first leaves the replaced label
-  out and then brings it back, so a repeat of that command is refused.
+  out and then brings it back, so it exits with 1, and a repeat of that command is refused.
 - For a label that stopped counting and was confirmed again, `unconfirm` brings back what it
   replaced earlier only if no other label of its place was confirmed from then on. While the item
   doesn't have that place, confirming any other label of the item has the same effect.

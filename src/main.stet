@@ -50,7 +50,12 @@ PrintOptions is cli.Cli { via as "--via PROGRAM" }
 
 fn main() -> u8 {
   options = cli.read<Options>("shelf") catch e { return cli.report(e) }
-  run(options) catch e { return io.report(1, "shelf: {system.unquoted_line("{e}")}") }
+  run(options) catch e {
+    NotTakenBack(left_out) = e else return io.report(1, "shelf: {system.unquoted_line("{e}")}")
+    for label in left_out.labels { io.print_error("shelf: {reports.not_taken_back(label)}") }
+    return 1
+  }
+
   0
 }
 
@@ -85,10 +90,10 @@ fn run(options: Options) {
     :place(list) => add_displays(dir, list.path())
     :unplace(list) => end_displays(dir, list.path())
     :print(printing) => return print(dir, printing.via?.setting())
-    :confirm(typed) => take_report(dir, :confirm, typed)
-    :unconfirm(typed) => take_report(dir, :unconfirm, typed)
-    :discard(typed) => take_report(dir, :discard, typed)
-    :reprint(typed) => take_report(dir, :reprint, typed)
+    :confirm(typed) => return take_report(dir, :confirm, typed)
+    :unconfirm(typed) => return take_report(dir, :unconfirm, typed)
+    :discard(typed) => return take_report(dir, :discard, typed)
+    :reprint(typed) => return take_report(dir, :reprint, typed)
     :status => folder.change(dir, (edit store) => reports.status(store))
     :show(sku) => folder.change(dir, (edit store) => {
       reports.item_details(store.items.get(sku) else fail error.other("there's no SKU {sku}"))
@@ -191,9 +196,13 @@ fn print(dir: Path, program: Setting?) {
   )
 }
 
-fn take_report(dir: Path, action: floor.Action, typed: [Text]) -> Text {
+// The labels that a sheet's code left out of an `unconfirm`. The rest were taken back and saved.
+data NotTakenBack { labels: List<Label> }
+
+fn take_report(dir: Path, action: floor.Action, typed: [Text]) {
   targets = typed.map(code => codes.parse(code) else fail error.other("{code} is mistyped"))
-  folder.change(dir, (edit store) => {
+  var not_taken_back = List<Label>()
+  report = folder.change(dir, (edit store) => {
     var printed = Map<Int, List<Label>>(), applied = List<Label>(), notes = ""
     for target in targets {
       number = target.sheet_number()
@@ -201,13 +210,12 @@ fn take_report(dir: Path, action: floor.Action, typed: [Text]) -> Text {
       labels = floor.report(edit store, action, target, sheet)
       if target is :sheet(_) {
         skipped = sheet.filter(label => not labels.has(label))
-        notes.add(
-          if action is :unconfirm {
-            reports.no_longer_counted(number, skipped.size)
-          } else {
-            reports.left_out(store, number, skipped)
-          }
-        )
+        if action is :unconfirm {
+          notes.add(reports.no_longer_counted(number, skipped.size))
+          not_taken_back.append(skipped)
+        } else {
+          notes.add(reports.left_out(store, number, skipped))
+        }
       }
 
       applied.append(labels)
@@ -215,4 +223,7 @@ fn take_report(dir: Path, action: floor.Action, typed: [Text]) -> Text {
 
     reports.outcomes(store, applied) + notes
   })
+
+  io.write_stdout(report)
+  if not not_taken_back.is_empty() { fail NotTakenBack { labels: not_taken_back } }
 }

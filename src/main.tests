@@ -455,11 +455,18 @@ test "taking back a sheet includes a lost label, and leaves out a discarded one"
   with_monday_printed(() => {
     for command in ["confirm S1J", "discard 1-01K", "reprint 1-02L"] { _ = shelf(command) }
     expect_no_undo("1-02L 1-01K", "1-01K: it no longer counts")
-    expect shelf("unconfirm S1J") == """
-      1-02L  jam  register 3.00; print its label for 3.50 again
-      S1J: left out 1 label already replaced or discarded.
+    expect run_command("s unconfirm S1J") == CommandResult {
+      exit_code: 1,
+      stdout: """
+        1-02L  jam  register 3.00; print its label for 3.50 again
+        S1J: left out 1 label already replaced or discarded.
 
-      """
+        """,
+      stderr: check_shelf("1-01K (SKU oat, aisle 1, bay 1, shelf 3)"),
+    }
+
+    power_loss()
+    expect register() == "4.00 3.00 1.80"
   })
 }
 
@@ -517,7 +524,12 @@ test "unconfirm goes back one step only" with scenarios {
     expect_no_undo("S0A", "S0A: sheet 0 is what hung at init")
     expect_no_undo("2-01U", "2-01U: it no longer counts")
     expect_no_undo("S3B S2T", "S2T: an earlier unconfirm made 2-01U count again")
-    expect shelf("unconfirm S2T") == "S2T: left out 1 label already replaced or discarded.\n"
+    expect run_command("s unconfirm S2T") == CommandResult {
+      exit_code: 1,
+      stdout: "S2T: left out 1 label already replaced or discarded.\n",
+      stderr: check_shelf("2-01U (SKU tea, aisle 2, bay 1, shelf 1)"),
+    }
+
     expect shelf("unconfirm S3B") == "3-01C  tea  register 4.00; hang 3-01C for 6.00\n"
 
     for command in ["status", "confirm 2-01U", "reprint 2-01U", "confirm 2-01U"] {

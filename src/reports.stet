@@ -112,6 +112,11 @@ pub fn no_longer_counted(number: Int, count: Int) -> Text {
   "{codes.sheet_code(number)}: left out {count_labels(count)} already replaced or discarded.\n"
 }
 
+pub fn not_taken_back(label: Label) -> Text {
+  which = "SKU {label.sku}, {label.wording.place}"
+  "{label.code} ({which}) was left out, so check that shelf and list its price"
+}
+
 fn standing(item: Item) -> Text {
   price = item.wanted.price
   cheaper = item.papers.filter(paper => paper.label.wording.price < price)
