@@ -84,6 +84,16 @@ test "one bad row refuses the whole list" with scenarios {
   })
 }
 
+test "a list is refused if a spreadsheet has turned 007 into 7" with scenarios {
+  with_lists(() => {
+    write_file("shelves", "{catalog}\n007,5.00,Olive oil,2,1,1\n")
+    _ = shelf("init shelves")
+    row = each("7,4.00,Olive oil,2,1,1", "7,4.00,,,,")
+    write_file("list", "sku,price,name,aisle,bay,shelf\ntea,4.00,,,,\n{row}\n")
+    expect_refusal("change list", "SKU 7 is new, but differs from SKU 007 only by leading zeros")
+  })
+}
+
 test "a store has to be started, and only once" with scenarios {
   with_lists(() => {
     expect_refusal("change monday", `"s" has no store in it: run init first`)
