@@ -17,6 +17,39 @@ test "a list is refused for a repeated SKU, or a new one with no place" {
   expect store.apply([Change { sku: "b", price: 1, name: "B" }]) fails :incomplete_new_item("b")
 }
 
+type Few = Int where 0 <= it <= 2
+
+// One is too long for any integer, and the last three aren't numbers.
+const stems: List<Text> = ["0", "7", "70", "123456789012345678901234567890", "7a", "-7", "7.0"]
+
+type Stem = Int where 0 <= it <= 6
+
+data Padded { zeros: Few, stem: Stem }
+
+fn Padded.sku(self) -> Text { "0".repeat(@zeros) + stems[@stem] }
+
+test "a list is refused just if it adds a number that the store had under other zeros" (
+  catalog: Set<Padded>,
+  list: Set<Padded>,
+) {
+  var store = Store(catalog.map(item => row(item.sku(), 5)))
+  rows = list.map(item => row(item.sku(), 4))
+  altered = list.keys().first_where(
+    item => item.stem < 4 and not catalog.has(item) and catalog.any(had => had.stem == item.stem)
+  )
+
+  store.apply(rows) catch e {
+    new = altered else panic("the list was refused for nothing")
+    expect catalog.any(had => {
+      had.stem == new.stem and "{e}".contains(" {new.sku()} ") and "{e}".contains(" {had.sku()} ")
+    })
+
+    return
+  }
+
+  expect altered is none and store.items.size == catalog.union(list).size
+}
+
 test "a catalog repeats a SKU only with the same price and name, in another place" {
   elsewhere = row("a", 5, aisle: 3)
   for repeat in [
