@@ -109,5 +109,6 @@
   SKU, and `unplace` a home.
 - Lists are UTF-8 with commas, and other columns are ignored, though no two may share a name. A
   price is 0 or more, in whole cents. SKUs are compared exactly, so 007 isn't 7.
+- One list may add both 007 and 7, if the store had neither. Only 0 to 9 count as digits there.
 - A name or SKU that's too long for its label is shortened. A price never is. A place that's too
   long is written as `at 12/101/10`, for its aisle, bay and shelf.

@@ -16,6 +16,7 @@ pub type ListError =
   | listed_twice(Text)
   | bad_repeat(Text)
   | incomplete_new_item(Text)
+  | other_zeros(new: Text, known: Text)
   | moves_onto_display(Posting)
   | unknown_sku(Text)
   | ends_home(Posting)
@@ -27,6 +28,8 @@ pub ListError is Shown {
       :bad_repeat(sku) =>
         "SKU {sku} is listed twice, which needs the same price and name in another place"
       :incomplete_new_item(sku) => "SKU {sku} is new, so it needs a name, aisle, bay and shelf"
+      :other_zeros(new, known) =>
+        "SKU {new} is new, but differs from SKU {known} only by leading zeros"
       :moves_onto_display(at) => "SKU {at.sku} can't move to {at.place}, where it has a display"
       :unknown_sku(sku) => "there's no SKU {sku}"
       :ends_home(at) => "{at.place} is the home of SKU {at.sku}, so it can't be ended"
@@ -206,16 +209,23 @@ pub fn Store.apply(edit self, changes: [Change]) {
     every place: Place { @items[sku].has_display(place) == was.has_display(place) }
   }
 
-  // A list is only refused for a repeated SKU, a new one that lacks something, or a move onto a
-  // display.
+  // No SKU is added that the store had with more or fewer leading zeros.
+  claim if succeeds {
+    changes.all(change => not has_other_zeros(old @items, change.sku))
+  }
+
+  // A list is only refused for that, a repeated SKU, a new one that lacks something, or a move onto
+  // a display.
   claim if fails {
     any at, change in changes {
       changes[..at].any(earlier => earlier.sku == change.sku)
         or (not (old @items).has(change.sku) and (change.name is none or change.place is none))
+        or has_other_zeros(old @items, change.sku)
         or moves_onto_display(old @items, change)
     }
   }
 
+  check_zeros(@items, changes)
   var seen = Set<Text>()
   for at, change in changes {
     invariant every sku: Text { seen.has(sku) == changes[..at].any(done => done.sku == sku) }
@@ -251,6 +261,37 @@ pub fn Store.apply(edit self, changes: [Change]) {
       @items[change.sku] = new_item(change)
     }
   }
+}
+
+// A spreadsheet turns 007 into 7, and that row would add an item in place of changing one.
+fn check_zeros(items: Map<Text, Item>, changes: [Change]) {
+  claim fails == changes.any(change => has_other_zeros(items, change.sku))
+
+  var by_number = Map<Text, Text>()
+  for sku, _ in items {
+    invariant every number, known in by_number {
+      items.has(known) and significant_digits(known) == number
+    }
+
+    invariant every done, _ in items {
+      if significant_digits(done) is some(number) { _rest.has(done) or by_number.has(number) }
+    }
+
+    if significant_digits(sku) is some(number) { by_number[number] = sku }
+  }
+
+  for change in changes {
+    if not items.has(change.sku)
+        and significant_digits(change.sku) is some(number)
+        and by_number.get(number) is some(known) {
+      fail ListError.other_zeros(change.sku, known)
+    }
+  }
+}
+
+// Returns none unless the SKU is all digits. It may have too many for an integer.
+fn significant_digits(sku: Str) -> Str? {
+  if sku.bytes.all(byte => byte.is_digit()) { sku.trim_start_chars("0") } else { none }
 }
 
 // Returns how many were new. If this fails, don't save the store.
@@ -704,6 +745,12 @@ spec fn has_taken(item: Item, change: Change) -> Bool {
     and item.register <= change.price
     and (change.name is none or change.name == item.wanted.name)
     and (change.place is none or change.place == item.wanted.place)
+}
+
+spec fn has_other_zeros(items: Map<Text, Item>, sku: Text) -> Bool {
+  not items.has(sku)
+    and significant_digits(sku) is some(number)
+    and any known, _ in items { significant_digits(known) == number }
 }
 
 spec fn moves_onto_display(items: Map<Text, Item>, change: Change) -> Bool {
