@@ -35,6 +35,18 @@ test "a sheet" {
     """
 }
 
+const mark = "\u{200e}"
+
+test "an Arabic name is marked off from the label beside it" {
+  name = "\u{634}\u{627}\u{64a}"
+  expect page([label(1, name, 3.90), label(2, "Plum jam", 1.90)]).lines()[1..5] == [
+    "+-------------------------------------+-------------------------------------+",
+    "{mark}| {name}{" ".repeat(33)}{mark}| Plum jam{" ".repeat(28)}{mark}|",
+    "{mark}|{" ".repeat(32)}3.90 {mark}|{" ".repeat(32)}1.90 {mark}|",
+    "{mark}| SKU 1001{" ".repeat(28)}{mark}| SKU 1002{" ".repeat(28)}{mark}|",
+  ]
+}
+
 fn label_at(place: Place, sheet: Int) -> Label {
   tea = label(1, "Tea", 4)
   Label { ..tea, code: Code { sheet, slot: 1 }, wording: Wording { ..tea.wording, place } }
