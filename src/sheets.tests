@@ -103,3 +103,79 @@ test "a full sheet fits a page, shows each price whole, and marks only reprints"
   expect text.count(" {price} |") == 16
   expect text.count("REPRINT") == if is_reprint { 17 } else { 0 }
 }
+
+// By their four-letter codes.
+const right_to_left_scripts = """
+  Adlm Arab Armi Avst Chrs Cprt Elym Gara Hatr Hebr Hung Khar Lydi Mand Mani Mend Merc Mero Narb
+  Nbat Nkoo Orkh Ougr Palm Phli Phlp Phnx Prti Rohg Samr Sarb Sidt Sogd Sogo Syrc Thaa Yezi
+  """
+
+// The tatweel, the Arabic question mark and a Siyaq number belong to no one script.
+fn needs_marks(c: Char) -> Bool {
+  c is '\u{640}' | '\u{61f}' | '\u{1ec71}'
+    or right_to_left_scripts.contains(unicode.script(c).label)
+}
+
+test "a character of any right-to-left script has its page marked, and one of any other doesn't" {
+  for number in 0..0x20000 {
+    c = Char.of(u32(number)) else continue
+    if unicode.script(c) is :common | :inherited | :unknown { continue }
+    expect page([label(1, "{c}", 1)]).contains(mark) == needs_marks(c)
+  }
+}
+
+// Each of these is one character to a reader.
+const pieces: List<Text> = [
+  "a",
+  "7",
+  " ",
+  "|",
+  "(",
+  "抹",
+  "e\u{301}",
+  "a\u{feff}",
+  "\u{1f1ee}\u{1f1f9}",
+  "\u{2764}\u{fe0f}",
+  "\u{1f469}\u{200d}\u{1f373}",
+  "\u{5ea}",
+  "\u{634}",
+  "\u{663}",
+  "\u{640}",
+  "\u{61f}",
+  "\u{1ec71}",
+]
+
+type Piece = Int where 0 <= it <= 16
+type RunLength = Int where 1 <= it <= 20
+type Runs = List<(Piece, RunLength)> where it.size <= 6
+
+fn characters(runs: Runs) -> List<Text> {
+  runs.flat_map(((piece, length)) => List.filled(length, pieces[piece]))
+}
+
+type Drawn = List<(Runs, Runs)> where 1 <= it.size <= 3
+
+// A line takes its direction from its first letter or mark, and only a mark or a left-to-right
+// letter ends a right-to-left run. So a border stays put if a mark comes just before it.
+test "whatever the names and SKUs, every border is in line, and marked just if its page needs it" (
+  drawn: Drawn,
+) {
+  sheet = List.filled_by(drawn.size, at => {
+    (name, sku) = drawn[at]
+    Label { ..label(at + 1, characters(name).join(""), 1), sku: characters(sku).join("") }
+  })
+
+  text = page(sheet)
+  edge = if text.chars.any(needs_marks) { "{mark}|" } else { "|" }
+  var rows = List<Text>()
+  for row in sheet.chunks(2) {
+    for line in 0..5 {
+      cells = row.map(label => " {face(label)[line]} ")
+      expect cells.all(cell => unicode.display_width(cell) == 37 and not cell.contains(mark))
+      rows.push("{edge}{cells.join(edge)}{edge}")
+    }
+  }
+
+  expect text.lines().filter(line => line.contains("|") or line.contains(mark))
+    == rows.map(row => row[..])
+}
