@@ -26,6 +26,7 @@
     changes nothing.
 12. Confirming a sheet never confirms a cancelled label, or stops an unconfirmed one counting.
 13. `unconfirm` succeeds only if it left out no label of the sheets that it was given.
+14. Each name, price, SKU and code stays within its own label.
 
 ## Other rules
 - An item has a home and any number of displays. Each of these places has its own label, and a
@@ -110,5 +111,7 @@
 - Lists are UTF-8 with commas, and other columns are ignored, though no two may share a name. A
   price is 0 or more, in whole cents. SKUs are compared exactly, so 007 isn't 7.
 - One list may add both 007 and 7, if the store had neither. Only 0 to 9 count as digits there.
+- A right-to-left character is any in the blocks that Unicode keeps for those scripts, digits and
+  punctuation included. One that's cut out of a long name or SKU doesn't get its page marks.
 - A name or SKU that's too long for its label is shortened. A price never is. A place that's too
   long is written as `at 12/101/10`, for its aisle, bay and shelf.

@@ -19,11 +19,14 @@ pub fn page(sheet: [Label]) -> Text {
     text.add("If an earlier copy turns up, bin it and discard its code.\n")
   }
 
+  // Right-to-left text would be drawn across a border, unless a left-to-right mark stops it there.
+  faces = sheet.map(face)
+  has_right_to_left = faces.any(lines => lines.any(line => line.chars.any(is_right_to_left)))
+  edge = if has_right_to_left { "\u{200e}|" } else { "|" }
   text.add(border(min(sheet.size, columns)))
-  for row in sheet.chunks(columns) {
-    faces = row.map(face)
-    for line in 0..faces[0].size {
-      text.add("| {faces.map(lines => lines[line]).join(" | ")} |\n")
+  for row in faces.chunks(columns) {
+    for line in 0..row[0].size {
+      text.add("{edge} {row.map(lines => lines[line]).join(" {edge} ")} {edge}\n")
     }
 
     text.add(border(row.size))
@@ -33,6 +36,12 @@ pub fn page(sheet: [Label]) -> Text {
   name = codes.sheet_code(number)
   text.add("Bin each label that you take down. When these are all up, confirm {name}.\n\u{c}")
   text
+}
+
+// These are the ranges that Unicode sets aside for right-to-left scripts, now and in future.
+fn is_right_to_left(c: Char) -> Bool {
+  c is '\u{590}'..='\u{8ff}' | '\u{fb1d}'..='\u{fdcf}' | '\u{fdf0}'..='\u{fdff}'
+    | '\u{fe70}'..='\u{fefe}' | '\u{10800}'..='\u{10fff}' | '\u{1e800}'..='\u{1efff}'
 }
 
 // The code comes after the price, so a label whose price was cut off can't be confirmed.
