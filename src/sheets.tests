@@ -35,6 +35,13 @@ test "a sheet" {
     """
 }
 
+test "a long name keeps its size" {
+  for (size, end) in [("500ml", "ressed 500ml"), ("1l", "d pressed 1l")] {
+    oil = label(1, "Organic extra virgin olive oil cold pressed {size}", 6)
+    expect face(oil)[0] == "Organic extra virgin...{end}"
+  }
+}
+
 const mark = "\u{200e}"
 
 test "an Arabic name is marked off from the label beside it" {
