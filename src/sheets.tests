@@ -186,3 +186,34 @@ test "whatever the names and SKUs, every border is in line, and marked just if i
   expect text.lines().filter(line => line.contains("|") or line.contains(mark))
     == rows.map(row => row[..])
 }
+
+// Returns as many of the first characters as fit.
+fn fitting(characters: [Text], columns: Int) -> List<Text> {
+  var kept = List<Text>()
+  for character in characters {
+    if unicode.display_width(kept.join("") + character) > columns { break }
+    kept.push(character)
+  }
+
+  kept
+}
+
+test "a long name keeps whole characters from both ends, and a long SKU from its start" (
+  runs: Runs,
+) {
+  whole = characters(runs)
+  text = whole.join("")
+  lines = face(Label { ..label(1, text, 1), sku: text })
+  start = fitting(whole, 20).join("")
+  end = fitting(whole.reversed(), 12).reversed().join("")
+  name = if fitting(whole, 35) == whole { text } else { "{start}...{end}" }
+  sku = if fitting(whole, 31) == whole { text } else { "{fitting(whole, 28).join("")}..." }
+  expect lines[0] == unicode.pad_end(name, 35) and lines[2] == unicode.pad_end("SKU {sku}", 35)
+}
+
+test "a name is only shortened once it's wider than the label" {
+  character = pieces[each(0..pieces.size)]
+  name = "{"x".repeat(35 - unicode.display_width(character))}{character}"
+  expect face(label(1, name, 1))[0] == name
+  expect face(label(1, "x{name}", 1))[0] == "{"x".repeat(20)}...{name[23..]}"
+}
