@@ -113,5 +113,8 @@
 - One list may add both 007 and 7, if the store had neither. Only 0 to 9 count as digits there.
 - A right-to-left character is any in the blocks that Unicode keeps for those scripts, digits and
   punctuation included. One that's cut out of a long name or SKU doesn't get its page marks.
-- A name or SKU that's too long for its label is shortened. A price never is. A place that's too
+- A name that's wider than the label's 35 columns keeps its first 20, then `...`, then its last 12.
+  A character, with its accents or as a joined emoji, is kept whole or not at all, and any column
+  that's spare goes at the end of the line.
+- A SKU that's too long for its label loses its end. A price is never shortened. A place that's too
   long is written as `at 12/101/10`, for its aisle, bay and shelf.

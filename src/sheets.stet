@@ -47,12 +47,18 @@ fn is_right_to_left(c: Char) -> Bool {
 // The code comes after the price, so a label whose price was cut off can't be confirmed.
 fn face(label: Label) -> List<Text> {
   [
-    spread(label.wording.name, ""),
+    spread(short_name(label.wording.name), ""),
     spread("", label.wording.price.text()),
     spread("SKU {label.sku}", ""),
     place_line(label),
     spread(if label.reprint_of is some(earlier) { "REPRINT of {earlier}" } else { "" }, ""),
   ]
+}
+
+// A long name loses its middle, since its end is what tells one size from another.
+fn short_name(name: Str) -> Text {
+  if unicode.display_width(name) <= label_width { return name }
+  "{unicode.truncate(name, 20, "")}...{unicode.truncate_start(name, 12, "")}"
 }
 
 // Codes grow as a store prints more sheets. The place gives up its words before any of its numbers.

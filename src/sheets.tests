@@ -18,7 +18,7 @@ test "a sheet" {
     SHEET 12: aisle 3, 3 labels
     REPRINT of 1 label. If an earlier copy turns up, bin it and discard its code.
     +-------------------------------------+-------------------------------------+
-    | Crème fraîche                       | Stone-ground wholemeal spelt flo... |
+    | Crème fraîche                       | Stone-ground wholeme...lour, 1.5 kg |
     |                                2.49 |                               12.00 |
     | SKU 1001                            | SKU 1002                            |
     | aisle 3, bay 1, shelf 1      12-01F | aisle 3, bay 2, shelf 1      12-02G |
@@ -131,7 +131,7 @@ test "a character of any right-to-left script has its page marked, and one of an
   }
 }
 
-// Each of these is one character to a reader.
+// Each of these is one whole character, though it may take several code points, or no room.
 const pieces: List<Text> = [
   "a",
   "7",
@@ -140,7 +140,9 @@ const pieces: List<Text> = [
   "(",
   "抹",
   "e\u{301}",
-  "a\u{feff}",
+  "\u{feff}",
+  "\u{915}\u{93f}",
+  "\u{915}\u{94d}\u{937}",
   "\u{1f1ee}\u{1f1f9}",
   "\u{2764}\u{fe0f}",
   "\u{1f469}\u{200d}\u{1f373}",
@@ -152,7 +154,7 @@ const pieces: List<Text> = [
   "\u{1ec71}",
 ]
 
-type Piece = Int where 0 <= it <= 16
+type Piece = Int where 0 <= it <= 18
 type RunLength = Int where 1 <= it <= 20
 type Runs = List<(Piece, RunLength)> where it.size <= 6
 
