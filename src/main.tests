@@ -929,6 +929,71 @@ test "the ticket's slip: tea's cut and jam's increase and name are cancelled" wi
   })
 }
 
+test "the ticket's five disagreements: 007, an Arabic name, a long one, a cancel and an unconfirm"
+    with scenarios {
+  with_lists(() => {
+    write_file(
+      "shelves",
+      """
+        sku,price,name,aisle,bay,shelf
+        tea,5.00,Green tea,1,1,1
+        jam,3.00,Plum jam,1,4,2
+        007,5.00,Olive oil,2,1,1
+        """,
+    )
+    expect shelf("init shelves") == "The register has 3 items.\n"
+    write_file("sheet", "sku,price,name,aisle,bay,shelf\ntea,4.00,,,,\n7,4.00,Olive oil,2,1,1\n")
+    expect_refusal("change sheet", "SKU 7 is new, but differs from SKU 007 only by leading zeros")
+
+    tea = "\u{634}\u{627}\u{64a}"
+    oil = "Organic extra virgin olive oil cold pressed 500ml"
+    write_file("today", "sku,price,name\ntea,6.00,{tea}\njam,35.00,\n007,4.00,{oil}\n")
+    expect shelf("change today")
+      == "In the register: 1 price\nHeld back: 2 increases\nTo print: 3 labels\n"
+
+    // Each ! stands for a border with a left-to-right mark before it.
+    expect run_command("s print").stdout
+      == """
+        SHEET 1: aisle 1, 2 labels
+        +-------------------------------------+-------------------------------------+
+        ! {tea}                                 ! Plum jam                            !
+        !                                6.00 !                               35.00 !
+        ! SKU tea                             ! SKU jam                             !
+        ! aisle 1, bay 1, shelf 1       1-01K ! aisle 1, bay 4, shelf 2       1-02L !
+        !                                     !                                     !
+        +-------------------------------------+-------------------------------------+
+        Bin each label that you take down. When these are all up, confirm S1J.
+        \u{c}SHEET 2: aisle 2, 1 label
+        +-------------------------------------+
+        | Organic extra virgin...ressed 500ml |
+        |                                4.00 |
+        | SKU 007                             |
+        | aisle 2, bay 1, shelf 1       2-01U |
+        |                                     |
+        +-------------------------------------+
+        Bin each label that you take down. When these are all up, confirm S2T.
+        \u{c}
+        """.replace("!", "\u{200e}|")
+
+    expect shelf("cancel jam") == "jam (Plum jam): register 3.00\n"
+    expect shelf("confirm S1J") == """
+      1-01K  tea  register 6.00
+      S1J: left out 1-02L, which was cancelled. To include it, give its own code.
+
+      """
+    expect shelf("discard 1-02L") == "1-02L  jam  outdated; register 3.00\n"
+    expect run_command("s unconfirm S1J") == CommandResult {
+      exit_code: 1,
+      stdout: """
+        1-01K  tea  register 5.00; hang 1-01K for 6.00
+        S1J: left out 1 label already replaced or discarded.
+
+        """,
+      stderr: check_shelf("1-02L (SKU jam, aisle 1, bay 4, shelf 2)"),
+    }
+  })
+}
+
 test "a cancel needs a SKU, and one that's unknown or in doubt refuses it all" with scenarios {
   with_monday_printed(() => {
     expect run_command("s cancel").exit_code == 2

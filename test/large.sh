@@ -27,6 +27,20 @@ sed 's/6\.00/5.00/' changes.csv | cmp - store/register.csv
 # The whole list was a mistake. Each cut stands until its label is in the bin.
 "$PROGRAM" store cancel $(seq 50000) > cancelled
 [ "$(grep -c '5.00 is held until you discard' cancelled)" = 25000 ]
+"$PROGRAM" store confirm $(grep -o 'confirm S[0-9A-Z]*' pages | cut -c9-) > confirmed
+[ "$(grep -c 'which was cancelled' confirmed)" = 50000 ]
 "$PROGRAM" store discard $(grep -o 'confirm S[0-9A-Z]*' pages | cut -c9-) > discarded
 cut -d, -f1,2 catalog.csv | cmp - store/register.csv
 "$PROGRAM" store status | grep -x 'To print: 0 labels'
+
+# No label of those sheets counts now, so unconfirm names them all, and fails.
+code=0
+"$PROGRAM" store unconfirm $(grep -o 'confirm S[0-9A-Z]*' pages | cut -c9-) > unconfirmed 2> errors || code=$?
+[ "$code" = 1 ]
+[ "$(grep -c 'check that shelf' errors)" = 50000 ]
+
+# A list adds 50,000 items, and only its last row is an old SKU with more zeros.
+{ seq 50001 100000; echo 0050000; } |
+  awk 'BEGIN { print "sku,price,name,aisle,bay,shelf" } { print $1 ",5.00,Item,1,1,1" }' > more.csv
+"$PROGRAM" store change more.csv 2>&1 | grep 'SKU 0050000 .* SKU 50000 '
+cut -d, -f1,2 catalog.csv | cmp - store/register.csv
