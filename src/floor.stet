@@ -65,6 +65,17 @@ pub fn report(edit store: Store, action: Action, target: Target, sheet: [Label])
     action is :discard and names(action, target, sheet, old store, label)
   }
 
+  // Confirming a sheet leaves a cancelled label as it was: unconfirmed, and counting.
+  claim if action is :confirm and target is :sheet(_) {
+    every sku, was in old store.items {
+      every paper in was.papers {
+        if paper.confirmed_before is none and was.is_cancelled(paper.label) {
+          store.items[sku].papers.has(paper)
+        }
+      }
+    }
+  }
+
   // Staff who hang all of a half-printed sheet can't tell what's missing from it.
   claim if target is :sheet(number) and (old store).is_in_doubt(number) {
     Store.confirm never called
@@ -72,8 +83,8 @@ pub fn report(edit store: Store, action: Action, target: Target, sheet: [Label])
 
   claim if succeeds {
     every label in sheet {
-      if target is :sheet(_) and names(action, target, sheet, old store, label) {
-        result.has(label)
+      if target is :sheet(_) {
+        result.has(label) == names(action, target, sheet, old store, label)
       }
     }
   }

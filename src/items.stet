@@ -188,6 +188,9 @@ pub type Item {
     stage_for(@spots, gone.label) is not some(:due(none) | :out(_, none))
   }
 
+  // Only a cancel changes which labels are cancelled.
+  claim every method except [cancel] { identical(@cancels, old @cancels) }
+
   // No list, cancel, print, loss or recovery makes it forget what a label replaced.
   claim every method except [confirm, unconfirm, discard] { @replaced == old @replaced }
 
@@ -411,6 +414,22 @@ pub fn Item.cancel(edit self) {
     if @is_latest(label) and not (old self).is_latest(label) {
       @has_confirmed(label.wording.place, label.edition)
     }
+  }
+
+  // Whatever was printed for a place after the label that's up there again is cancelled, even if it
+  // no longer counts. That label and its copies aren't.
+  claim if succeeds and not (old self).is_up_everywhere() {
+    every label: Label {
+      if @spots.get(label.wording.place)?.stage is some(:up(up))
+          and label.code.sheet > up.sheet
+          and label.edition <= @edition {
+        @is_cancelled(label) or @is_latest(label)
+      }
+    }
+  }
+
+  claim if succeeds and not (old self).is_up_everywhere() {
+    every label: Label { not (@is_latest(label) and @is_cancelled(label)) }
   }
 
   at_home = @last_confirmed_in(@wanted.place)

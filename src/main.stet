@@ -200,30 +200,51 @@ fn print(dir: Path, program: Setting?) {
 data NotTakenBack { labels: List<Label> }
 
 fn take_report(dir: Path, action: floor.Action, typed: [Text]) {
-  targets = typed.map(code => codes.parse(code) else fail error.other("{code} is mistyped"))
-  var not_taken_back = List<Label>()
-  report = folder.change(dir, (edit store) => {
-    var printed = Map<Int, List<Label>>(), applied = List<Label>(), notes = ""
-    for target in targets {
-      number = target.sheet_number()
-      sheet = printed.get_or_insert_by(number, () => folder.labels_on(dir, store, number))
-      labels = floor.report(edit store, action, target, sheet)
-      if target is :sheet(_) {
-        skipped = sheet.filter(label => not labels.has(label))
-        if action is :unconfirm {
-          notes.add(reports.no_longer_counted(number, skipped.size))
-          not_taken_back.append(skipped)
-        } else {
-          notes.add(reports.left_out(store, number, skipped))
-        }
-      }
+  // An `unconfirm` succeeds only if it was applied to every label of each sheet that it was given.
+  claim if succeeds and action is :unconfirm { took_whole_sheets() }
 
-      applied.append(labels)
+  targets = typed.map(code => codes.parse(code) else fail error.other("{code} is mistyped"))
+  (report, labels) =
+    folder.change(dir, (edit store) => report_each(dir, edit store, action, targets))
+  io.write_stdout(report)
+  if not labels.is_empty() { fail NotTakenBack { labels } }
+}
+
+// Returns what to print, and the labels that an `unconfirm` left out.
+fn report_each(
+  dir: Path,
+  edit store: Store,
+  action: floor.Action,
+  targets: [codes.Target],
+) -> (Text, List<Label>) {
+  claim if succeeds and action is :unconfirm and result.1.is_empty() { took_whole_sheets() }
+
+  var printed = Map<Int, List<Label>>(), applied = List<Label>()
+  var notes = "", not_taken_back = List<Label>()
+  for target in targets {
+    invariant if action is :unconfirm and not_taken_back.is_empty() { took_whole_sheets() }
+
+    number = target.sheet_number()
+    sheet = printed.get_or_insert_by(number, () => folder.labels_on(dir, store, number))
+    labels = floor.report(edit store, action, target, sheet)
+    if target is :sheet(_) {
+      skipped = sheet.filter(label => not labels.has(label))
+      if action is :unconfirm {
+        notes.add(reports.no_longer_counted(number, skipped.size))
+        not_taken_back.append(skipped)
+      } else {
+        notes.add(reports.left_out(store, number, skipped))
+      }
     }
 
-    reports.outcomes(store, applied) + notes
-  })
+    applied.append(labels)
+  }
 
-  io.write_stdout(report)
-  if not not_taken_back.is_empty() { fail NotTakenBack { labels: not_taken_back } }
+  (reports.outcomes(store, applied) + notes, not_taken_back)
+}
+
+spec fn took_whole_sheets() -> Bool {
+  every floor.report(_, _, target, sheet) returned labels {
+    target is :label(_) or sheet.all(label => labels.has(label))
+  }
 }

@@ -414,6 +414,37 @@ pub fn cancelled_label_is_safe(take item: Item, mistyped: Label, next_sheet: Int
   charged <= mistyped.wording.price and (item.register <= charged or not is_cancelled)
 }
 
+// The harm: after a cancel, no label that a sheet's code can confirm lets another cancel go to a
+// different price.
+pub fn second_cancel_is_safe(take item: Item, label: Label, next_sheet: Int) -> Bool {
+  require item.counts(label)
+    and label.code.sheet < next_sheet
+    and item.spots.any((_, spot) => spot.stage is not :up(_))
+  claim result
+
+  item.cancel() catch _ { return true }
+  price = item.wanted.price
+  if item.is_cancelled(label) { return true }
+
+  // A label at that price is confirmed at home, and only a copy of it can replace it.
+  spec home = item.wanted.place
+  prove item.papers.any(paper => {
+    is_up_at(paper, home, price) and (item.is_latest(label) or not item.would_replace(paper, label))
+  })
+
+  prove if item.is_latest(label) { label.wording.price == price }
+  item.confirm(label, next_sheet)
+  prove item.papers.any(paper => is_up_at(paper, home, price))
+  item.cancel() catch _ { return true }
+  item.wanted.price == price
+}
+
+spec fn is_up_at(paper: Paper, place: Place, price: Price) -> Bool {
+  paper.confirmed_before is not none
+    and paper.label.wording.place == place
+    and paper.label.wording.price == price
+}
+
 // Returns the labels that have to be printed, in walking order.
 pub fn Store.due(self) -> List<Posting> {
   claim every posting: Posting { result.has(posting) == @is_due(posting) }
