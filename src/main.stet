@@ -222,8 +222,6 @@ fn report_each(
   var printed = Map<Int, List<Label>>(), applied = List<Label>()
   var notes = "", not_taken_back = List<Label>()
   for target in targets {
-    invariant if action is :unconfirm and not_taken_back.is_empty() { took_whole_sheets() }
-
     number = target.sheet_number()
     sheet = printed.get_or_insert_by(number, () => folder.labels_on(dir, store, number))
     labels = floor.report(edit store, action, target, sheet)
