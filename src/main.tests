@@ -1149,6 +1149,23 @@ test "a store from before cancel opens as if this build had done the same work" 
   })
 }
 
+test "a store that kept no record of a cancel opens, and its later cancels are noticed"
+    with scenarios {
+  with_monday_printed(() => {
+    _ = shelf("cancel jam")
+    expected = shelf("status")
+    write_state(old_states.jam_cancelled)
+    expect shelf("status") == expected
+
+    _ = shelf("cancel oat")
+    expect shelf("confirm S1J") == """
+      1-02L  jam  outdated; register 3.00; print its label for 3.00 again
+      S1J: left out 1-01K, which was cancelled. To include it, give its own code.
+
+      """
+  })
+}
+
 test "whatever fails, items are cancelled all together or not at all" with scenarios {
   set_time_limit(120s)
   with_monday(() => check_all_or_nothing("s cancel tea jam oat", reads: ["s status", "s show tea"]))

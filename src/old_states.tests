@@ -51,3 +51,18 @@ pub const tea_displayed = """
   AQNDb2F0oQUAAOEuBmHBjWrhAgHgAIUZBTF7xZV7zbP3AENvYXSCZBzkNwAD4IPfMG5OKvpIT2F0IG1pbGsYyINYA0
   kFousBAQNgYOADny0Yqg==
   """
+
+// From the last build that kept no record of a cancel, after `init catalog`, `change monday`,
+// `print` and `cancel jam`.
+pub const jam_cancelled = """
+  hPYJWXZLfcWqZkN0ZWGIAAAZBahcaGgNcjF7ro8doAIBGZABYoNYA0kFousBAgGDGQV3EgzXAcJFnYJkHOQ3AgHgQI
+  PfMG5OKvpJR3JlZW4gdGVhGZABg1gDSQWi6wECAUN0ZWGiBQAA4S4GYcGNauECAeAAhRkFMXvFlXvNs/cAQ3RlYYJk
+  HOQ3AAHgg98wbk4q+klHcmVlbiB0ZWEZ9AGDWANJBaLrAQIBAuDgAIUZBTF7xZV7zbP3AUN0ZWGCZBzkNwIB4IPfMG
+  5OKvpJR3JlZW4gdGVhGZABg1gDSQWi6wECAWBDamFtiAAAGQWoXGhoDXIxe66PHaACARksAWKDWANJBaLrBAECgxkF
+  dxIM1wDBY0iCZBzkNwACQIPfMG5OKvpIUGx1bSBqYW0ZLAGDWANJBaLrBAECQ2phbaIFAADhLgZhwY1q4QIB4ACFGQ
+  Uxe8WVe82z9wBDamFtgmQc5DcAAuCD3zBuTir6SFBsdW0gamFtGSwBg1gDSQWi6wQBAgLg4ACFGQUxe8WVe82z9wFD
+  amFtgmQc5DcBAuCD3zBuTir6SFBsdW0gamFtGV4Bg1gDSQWi6wQBAmBDb2F0iAAAGQWoXGhoDXIxe66PHaACARi0Yo
+  NYA0kFousBAQODGQV3EgzXAcJFnYJkHOQ3AQHgQIPfMG5OKvpIT2F0IG1pbGsYtINYA0kFousBAQNDb2F0ogUAAOEu
+  BmHBjWrhAgHgAIUZBTF7xZV7zbP3AENvYXSCZBzkNwAD4IPfMG5OKvpIT2F0IG1pbGsYyINYA0kFousBAQMC4OAAhR
+  kFMXvFlXvNs/cBQ29hdIJkHOQ3AQHgg98wbk4q+khPYXQgbWlsaxi0g1gDSQWi6wEBA2Bg4APN8+RD
+  """
