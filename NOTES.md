@@ -45,8 +45,8 @@
   place, and isn't a copy. In any other place, ended ones included, it's cancelled if it was printed
   after that label and has another price or name. It stays so unless a later `cancel` goes back to
   it.
-- `cancel` also drops a reprint that's due when no list has changed the item, and trusts the
-  confirmed label.
+- `cancel` trusts a confirmed label. That's so if `unconfirm` couldn't take it back, or if it was
+  only due a reprint, which `cancel` drops. It gives no warning that a shelf may be left bare.
 - If a place has several confirmed labels that agree, `cancel` treats them as copies of one label.
   The one that was printed last is taken to be up, and `status` lists the rest.
 - `cancel` leaves a place alone if its current label stands confirmed. An item has nothing to cancel
@@ -65,7 +65,9 @@
 - If the item returns there, they're like any other outdated label in that place. So the new label
   replaces one that was confirmed before it was printed, and `cancel` can go back to one.
 - A catalog's row that repeats a SKU has to give the name again, as well as the price.
-- `init` refuses a folder that has a register.csv of somebody else's.
+- `init` refuses a folder that has a register.csv of somebody else's. Files in its `sheets` folder
+  may be overwritten.
+- register.csv can't be a symbolic link out of the folder, and a hard link to it keeps old prices.
 - The labels that hung at `init` are sheet 0, in the catalog's order, and `show` gives their codes.
 - A line that gives an item's next step gives that of the first place in walking order with a label
   to print or hang, whichever label the line is about.
@@ -103,7 +105,8 @@
   discarded or reprinted, and a second print waits. Other commands go ahead.
 - A print's sheets are fixed when it starts, so no list, `unplace` or `cancel` stops a label that it
   has released. That label counts, but if the print dies, no later one repeats it.
-- A printing program that can't be started leaves its sheet in doubt, like any other failure.
+- A printing program that can't be started, reads the terminal or leaves a process running leaves
+  its sheet in doubt, like any other failure. In `print | PROGRAM`, its failure may go unnoticed.
 - A sheet's number is never used again, so there can be gaps after a crash.
 - A list is refused whole for one bad row, and a report for one bad code. `change` also refuses a
   repeated SKU, or a move onto one of that item's displays. `place` and `unplace` refuse an unknown
@@ -112,7 +115,7 @@
   price is 0 or more, in whole cents. SKUs are compared exactly, so 007 isn't 7.
 - One list may add both 007 and 7, if the store had neither. Only 0 to 9 count as digits there.
 - A right-to-left character is any in the blocks that Unicode keeps for those scripts, digits and
-  punctuation included. One that's cut out of a long name or SKU doesn't get its page marks.
+  punctuation included. One that's cut out of a long name or SKU puts no marks on the page.
 - A name that's wider than the label's 35 columns keeps its first 20, then `...`, then its last 12.
   A character, with its accents or as a joined emoji, is kept whole or not at all, and any column
   that's spare goes at the end of the line.

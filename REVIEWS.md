@@ -112,7 +112,7 @@ I saw this in a drawn page and in FriBidi's output, and had no real printer to t
   labels. That print took 5 s, and the other commands on those stores at most 1.3 s.
 
 ### For the owner to decide, worst first
-These follow on from the nine above, which are still open.
+These follow on from the nine above, which were still open.
 
 10. **Should `change` say when it adds an item?** Start with the SKU 007 at 5.00. List it at 4.00
     with its name and place, from a spreadsheet that has turned 007 into 7. `change` says "In the
@@ -135,3 +135,7 @@ These follow on from the nine above, which are still open.
 15. **Should a printing program be able to ask for a password?** One that reads the terminal is
     stopped, and its sheet is left in doubt. That's safe, and the message says why, but README.md
     doesn't mention it.
+
+## The owner's answers to both reviews
+The bug is fixed, and so are questions 1, 2, 10 and 13. The other questions are settled as built.
+README.md and NOTES.md have today's rules.
