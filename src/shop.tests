@@ -66,6 +66,8 @@ pub type Shop {
   doubtful_sheets: Set<Text> = Set(),
   clock: Int = 0,
   misled_about: List<Text> = [],  // The SKUs with a mistaken confirmation that still stands.
+  // The register file that a dead print left, until a command that isn't refused recovers from it.
+  unrecovered: Text? = none,
 }
 
 pub fn Shop.open(seed: u64) -> Shop {
@@ -132,8 +134,14 @@ pub fn Shop.catch_up(edit self) {
   @check_reports()
 }
 
-fn Shop.run(edit self, command: Str) -> Text {
+// Call this for each command that's going to be saved.
+fn Shop.tick(edit self) {
   @clock += 1
+  @unrecovered = none
+}
+
+fn Shop.run(edit self, command: Str) -> Text {
+  @tick()
   outcome = run_command("s {command}")
   expect outcome.exit_code == 0 and outcome.stderr == ""
   outcome.stdout
@@ -319,7 +327,7 @@ fn Shop.rearrange(edit self, adds: Bool) {
 type Ending = finishes | jams | stalls_and_resumes | stalls_and_is_killed
 
 fn Shop.print(edit self, ending: Ending) {
-  @clock += 1
+  @tick()
   first = @papers.size
   for (sku, aisle) in @to_print() {
     @products[sku].needs[aisle].progress = :to_hang(@papers.size)
@@ -393,6 +401,7 @@ fn Shop.take_pages(edit self, from: Int, to: Int) {
 
 // Any part of the last page may have come out, and nothing after it did.
 fn Shop.clear_up_after_a_dead_print(edit self, first: Int) {
+  @unrecovered = @expected_register()
   doubtful = (@papers.last_where(paper => paper.sheet != "") else panic("one was sent")).sheet
   @doubtful_sheets.add(doubtful)
   for at in first..@papers.size {
@@ -550,7 +559,7 @@ fn Shop.take_back_sheet(edit self, sheet: Str) { @take_back(sheet, sheet, @count
 
 fn Shop.take_back(edit self, code: Str, sheet: Str, named: [Int]) {
   if @can_take_back(sheet, named) {
-    @clock += 1
+    @tick()
     outcome = run_command("s unconfirm {code}")
 
     // It only succeeds if it took back all that's printed under that code, and names the rest.
@@ -673,9 +682,12 @@ fn register_file() -> Text { read_file("s/register.csv") else panic("it's always
 // The register has just the prices that the rules call for.
 fn Shop.check_register(edit self) {
   @settle_prices()
-  rows = @products.map((sku, product) => "{sku},{product.charged}\n")
-  expect register_file() == "sku,price\n{rows.join("")}"
+  expect register_file() == (@unrecovered else @expected_register())
   @check_safety()
+}
+
+fn Shop.expected_register(self) -> Text {
+  "sku,price\n{@products.map((sku, product) => "{sku},{product.charged}\n").join("")}"
 }
 
 // Nobody pays more than any real label says, whatever the rules are, so long as the reports are
