@@ -1,10 +1,5 @@
 # Notes
 
-## Open questions
-- **Can a sheet replace a cancelled label that staff confirmed by its own code?** Rule 12 says that
-  a sheet never stops a cancelled label counting. Here that ends once staff say that the label is
-  up: the next label in its place replaces it, like any other, even if it's confirmed by its sheet.
-
 ## Rules that must always hold
 1. The register never charges more than any label that might be hanging in any of an item's places,
    ended ones included, whenever the program is killed or the power fails.
@@ -45,6 +40,8 @@
   place, and isn't a copy. In any other place, ended ones included, it's cancelled if it was printed
   after that label and has another price or name. It stays so unless a later `cancel` goes back to
   it.
+- Once staff confirm a cancelled label by its own code, the next label in that place replaces it as
+  usual, even if that one is confirmed by its sheet's code.
 - `cancel` trusts a confirmed label. That's so if `unconfirm` couldn't take it back, or if it was
   only due a reprint, which `cancel` drops. It gives no warning that a shelf may be left bare.
 - If a place has several confirmed labels that agree, `cancel` treats them as copies of one label.
