@@ -1166,6 +1166,92 @@ test "a store that kept no record of a cancel opens, and its later cancels are n
   })
 }
 
+test "a sheet's code gives each of its three reasons for leaving a label out" with scenarios {
+  with_lists(() => {
+    write_file(
+      "export",
+      "Name, SKU ,Aisle,Bay,Shelf,Price,Supplier\r\n"
+        + "Green tea,tea,1,1,1,5,Leaf\r\n"
+        + "\"Jam, plum\",jam,1,4,2,3.00,\r\n"
+        + "Oats,oat,1,2,1,2.00,\r\n"
+        + "Dried figs,fig,1,3,1,4.00,\r\n"
+        + "Green tea,tea,9,1,1,5.00,Leaf\r\n",
+    )
+    expect shelf("init export") == "The register has 4 items.\n"
+    write_file("today", "Price,SKU\n6,tea\n3.5,jam\n1.80,oat\n40,fig\n")
+    expect shelf("change today")
+      == "In the register: 1 price\nHeld back: 3 increases\nTo print: 5 labels\n"
+    expect run_command("s print").stdout == """
+      SHEET 1: aisle 1, 4 labels
+      +-------------------------------------+-------------------------------------+
+      | Green tea                           | Oats                                |
+      |                                6.00 |                                1.80 |
+      | SKU tea                             | SKU oat                             |
+      | aisle 1, bay 1, shelf 1       1-01K | aisle 1, bay 2, shelf 1       1-02L |
+      |                                     |                                     |
+      +-------------------------------------+-------------------------------------+
+      | Dried figs                          | Jam, plum                           |
+      |                               40.00 |                                3.50 |
+      | SKU fig                             | SKU jam                             |
+      | aisle 1, bay 3, shelf 1       1-03M | aisle 1, bay 4, shelf 2       1-04N |
+      |                                     |                                     |
+      +-------------------------------------+-------------------------------------+
+      Bin each label that you take down. When these are all up, confirm S1J.
+      \u{c}SHEET 2: aisle 9, 1 label
+      +-------------------------------------+
+      | Green tea                           |
+      |                                6.00 |
+      | SKU tea                             |
+      | aisle 9, bay 1, shelf 1       2-01U |
+      |                                     |
+      +-------------------------------------+
+      Bin each label that you take down. When these are all up, confirm S2T.
+      \u{c}
+      """
+    expect shelf("cancel fig") == "fig (Dried figs): register 4.00\n"
+    expect shelf("reprint 1-02l") == "1-02L  oat  register 1.80; print its label for 1.80 again\n"
+    expect shelf("confirm 1-01k s1j") == """
+      1-01K  tea  register 5.00; hang 2-01U for 6.00
+      1-04N  jam  register 3.50
+      S1J: left out 1 label already confirmed or discarded. To include one, give its own code.
+      S1J: left out 1-02L, which was reported lost. To include it, give its own code.
+      S1J: left out 1-03M, which was cancelled. To include it, give its own code.
+
+      """
+    expect run_command("s print").stdout == """
+      SHEET 3: aisle 1, 1 label
+      REPRINT of 1 label. If an earlier copy turns up, bin it and discard its code.
+      +-------------------------------------+
+      | Oats                                |
+      |                                1.80 |
+      | SKU oat                             |
+      | aisle 1, bay 2, shelf 1       3-01C |
+      | REPRINT of 1-02L                    |
+      +-------------------------------------+
+      Bin each label that you take down. When these are all up, confirm S3B.
+      \u{c}
+      """
+    expect shelf("show tea") == """
+      tea (Green tea): register 5.00; hang 2-01U for 6.00
+        0-05F  5.00  aisle 9, bay 1, shelf 1  confirmed
+        1-01K  6.00  aisle 1, bay 1, shelf 1  confirmed
+        2-01U  6.00  aisle 9, bay 1, shelf 1  unconfirmed
+      Display: aisle 9, bay 1, shelf 1
+
+      """
+  })
+}
+
+test "a store with a lost, a replaced and a cancelled label opens as this build would save it"
+    with scenarios {
+  with_monday_printed(() => {
+    for command in ["confirm 1-02L", "reprint 1-01K", "cancel tea"] { _ = shelf(command) }
+    expected = (shelf("status"), read_file_bytes("s/state"))
+    write_state(old_states.oat_lost)
+    expect (shelf("status"), read_file_bytes("s/state")) == expected
+  })
+}
+
 test "whatever fails, items are cancelled all together or not at all" with scenarios {
   set_time_limit(120s)
   with_monday(() => check_all_or_nothing("s cancel tea jam oat", reads: ["s status", "s show tea"]))

@@ -66,3 +66,20 @@ pub const jam_cancelled = """
   BmHBjWrhAgHgAIUZBTF7xZV7zbP3AENvYXSCZBzkNwAD4IPfMG5OKvpIT2F0IG1pbGsYyINYA0kFousBAQMC4OAAhR
   kFMXvFlXvNs/cBQ29hdIJkHOQ3AQHgg98wbk4q+khPYXQgbWlsaxi0g1gDSQWi6wEBA2Bg4APN8+RD
   """
+
+// From the last build that called a lost label "set aside", after `init catalog`, `change monday`,
+// `print`, `confirm 1-02L`, `reprint 1-01K` and `cancel tea`.
+pub const oat_lost = """
+  hPYJWXZLfcWqZkN0ZWGJAAAZBahcaGgNcjF7ro8doJi/AgEZkAFig1gDSQWi6wECAYMZBXcSDNcAwWNIgmQc5DcAAU
+  CD3zBuTir6SUdyZWVuIHRlYRn0AYNYA0kFousBAgFDdGVhogUAAOEuBmHBjWrhAgHgAIUZBTF7xZV7zbP3AEN0ZWGC
+  ZBzkNwAB4IPfMG5OKvpJR3JlZW4gdGVhGfQBg1gDSQWi6wECAQLg4ACFGQUxe8WVe82z9wFDdGVhgmQc5DcCAeCD3z
+  BuTir6SUdyZWVuIHRlYRmQAYNYA0kFousBAgFgoQMZBWhoDXIBYoNYA0kFousBAgGDGQV3EgzXAMFjSIJkHOQ3AAFA
+  g98wbk4q+klHcmVlbiB0ZWEZ9AGDWANJBaLrAQIBQ2phbYkAABkFqFxoaA1yMXuujx2gmL8CARleAWKDWANJBaLrBA
+  ECgxkFdxIM1wHBY0iCZBzkNwECQIPfMG5OKvpIUGx1bSBqYW0ZXgGDWANJBaLrBAECQ2phbaEFAADhLgZhwY1q4QID
+  4ACFGQUxe8WVe82z9wFDamFtgmQc5DcBAuCD3zBuTir6SFBsdW0gamFtGV4Bg1gDSQWi6wQBAqEDyAvhLmrhgmQc5D
+  cBAgGFGQUxe8WVe82z9wBDamFtgmQc5DcAAuCD3zBuTir6SFBsdW0gamFtGSwBg1gDSQWi6wQBAmBDb2F0iQAAGQWo
+  XGhoDXIxe66PHaCYvwIBGLRig1gDSQWi6wEBA4MZBXcSDNcBwQT7gmQc5DcBAUCD3zBuTir6SE9hdCBtaWxrGLSDWA
+  NJBaLrAQEDQ29hdKIFAADhLgZhwY1q4QIB4ACFGQUxe8WVe82z9wBDb2F0gmQc5DcAA+CD3zBuTir6SE9hdCBtaWxr
+  GMiDWANJBaLrAQEDAuDgAYUZBTF7xZV7zbP3AUNvYXSCZBzkNwEB4IPfMG5OKvpIT2F0IG1pbGsYtINYA0kFousBAQ
+  NgYGDgA4S2b8Y=
+  """
