@@ -1,10 +1,22 @@
 // What staff report from the shop floor.
 import ./codes { Code, Target }
-import ./items { NoUndo }
+import ./items { Item, NoUndo }
 import ./labels { Label }
 import ./stores { Store }
 
 pub type Action = confirm | unconfirm | discard | reprint
+
+// Why a sheet's code leaves out one of its labels. Staff are told the reasons in this order.
+pub type Reason =
+  | no_longer_counts  // It has been replaced or discarded, so there's nothing to take back.
+  | settled           // It has been confirmed or discarded already.
+  | lost              // It was reported lost by its own code.
+  | cancelled         // Nobody was meant to hang it.
+
+pub data LeftOut { label: Label, reason: Reason }
+
+// What came of one code: the labels that the report was applied to, and the rest of its sheet's.
+pub data Outcome { target: Target, applied: List<Label>, left_out: List<LeftOut> = [] }
 
 pub data NoSuchLabel { code: Code }
 
@@ -38,9 +50,27 @@ pub CantUnconfirm is Shown {
   }
 }
 
-// Takes a report about a label or a whole sheet, given all that was printed on that sheet. Returns
-// the labels that it was applied to.
-pub fn report(edit store: Store, action: Action, target: Target, sheet: [Label]) -> List<Label> {
+// Takes a report's codes in order. `labels_on` returns all that was printed on a sheet.
+pub fn report_each<E>(
+  edit store: Store,
+  action: Action,
+  targets: [Target],
+  labels_on: fn(Store, Int) -> List<Label> fails E,
+) -> List<Outcome> {
+  claim if succeeds and result.all(outcome => outcome.left_out.is_empty()) { took_whole_sheets() }
+
+  var sheets = Map<Int, List<Label>>(), outcomes = List<Outcome>()
+  for target in targets {
+    number = target.sheet_number()
+    sheet = sheets.get_or_insert_by(number, () => labels_on(store, number))
+    outcomes.push(report(edit store, action, target, sheet))
+  }
+
+  outcomes
+}
+
+// Takes a report about a label or a whole sheet, given all that was printed on that sheet.
+fn report(edit store: Store, action: Action, target: Target, sheet: [Label]) -> Outcome {
   // Only a confirmation or a discard can raise a price.
   claim if action is :reprint {
     every sku, was in old store.items { store.items.get(sku)?.register == was.register }
@@ -84,9 +114,14 @@ pub fn report(edit store: Store, action: Action, target: Target, sheet: [Label])
   claim if succeeds {
     every label in sheet {
       if target is :sheet(_) {
-        result.has(label) == names(action, target, sheet, old store, label)
+        result.applied.has(label) == names(action, target, sheet, old store, label)
       }
     }
+  }
+
+  // No label of a sheet is left out in silence.
+  claim if succeeds and target is :sheet(_) and result.left_out.is_empty() {
+    sheet.all(label => result.applied.has(label))
   }
 
   // It's carried out on every label that it names, and only refused for these reasons.
@@ -111,16 +146,15 @@ pub fn report(edit store: Store, action: Action, target: Target, sheet: [Label])
     fail SheetInDoubt { number }
   }
 
-  labels: List<Label> = match target {
-    :label(code) => [sheet.get(code.slot - 1) else fail NoSuchLabel { code }]
-    :sheet(_) if action is :unconfirm => sheet.filter(label => store.items[label.sku].counts(label))
-    // So `discard` clears what's left on a sheet, and repeating a `confirm` changes nothing.
-    :sheet(_) => sheet.filter(label => {
-      item = store.items[label.sku]
-      item.is_left_on_sheet(label) and not (action is :confirm and item.is_cancelled(label))
-    })
+  outcome = match target {
+    :label(code) => Outcome {
+      target,
+      applied: [sheet.get(code.slot - 1) else fail NoSuchLabel { code }],
+    }
+    :sheet(_) => divide_sheet(store, action, target, sheet)
   }
 
+  labels = outcome.applied
   if action is :unconfirm { check_unconfirm(store, target, labels) }
   for at, label in labels {
     invariant every done in labels[..at] { was_carried_out(action, target, done) }
@@ -136,7 +170,33 @@ pub fn report(edit store: Store, action: Action, target: Target, sheet: [Label])
     }
   }
 
-  labels
+  outcome
+}
+
+fn divide_sheet(store: Store, action: Action, target: Target, sheet: [Label]) -> Outcome {
+  var applied = List<Label>(), left_out = List<LeftOut>()
+  for label in sheet {
+    match why_left_out(store.items[label.sku], action, label) {
+      none => applied.push(label)
+      some(reason) => left_out.push(LeftOut { label, reason })
+    }
+  }
+
+  Outcome { target, applied, left_out }
+}
+
+// Returns none if its sheet's code means this label.
+fn why_left_out(item: Item, action: Action, label: Label) -> Reason? {
+  if action is :unconfirm {
+    return if item.counts(label) { none } else { :no_longer_counts }
+  }
+
+  // So `discard` clears what's left on a sheet, and repeating a `confirm` changes nothing.
+  if not item.is_left_on_sheet(label) {
+    return if item.is_set_aside(label) { :lost } else { :settled }
+  }
+
+  if action is :confirm and item.is_cancelled(label) { :cancelled } else { none }
 }
 
 // Fails unless the store knows what each label's confirmations replaced.
@@ -154,6 +214,13 @@ fn check_unconfirm(store: Store, target: Target, labels: [Label]) {
         fail CantUnconfirm { target, obstacle: :unrecorded(label.code, why) }
       }
     }
+  }
+}
+
+// Each report on a sheet was applied to every label that was printed on it.
+pub spec fn took_whole_sheets() -> Bool {
+  every report(_, _, target, sheet) returned outcome {
+    target is :label(_) or sheet.all(label => outcome.applied.has(label))
   }
 }
 

@@ -7,10 +7,9 @@ import system
 import ./codes
 import ./floor
 import ./folder
-import ./labels { Label }
 import ./lists
 import ./printer
-import ./reports
+import ./reports { Answer }
 import ./sheets
 import ./stores { Store }
 
@@ -50,16 +49,11 @@ PrintOptions is cli.Cli { via as "--via PROGRAM" }
 
 fn main() -> u8 {
   options = cli.read<Options>("shelf") catch e { return cli.report(e) }
-  run(options) catch e {
-    NotTakenBack(left_out) = e else return io.report(1, "shelf: {system.unquoted_line("{e}")}")
-    for label in left_out.labels { io.print_error("shelf: {reports.not_taken_back(label)}") }
-    return 1
-  }
-
-  0
+  run(options) catch e { return io.report(1, "shelf: {system.unquoted_line("{e}")}") }
 }
 
-fn run(options: Options) {
+// Returns the exit code.
+fn run(options: Options) -> u8 {
   // Every command works on the files of the folder that it was given.
   claim before folder.commit(dir, _) { dir == options.dir.path() }
   claim before folder.begin_sheet(dir, _, _) { dir == options.dir.path() }
@@ -82,25 +76,33 @@ fn run(options: Options) {
     last folder.last_begun(options.dir.path()) returned found and begun == found
   }
 
-  dir = options.dir.path()
-  report = match options.command {
-    :init(catalog) => init(dir, catalog.path())
-    :change(list) => change_prices(dir, list.path())
-    :cancel(skus) => cancel(dir, skus)
-    :place(list) => add_displays(dir, list.path())
-    :unplace(list) => end_displays(dir, list.path())
-    :print(printing) => return print(dir, printing.via?.setting())
-    :confirm(typed) => return take_report(dir, :confirm, typed)
-    :unconfirm(typed) => return take_report(dir, :unconfirm, typed)
-    :discard(typed) => return take_report(dir, :discard, typed)
-    :reprint(typed) => return take_report(dir, :reprint, typed)
-    :status => folder.change(dir, (edit store) => reports.status(store))
-    :show(sku) => folder.change(dir, (edit store) => {
-      reports.item_details(store.items.get(sku) else fail error.other("there's no SKU {sku}"))
-    })
+  // An `unconfirm` exits with 0 only if it was applied to every label of each of its sheets.
+  claim if succeeds and result == 0 and options.command is :unconfirm(_) {
+    floor.took_whole_sheets()
   }
 
-  io.write_stdout(report)
+  dir = options.dir.path()
+  answer = match options.command {
+    :init(catalog) => Answer { text: init(dir, catalog.path()) }
+    :change(list) => Answer { text: change_prices(dir, list.path()) }
+    :cancel(skus) => Answer { text: cancel(dir, skus) }
+    :place(list) => Answer { text: add_displays(dir, list.path()) }
+    :unplace(list) => Answer { text: end_displays(dir, list.path()) }
+    :print(printing) => {
+      print(dir, printing.via?.setting())
+      return 0
+    }
+    :confirm(typed) => take_report(dir, :confirm, typed)
+    :unconfirm(typed) => take_report(dir, :unconfirm, typed)
+    :discard(typed) => take_report(dir, :discard, typed)
+    :reprint(typed) => take_report(dir, :reprint, typed)
+    :status => Answer { text: folder.change(dir, (edit store) => reports.status(store)) }
+    :show(sku) => Answer { text: show(dir, sku) }
+  }
+
+  io.write_stdout(answer.text)
+  for failure in answer.failures { io.print_error("shelf: {failure}") }
+  if answer.failures.is_empty() { 0 } else { 1 }
 }
 
 fn read_list<T: Owned, E: Shown>(path: Path, parse: fn(Str) -> List<T> fails E) -> List<T> {
@@ -196,53 +198,21 @@ fn print(dir: Path, program: Setting?) {
   )
 }
 
-// The labels that a sheet's code left out of an `unconfirm`. The rest were taken back and saved.
-data NotTakenBack { labels: List<Label> }
-
-fn take_report(dir: Path, action: floor.Action, typed: [Text]) {
-  // An `unconfirm` succeeds only if it was applied to every label of each sheet that it was given.
-  claim if succeeds and action is :unconfirm { took_whole_sheets() }
-
+fn take_report(dir: Path, action: floor.Action, typed: [Text]) -> Answer {
   targets = typed.map(code => codes.parse(code) else fail error.other("{code} is mistyped"))
-  (report, labels) =
-    folder.change(dir, (edit store) => report_each(dir, edit store, action, targets))
-  io.write_stdout(report)
-  if not labels.is_empty() { fail NotTakenBack { labels } }
+  folder.change(dir, (edit store) => {
+    outcomes = floor.report_each(
+      edit store,
+      action,
+      targets,
+      (now, sheet) => folder.labels_on(dir, now, sheet),
+    )
+    reports.floor_report(store, action, outcomes)
+  })
 }
 
-// Returns what to print, and the labels that an `unconfirm` left out.
-fn report_each(
-  dir: Path,
-  edit store: Store,
-  action: floor.Action,
-  targets: [codes.Target],
-) -> (Text, List<Label>) {
-  claim if succeeds and action is :unconfirm and result.1.is_empty() { took_whole_sheets() }
-
-  var printed = Map<Int, List<Label>>(), applied = List<Label>()
-  var notes = "", not_taken_back = List<Label>()
-  for target in targets {
-    number = target.sheet_number()
-    sheet = printed.get_or_insert_by(number, () => folder.labels_on(dir, store, number))
-    labels = floor.report(edit store, action, target, sheet)
-    if target is :sheet(_) {
-      skipped = sheet.filter(label => not labels.has(label))
-      if action is :unconfirm {
-        notes.add(reports.no_longer_counted(number, skipped.size))
-        not_taken_back.append(skipped)
-      } else {
-        notes.add(reports.left_out(store, number, skipped))
-      }
-    }
-
-    applied.append(labels)
-  }
-
-  (reports.outcomes(store, applied) + notes, not_taken_back)
-}
-
-spec fn took_whole_sheets() -> Bool {
-  every floor.report(_, _, target, sheet) returned labels {
-    target is :label(_) or sheet.all(label => labels.has(label))
-  }
+fn show(dir: Path, sku: Str) -> Text {
+  folder.change(dir, (edit store) => {
+    reports.item_details(store.items.get(sku) else fail error.other("there's no SKU {sku}"))
+  })
 }

@@ -1,9 +1,16 @@
 // What the commands tell their user.
 import unicode
 import ./codes
+import ./floor { Outcome, Reason }
 import ./items { Item, Stage }
 import ./labels { Label }
 import ./stores { Store }
+
+// What a command has to say once its work is saved. It has failed if any part wasn't done.
+pub data Answer {
+  text: Text,
+  failures: List<Text> = [],  // A line for each part that wasn't.
+}
 
 // Lists the work that's left.
 pub fn status(store: Store) -> Text {
@@ -71,48 +78,53 @@ pub fn item_details(item: Item) -> Text {
   headline(item) + indented_table(rows) + displays.map(place => "Display: {place}\n").join("")
 }
 
-// Gives a line for each label, on where its item stands now.
-pub fn outcomes(store: Store, labels: [Label]) -> Text {
-  rows: List<List<Text>> = labels.map(label => {
-    item = store.items[label.sku]
-    outdated = if item.is_outdated(label) { "outdated; " } else { "" }
-    ["{label.code}", label.sku, "{outdated}{standing(item)}"]
-  })
+// Gives a line for each label that a report was applied to, on where its item stands now. Then it
+// accounts for those that each sheet's code left out.
+pub fn floor_report(store: Store, action: floor.Action, outcomes: [Outcome]) -> Answer {
+  // An `unconfirm` has failed if it left a label out, since the mistake may still stand there.
+  claim result.failures.is_empty()
+    == (action is not :unconfirm or outcomes.all(outcome => outcome.left_out.is_empty()))
 
-  unicode.format_table(rows, [])
+  rows = outcomes.flat_map(outcome => outcome.applied.map(label => applied_row(store, label)))
+  text = unicode.format_table(rows, []) + outcomes.map(left_out_notes).join("")
+  if action is not :unconfirm { return Answer { text } }
+  failures = outcomes.flat_map(outcome => outcome.left_out.map(left => shelf_to_check(left.label)))
+  Answer { text, failures }
 }
 
-// Accounts for the labels that a report on their sheet wasn't applied to.
-pub fn left_out(store: Store, number: Int, skipped: [Label]) -> Text {
-  name = codes.sheet_code(number)
-  lost = skipped.filter(label => store.items[label.sku].is_set_aside(label))
+fn applied_row(store: Store, label: Label) -> List<Text> {
+  item = store.items[label.sku]
+  outdated = if item.is_outdated(label) { "outdated; " } else { "" }
+  ["{label.code}", label.sku, "{outdated}{standing(item)}"]
+}
 
-  // Nothing else has a report skip a label that's left on its sheet.
-  cancelled = skipped.filter(label => store.items[label.sku].is_left_on_sheet(label))
-  settled = skipped.size - lost.size - cancelled.size
+fn left_out_notes(outcome: Outcome) -> Text {
   var text = ""
-  if settled > 0 {
-    text.add("{name}: left out {count_labels(settled)} already confirmed or discarded. ")
-    text.add("To include one, give its own code.\n")
+  for reason in Reason.all {
+    labels = outcome.left_out.filter(left => left.reason == reason).map(left => left.label)
+    if labels.is_empty() { continue }
+    for note in explain(reason, labels) { text.add("{outcome.target}: left out {note}\n") }
   }
 
-  for label in lost { text.add(needs_own_code(label, "reported lost")) }
-  for label in cancelled { text.add(needs_own_code(label, "cancelled")) }
   text
 }
 
+// Returns a note on all of these labels, or one on each.
+fn explain(reason: Reason, labels: [Label]) -> List<Text> {
+  count = count_labels(labels.size)
+  match reason {
+    :no_longer_counts => ["{count} already replaced or discarded."]
+    :settled => ["{count} already confirmed or discarded. To include one, give its own code."]
+    :lost => labels.map(label => needs_own_code(label, "reported lost"))
+    :cancelled => labels.map(label => needs_own_code(label, "cancelled"))
+  }
+}
+
 fn needs_own_code(label: Label, why: Str) -> Text {
-  name = codes.sheet_code(label.code.sheet)
-  "{name}: left out {label.code}, which was {why}. To include it, give its own code.\n"
+  "{label.code}, which was {why}. To include it, give its own code."
 }
 
-// The same for `unconfirm`, which leaves out just the labels that no longer count.
-pub fn no_longer_counted(number: Int, count: Int) -> Text {
-  if count == 0 { return "" }
-  "{codes.sheet_code(number)}: left out {count_labels(count)} already replaced or discarded.\n"
-}
-
-pub fn not_taken_back(label: Label) -> Text {
+fn shelf_to_check(label: Label) -> Text {
   which = "SKU {label.sku}, {label.wording.place}"
   "{label.code} ({which}) was left out, so check that shelf and list its price"
 }
