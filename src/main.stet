@@ -83,11 +83,11 @@ fn run(options: Options) -> u8 {
 
   dir = options.dir.path()
   answer = match options.command {
-    :init(catalog) => Answer { text: init(dir, catalog.path()) }
-    :change(list) => Answer { text: change_prices(dir, list.path()) }
-    :cancel(skus) => Answer { text: cancel(dir, skus) }
-    :place(list) => Answer { text: add_displays(dir, list.path()) }
-    :unplace(list) => Answer { text: end_displays(dir, list.path()) }
+    :init(catalog) => init(dir, catalog.path())
+    :change(list) => change_prices(dir, list.path())
+    :cancel(skus) => cancel(dir, skus)
+    :place(list) => add_displays(dir, list.path())
+    :unplace(list) => end_displays(dir, list.path())
     :print(printing) => {
       print(dir, printing.via?.setting())
       return 0
@@ -96,8 +96,8 @@ fn run(options: Options) -> u8 {
     :unconfirm(typed) => take_report(dir, :unconfirm, typed)
     :discard(typed) => take_report(dir, :discard, typed)
     :reprint(typed) => take_report(dir, :reprint, typed)
-    :status => Answer { text: folder.change(dir, (edit store) => reports.status(store)) }
-    :show(sku) => Answer { text: show(dir, sku) }
+    :status => folder.change(dir, (edit store) => reports.status(store))
+    :show(sku) => show(dir, sku)
   }
 
   io.write_stdout(answer.text)
@@ -110,58 +110,40 @@ fn read_list<T: Owned, E: Shown>(path: Path, parse: fn(Str) -> List<T> fails E) 
   parse(text) catch e { fail error.other("{path}: {system.unquoted_line("{e}")}") }
 }
 
-fn init(dir: Path, catalog: Path) -> Text {
+fn init(dir: Path, catalog: Path) -> Answer {
   store = Store(read_list(catalog, lists.parse))
   folder.create(dir, store)
-  "The register has {store.items.size.with_noun("item", "items")}.\n"
+  reports.store_started(store)
 }
 
-fn change_prices(dir: Path, list: Path) -> Text {
+fn change_prices(dir: Path, list: Path) -> Answer {
   changes = read_list(list, lists.parse)
   folder.change(dir, (edit store) => {
     store.apply(changes)
-    held = changes.count(change => store.items[change.sku].register < change.price)
-    """
-      In the register: {(changes.size - held).with_noun("price", "prices")}
-      Held back: {held.with_noun("increase", "increases")}
-      To print: {store.due().size.with_noun("label", "labels")}
-
-      """
+    reports.prices_changed(store, changes)
   })
 }
 
-fn cancel(dir: Path, skus: [Text]) -> Text {
+fn cancel(dir: Path, skus: [Text]) -> Answer {
   folder.change(dir, (edit store) => {
     store.cancel(skus)
-    skus.map(sku => reports.headline(store.items[sku])).join("")
+    reports.items_cancelled(store, skus)
   })
 }
 
-fn add_displays(dir: Path, list: Path) -> Text {
+fn add_displays(dir: Path, list: Path) -> Answer {
   displays = read_list(list, lists.parse_places)
   folder.change(dir, (edit store) => {
     added = store.add_displays(displays)
-    """
-      Added: {added.with_noun("display", "displays")}
-      To print: {store.due().size.with_noun("label", "labels")}
-
-      """
+    reports.displays_added(store, added)
   })
 }
 
-fn end_displays(dir: Path, list: Path) -> Text {
+fn end_displays(dir: Path, list: Path) -> Answer {
   displays = read_list(list, lists.parse_places)
   folder.change(dir, (edit store) => {
     ended = store.end_displays(displays)
-    left = ended.sum(display => {
-      store.items[display.sku].papers.count(paper => paper.label.wording.place == display.place)
-    })
-
-    """
-      Ended: {ended.size.with_noun("display", "displays")}
-      To take down: {left.with_noun("label", "labels")}
-
-      """
+    reports.displays_ended(store, ended)
   })
 }
 
@@ -192,10 +174,7 @@ fn print(dir: Path, program: Setting?) {
     }
   })
 
-  count = labels.chunks_by(label => label.code.sheet).size
-  io.print_error(
-    "Printed {labels.size.with_noun("label", "labels")} on {count.with_noun("sheet", "sheets")}."
-  )
+  io.print_error(reports.printed(labels))
 }
 
 fn take_report(dir: Path, action: floor.Action, typed: [Text]) -> Answer {
@@ -211,7 +190,7 @@ fn take_report(dir: Path, action: floor.Action, typed: [Text]) -> Answer {
   })
 }
 
-fn show(dir: Path, sku: Str) -> Text {
+fn show(dir: Path, sku: Str) -> Answer {
   folder.change(dir, (edit store) => {
     reports.item_details(store.items.get(sku) else fail error.other("there's no SKU {sku}"))
   })

@@ -4,7 +4,7 @@ import ./codes
 import ./floor { Outcome, Reason }
 import ./items { Item, Stage }
 import ./labels { Label }
-import ./stores { Store }
+import ./stores { Change, Posting, Store }
 
 // What a command has to say once its work is saved. It has failed if any part wasn't done.
 pub data Answer {
@@ -12,8 +12,55 @@ pub data Answer {
   failures: List<Text> = [],  // A line for each part that wasn't.
 }
 
+pub fn store_started(store: Store) -> Answer {
+  Answer { text: "The register has {store.items.size.with_noun("item", "items")}.\n" }
+}
+
+pub fn prices_changed(store: Store, changes: [Change]) -> Answer {
+  held = changes.count(change => store.items[change.sku].register < change.price)
+  text = """
+    In the register: {(changes.size - held).with_noun("price", "prices")}
+    Held back: {held.with_noun("increase", "increases")}
+    To print: {count_labels(store.due().size)}
+
+    """
+  Answer { text }
+}
+
+pub fn items_cancelled(store: Store, skus: [Text]) -> Answer {
+  Answer { text: skus.map(sku => headline(store.items[sku])).join("") }
+}
+
+pub fn displays_added(store: Store, added: Int) -> Answer {
+  text = """
+    Added: {added.with_noun("display", "displays")}
+    To print: {count_labels(store.due().size)}
+
+    """
+  Answer { text }
+}
+
+pub fn displays_ended(store: Store, ended: [Posting]) -> Answer {
+  left = ended.sum(display => {
+    store.items[display.sku].papers.count(paper => paper.label.wording.place == display.place)
+  })
+
+  text = """
+    Ended: {ended.size.with_noun("display", "displays")}
+    To take down: {count_labels(left)}
+
+    """
+  Answer { text }
+}
+
+// This goes to standard error, since the pages may be on standard output.
+pub fn printed(labels: [Label]) -> Text {
+  sheets = labels.chunks_by(label => label.code.sheet).size
+  "Printed {count_labels(labels.size)} on {sheets.with_noun("sheet", "sheets")}."
+}
+
 // Lists the work that's left.
-pub fn status(store: Store) -> Text {
+pub fn status(store: Store) -> Answer {
   var held = 0, to_print = 0
   var reprints = Map<Int, Int>(), to_hang = Map<(Int, Int), Int>(), strays = List<Label>()
   for _, item in store.items {
@@ -48,7 +95,8 @@ pub fn status(store: Store) -> Text {
 
   text.add("Might be hanging, to find and discard: {count_labels(strays.size)}\n")
   strays.sort_by(label => label.wording.place)
-  text + indented_table(strays.map(label => stray_row(label, store.items[label.sku])))
+  text.add(indented_table(strays.map(label => stray_row(label, store.items[label.sku]))))
+  Answer { text }
 }
 
 fn stray_row(label: Label, item: Item) -> List<Text> {
@@ -64,10 +112,10 @@ fn stray_row(label: Label, item: Item) -> List<Text> {
   row
 }
 
-pub fn headline(item: Item) -> Text { "{item.sku} ({item.wanted.name}): {standing(item)}\n" }
+fn headline(item: Item) -> Text { "{item.sku} ({item.wanted.name}): {standing(item)}\n" }
 
 // Lists every label of an item that might be hanging, and then its displays.
-pub fn item_details(item: Item) -> Text {
+pub fn item_details(item: Item) -> Answer {
   rows: List<List<Text>> = item.papers.map(paper => {
     label = paper.label
     state = if paper.confirmed_before is none { "unconfirmed" } else { "confirmed" }
@@ -75,7 +123,8 @@ pub fn item_details(item: Item) -> Text {
   })
 
   displays = item.spots.keys().filter(place => item.has_display(place)).sorted()
-  headline(item) + indented_table(rows) + displays.map(place => "Display: {place}\n").join("")
+  display_lines = displays.map(place => "Display: {place}\n").join("")
+  Answer { text: headline(item) + indented_table(rows) + display_lines }
 }
 
 // Gives a line for each label that a report was applied to, on where its item stands now. Then it
