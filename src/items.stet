@@ -51,25 +51,6 @@ pub data Paper {
 // Why it isn't known what a label's confirmations replaced, so that they can't be taken back.
 pub type NoUndo = brought_back | older_build
 
-pub Paper is Bytes {
-  version = 2
-
-  // Sheet 0 replaced nothing, and has to read as `init` makes it, so that `init` can be repeated.
-  fn upgrade(take old: PaperV1) -> Paper {
-    is_unrecorded = old.confirmed_before is not none and old.label.code.sheet != 0
-    Paper {
-      label: old.label,
-      confirmed_before: old.confirmed_before,
-      is_set_aside: old.is_set_aside,
-      no_undo: if is_unrecorded { :older_build } else { none },
-    }
-  }
-}
-
-data PaperV1 { label: Label, confirmed_before: Int?, is_set_aside: Bool = false }
-
-pub PaperV1 is Bytes
-
 // A label that stopped counting when its successor was confirmed, which may have been a mistake.
 pub data Replaced { label: Label, confirmed_before: Int, successor: Code }
 
@@ -193,22 +174,6 @@ pub type Item {
 
   // No list, cancel, print, loss or recovery makes it forget what a label replaced.
   claim every method except [confirm, unconfirm, discard] { @replaced == old @replaced }
-
-pub Item is Bytes {
-  version = 2
-
-  fn upgrade(take old: ItemV1) -> Item {
-    Item {
-      sku: old.sku,
-      wanted: old.wanted,
-      edition: old.edition,
-      register: old.register,
-      spots: just_home(old.wanted.place, Spot { edition: old.edition, stage: old.stage }),
-      papers: old.papers,
-      replaced: old.replaced,
-    }
-  }
-}
 
 fn just_home(place: Place, spot: Spot) -> Spots {
   var spots = Spots()

@@ -1,7 +1,45 @@
-// An item as it was saved when it had one place. The claims are those that it was saved under, from
-// which the upgrade proves today's.
+// How items are saved, and how those that older builds saved are read. Nothing here bears on what
+// an item does once it has been read.
 part of items
 
+pub Paper is Bytes {
+  version = 2
+
+  // Sheet 0 replaced nothing, and has to read as `init` makes it, so that `init` can be repeated.
+  fn upgrade(take old: PaperV1) -> Paper {
+    is_unrecorded = old.confirmed_before is not none and old.label.code.sheet != 0
+    Paper {
+      label: old.label,
+      confirmed_before: old.confirmed_before,
+      is_set_aside: old.is_set_aside,
+      no_undo: if is_unrecorded { :older_build } else { none },
+    }
+  }
+}
+
+// A paper as it was saved before `unconfirm`.
+data PaperV1 { label: Label, confirmed_before: Int?, is_set_aside: Bool = false }
+
+pub PaperV1 is Bytes
+
+pub Item is Bytes {
+  version = 2
+
+  fn upgrade(take old: ItemV1) -> Item {
+    Item {
+      sku: old.sku,
+      wanted: old.wanted,
+      edition: old.edition,
+      register: old.register,
+      spots: just_home(old.wanted.place, Spot { edition: old.edition, stage: old.stage }),
+      papers: old.papers,
+      replaced: old.replaced,
+    }
+  }
+}
+
+// An item as it was saved when it had one place. The claims are those that it was saved under, from
+// which the upgrade proves today's.
 type ItemV1 {
   sku: Text,
   wanted: Wording,
