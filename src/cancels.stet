@@ -5,22 +5,23 @@ part of items
 // How a cancel left an item. It's kept for good, since even a discarded label may turn up again.
 pub data Cancel { edition: Int, wanted: Wording, spots: Spots }
 
-fn Cancel.kept(self, label: Label) -> Bool { stage_for(@spots, label) is not none }
+fn Cancel.went_back_to(self, label: Label) -> Bool { stage_for(@spots, label) is not none }
 
-// A cancel drops what was printed since the confirmed labels that it goes back to. A label from
-// another place is only dropped if it says something else.
-fn Cancel.dropped(self, label: Label) -> Bool {
-  label.edition <= @edition and not @kept(label) and @spots.any((place, spot) => {
+// It cancels what was printed since the confirmed labels that it goes back to. A label from another
+// place is only cancelled if it says something else.
+fn Cancel.cancelled(self, label: Label) -> Bool {
+  label.edition <= @edition and not @went_back_to(label) and @spots.any((place, spot) => {
     spot.stage is :up(confirmed)
       and confirmed.sheet < label.code.sheet
       and (place == label.wording.place or not says(label, @wanted))
   })
 }
 
-// Returns whether a cancel dropped this label, and no later one has gone back to it.
+// Returns whether this label was cancelled, and no later cancel has gone back to it.
 pub fn Item.is_cancelled(self, label: Label) -> Bool {
-  @cancels.last_where(cancel => cancel.dropped(label) or cancel.kept(label)) is some(latest)
-    and latest.dropped(label)
+  @cancels.last_where(cancel => cancel.cancelled(label) or cancel.went_back_to(label))
+      is some(latest)
+    and latest.cancelled(label)
 }
 
 pub data CantCancel { sku: Text, doubt: Doubt }

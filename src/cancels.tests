@@ -35,7 +35,7 @@ test "a cancelled label doesn't stand in for a later list's, even at the same pr
   expect item.register == 5 and item.home_stage() is :due(_)
 }
 
-test "a cancel drops the labels since the confirmed one, whatever becomes of them" {
+test "the labels since the confirmed one are cancelled, whatever becomes of them" {
   var item = tea()
   item.change(wording(4))
   earlier = item.print(1)
@@ -54,7 +54,7 @@ test "a cancel drops the labels since the confirmed one, whatever becomes of the
     == [mistyped, alike]
 }
 
-test "a cancel drops an ended display's label only if it's for what was cancelled" {
+test "an ended display's label is cancelled only if it's for a change that was" {
   var item = tea()
   is_mistyped = each(false, true)
   if is_mistyped { item.change(wording(50)) }
@@ -66,7 +66,7 @@ test "a cancel drops an ended display's label only if it's for what was cancelle
   expect item.is_cancelled(shown) == is_mistyped
 }
 
-test "a cancel that goes to a cancelled label drops the reprint that was to replace it" {
+test "going back to a cancelled label cancels the reprint that was to replace it" {
   var item = tea()
   item.change(wording(6))
   hung = item.print(1)

@@ -165,7 +165,7 @@ fn report(edit store: Store, action: Action, target: Target, sheet: [Label]) -> 
       :discard => store.discard(label)
       :reprint => {
         store.reprint(label)
-        if target is :label(_) { store.set_aside(label) }
+        if target is :label(_) { store.mark_lost(label) }
       }
     }
   }
@@ -193,7 +193,7 @@ fn why_left_out(item: Item, action: Action, label: Label) -> Reason? {
 
   // So `discard` clears what's left on a sheet, and repeating a `confirm` changes nothing.
   if not item.is_left_on_sheet(label) {
-    return if item.is_set_aside(label) { :lost } else { :settled }
+    return if item.is_lost(label) { :lost } else { :settled }
   }
 
   if action is :confirm and item.is_cancelled(label) { :cancelled } else { none }
@@ -230,7 +230,7 @@ spec fn was_carried_out(action: Action, target: Target, label: Label) -> Bool {
     :unconfirm => Store.unconfirm(_, label) called
     :discard => Store.discard(_, label) called
     :reprint =>
-      Store.reprint(_, label) called and (target is :sheet(_) or Store.set_aside(_, label) called)
+      Store.reprint(_, label) called and (target is :sheet(_) or Store.mark_lost(_, label) called)
   }
 }
 
@@ -244,7 +244,7 @@ spec fn names(action: Action, target: Target, sheet: [Label], store: Store, labe
       and (action is not :confirm or not item.is_cancelled(label))
       and item.papers.any(
         paper => paper.label == label
-          and (action is :unconfirm or (paper.confirmed_before is none and not paper.is_set_aside))
+          and (action is :unconfirm or (paper.confirmed_before is none and not paper.is_lost))
       )
   }
 }

@@ -44,7 +44,7 @@ pub data Paper {
   // Once the label is confirmed, this is the first sheet that hadn't been released at that time.
   confirmed_before: Int?,
   // Staff singled it out as lost, so what they go on to say of its sheet isn't about it.
-  is_set_aside: Bool = false,
+  is_lost: Bool = false,
   no_undo: NoUndo? = none,
 }
 
@@ -227,17 +227,15 @@ pub spec fn Item.remembers(self, label: Label, successor: Code) -> Bool {
   @replaced.any(gone => gone.label == label and gone.successor == successor)
 }
 
-// Returns whether this label is still about, and nobody has said that it's up or set it aside.
+// Returns whether this label is still about, and nobody has said that it's up or lost.
 pub fn Item.is_left_on_sheet(self, label: Label) -> Bool {
   @papers.any(
-    paper => paper.label == label and paper.confirmed_before is none and not paper.is_set_aside
+    paper => paper.label == label and paper.confirmed_before is none and not paper.is_lost
   )
 }
 
-pub fn Item.is_set_aside(self, label: Label) -> Bool {
-  @papers.any(
-    paper => paper.label == label and paper.confirmed_before is none and paper.is_set_aside
-  )
+pub fn Item.is_lost(self, label: Label) -> Bool {
+  @papers.any(paper => paper.label == label and paper.confirmed_before is none and paper.is_lost)
 }
 
 // Returns the labels that staff have to look for, since hanging the latest won't account for them.
@@ -433,7 +431,7 @@ pub fn Item.confirm(edit self, label: Label, next_sheet: Int) {
 
   match @papers.find_where(paper => paper.label == label) {
     some(at) => if @papers[at].confirmed_before is none {
-      @papers[at] = Paper { ..@papers[at], confirmed_before: next_sheet, is_set_aside: false }
+      @papers[at] = Paper { ..@papers[at], confirmed_before: next_sheet, is_lost: false }
     }
     none => @papers.push(Paper { label, confirmed_before: next_sheet })
   }
@@ -553,7 +551,7 @@ pub fn Item.reprint(edit self, code: Code) {
 
 // This label is lost, so no other can take its place, even if it was confirmed. From now on, only
 // its own code can confirm or discard it. Call `reprint` first.
-pub fn Item.set_aside(edit self, label: Label) {
+pub fn Item.mark_lost(edit self, label: Label) {
   require not @spots.any((_, spot) => spot.stage.is_about(label.code))
   claim not @is_left_on_sheet(label)
   claim identical(@spots, old @spots) and @register == old @register
@@ -561,7 +559,7 @@ pub fn Item.set_aside(edit self, label: Label) {
   for edit paper in @papers {
     if paper.label == label {
       paper.confirmed_before = none
-      paper.is_set_aside = true
+      paper.is_lost = true
     }
   }
 }

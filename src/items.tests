@@ -125,7 +125,7 @@ fn Item.reprice(edit self, price: Price, sheet: Int) -> Label {
 
 fn Item.lose(edit self, label: Label) {
   @reprint(label.code)
-  @set_aside(label)
+  @mark_lost(label)
 }
 
 test "a confirmation that's taken back leaves its label to hang, at the old price" {
@@ -152,7 +152,7 @@ test "taking back a label that's lost or outdated leaves it so, and the next one
   if is_lost { item.lose(label) } else { item.change(wording(7)) }
   stage = item.home_stage()
   item.unconfirm(label.code)
-  expect item.register == 5 and item.home_stage() == stage and item.is_set_aside(label) == is_lost
+  expect item.register == 5 and item.home_stage() == stage and item.is_lost(label) == is_lost
 }
 
 test "a replaced label that was discarded since doesn't come back" {
@@ -170,7 +170,7 @@ test "a replaced label that turned up, and was then lost, stays lost" {
   item.confirm(first, next_sheet: 2)
   item.lose(first)
   item.unconfirm(second.code)
-  expect item.is_set_aside(first) and item.papers.size == 2
+  expect item.is_lost(first) and item.papers.size == 2
 }
 
 test "a label that was replaced twice comes back as it was last confirmed" {

@@ -4,6 +4,7 @@ part of items
 
 pub Paper is Bytes {
   version = 2
+  is_lost as "is_set_aside"  // The name that stores were first saved with.
 
   // Sheet 0 replaced nothing, and has to read as `init` makes it, so that `init` can be repeated.
   fn upgrade(take old: PaperV1) -> Paper {
@@ -11,7 +12,7 @@ pub Paper is Bytes {
     Paper {
       label: old.label,
       confirmed_before: old.confirmed_before,
-      is_set_aside: old.is_set_aside,
+      is_lost: old.is_set_aside,
       no_undo: if is_unrecorded { :older_build } else { none },
     }
   }

@@ -71,7 +71,7 @@ pub type Store {
   }
 
   // Only those, or a report that it's lost or wasn't up, change what's known of a label.
-  claim every method except [confirm, discard, recover, set_aside, unconfirm] {
+  claim every method except [confirm, discard, recover, mark_lost, unconfirm] {
     every sku, was in old @items {
       @items.get(sku) is some(now) and every paper in was.papers { now.papers.has(paper) }
     }
@@ -662,18 +662,18 @@ pub fn Store.reprint(edit self, label: Label) {
   @items[label.sku].reprint(label.code)
 }
 
-pub fn Store.set_aside(edit self, label: Label) {
+pub fn Store.mark_lost(edit self, label: Label) {
   // A label that counted is now lost and unconfirmed, so no other replaces it. Any other is
   // ignored.
   claim if (old @items)[label.sku].papers.any(paper => paper.label == label) {
     @items[label.sku].papers.any(
-      paper => paper.label == label and paper.confirmed_before is none and paper.is_set_aside
+      paper => paper.label == label and paper.confirmed_before is none and paper.is_lost
     )
   } else {
     @items[label.sku] == (old @items)[label.sku]
   }
 
-  @items[label.sku].set_aside(label)
+  @items[label.sku].mark_lost(label)
 }
 
 // The harm: anybody may find a lost label and hang it, so confirming another can't take the
@@ -683,7 +683,7 @@ pub fn lost_label_is_safe(take store: Store, lost: Label, other: Label) -> Bool 
   claim result
 
   store.reprint(lost)
-  store.set_aside(lost)
+  store.mark_lost(lost)
   store.confirm(other)
   store.items[lost.sku].register <= lost.wording.price
 }
