@@ -94,7 +94,7 @@ pub fn Item.cancel(edit self) {
   if not are_all_up(@spots) { @cancels.push(Cancel { edition: @edition, wanted, spots }) }
   @wanted = wanted
   @spots = spots
-  if may_raise(@spots, @papers, @wanted.price) { @register = @wanted.price }
+  raise_if_safe(edit @register, @wanted.price, @spots, @papers)
 }
 
 // Returns this place's spot, with its confirmed labels current again.

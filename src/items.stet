@@ -160,6 +160,14 @@ pub type Item {
   // No list, cancel, print, loss or recovery makes it forget what a label replaced.
   claim every method except [confirm, unconfirm, discard] { @replaced == old @replaced }
 
+// This is the only way that a price goes up. It takes an item's fields and not the item, since the
+// item's claims needn't hold until it has run.
+fn raise_if_safe(edit register: Price, listed: Price, spots: Spots, papers: [Paper]) {
+  if are_all_up(spots) and papers.all(paper => paper.label.wording.price >= listed) {
+    register = listed
+  }
+}
+
 fn just_home(place: Place, spot: Spot) -> Spots {
   var spots = Spots()
   spots[place] = spot
@@ -322,7 +330,7 @@ pub fn Item.end_display(edit self, place: Place) -> Bool {
 
   if not @has_display(place) { return false }
   _ = @spots.swap_remove(place)
-  if may_raise(@spots, @papers, @wanted.price) { @register = @wanted.price }
+  raise_if_safe(edit @register, @wanted.price, @spots, @papers)
   true
 }
 
@@ -452,7 +460,7 @@ pub fn Item.confirm(edit self, label: Label, next_sheet: Int) {
     }
   }
 
-  if may_raise(@spots, @papers, @wanted.price) { @register = @wanted.price }
+  raise_if_safe(edit @register, @wanted.price, @spots, @papers)
 }
 
 // This label wasn't up after all, so the ones that it was thought to replace might still be.
@@ -527,13 +535,10 @@ pub fn Item.discard(edit self, code: Code) {
     @spots[place].stage == if was.stage.is_about(code) { :due(code) } else { was.stage }
   }
 
+  @reprint(code)
   @papers.retain(paper => paper.label.code != code)
   @replaced.retain(gone => gone.label.code != code)
-  for _, edit spot in @spots {
-    if spot.stage.is_about(code) { spot.stage = :due(code) }
-  }
-
-  if may_raise(@spots, @papers, @wanted.price) { @register = @wanted.price }
+  raise_if_safe(edit @register, @wanted.price, @spots, @papers)
 }
 
 // This label can't be counted on to be hung, but it might be.
@@ -588,9 +593,5 @@ pub fn Item.recover(edit self, first: Int, last_begun: Int) {
   }
 
   @papers.retain(paper => not paper.was_never_sent(first, last_begun))
-  if may_raise(@spots, @papers, @wanted.price) { @register = @wanted.price }
-}
-
-fn may_raise(spots: Spots, papers: [Paper], price: Price) -> Bool {
-  are_all_up(spots) and papers.all(paper => paper.label.wording.price >= price)
+  raise_if_safe(edit @register, @wanted.price, @spots, @papers)
 }
