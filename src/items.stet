@@ -415,52 +415,139 @@ pub fn Item.confirm(edit self, label: Label, next_sheet: Int) {
         ))
   }
 
-  if label.wording.price < @register { @register = label.wording.price }
   place = label.wording.place
-  has_place = @spots.has(place)
-  for paper in @papers {
-    if has_place
-        and paper.gives_way_to(label.code.sheet, place)
-        and paper.confirmed_before is some(confirmed_before) {
-      @replaced.push(Replaced { label: paper.label, confirmed_before, successor: label.code })
+  if label.wording.price < @register { @register = label.wording.price }
+  if @spots.has(place) { replace_older(edit @papers, edit @replaced, label) }
+  mark_confirmed(edit @papers, edit @replaced, label, next_sheet)
+  prove every gone in @replaced {
+    (old @replaced).has(gone)
+      or (gone.label == label and gone.confirmed_before == next_sheet)
+      or (gone.successor == label.code
+        and (old @papers).any(
+          paper => paper.label == gone.label
+            and paper.confirmed_before == gone.confirmed_before
+            and (old self).would_replace(paper, label)
+        ))
+  }
+
+  prove every gone in old @replaced { @remembers(gone.label, gone.successor) }
+  prove every paper in old @papers {
+    if (old self).would_replace(paper, label) { @remembers(paper.label, label.code) }
+  }
+
+  forget_older_steps(edit @replaced, place, @spots, @papers)
+  prove every gone in @replaced {
+    gone.label == label
+      or (old @replaced).has(gone)
+      or (old @papers).any(
+        paper => paper.label == gone.label and paper.confirmed_before == gone.confirmed_before
+      )
+  }
+
+  prove every paper in old @papers {
+    if (old self).would_replace(paper, label) { @remembers(paper.label, label.code) }
+  }
+
+  if edit @spots.get(place) is some(spot) { spot.hang(label) }
+  prove every other, now in @spots { other == place or (old @spots).get(other) == now }
+  prove @has_same_places(old self)
+  prove every other: Label {
+    stage_for(@spots, other) == stage_for(old @spots, other)
+      or (stage_for(old @spots, other) is not none
+        and stage_for(@spots, other) is some(:up(_) | :due(some(_))))
+  }
+
+  raise_if_safe(edit @register, @wanted.price, @spots, @papers)
+}
+
+// The labels that give way to this one stop counting, but are remembered for `unconfirm`.
+fn replace_older(edit papers: List<Paper>, edit replaced: List<Replaced>, newer: Label) {
+  claim papers
+    == (old papers).filter(paper => not paper.gives_way_to(newer.code.sheet, newer.wording.place))
+  claim every gone in old replaced { replaced.has(gone) }
+  claim every paper in old papers {
+    if paper.gives_way_to(newer.code.sheet, newer.wording.place) {
+      replaced.any(gone => gone.label == paper.label and gone.successor == newer.code)
     }
   }
 
+  claim every gone in replaced {
+    (old replaced).has(gone)
+      or (gone.successor == newer.code
+        and (old papers).any(
+          paper => paper.label == gone.label
+            and paper.confirmed_before == gone.confirmed_before
+            and paper.gives_way_to(newer.code.sheet, newer.wording.place)
+        ))
+  }
+
+  place = newer.wording.place
+  for paper in papers {
+    if paper.gives_way_to(newer.code.sheet, place)
+        and paper.confirmed_before is some(confirmed_before) {
+      replaced.push(Replaced { label: paper.label, confirmed_before, successor: newer.code })
+    }
+  }
+
+  papers.retain(paper => not paper.gives_way_to(newer.code.sheet, place))
+}
+
+// The label counts, and is confirmed as of now, unless it stands confirmed from earlier.
+fn mark_confirmed(
+  edit papers: List<Paper>,
+  edit replaced: List<Replaced>,
+  label: Label,
+  next_sheet: Int,
+) {
+  claim papers.any(paper => paper.label == label and paper.confirmed_before is not none)
+  claim every paper in old papers {
+    papers.has(paper) or (paper.label == label and paper.confirmed_before is none)
+  }
+
+  claim every paper in papers {
+    (old papers).has(paper)
+      or paper == Paper { label, confirmed_before: next_sheet, no_undo: paper.no_undo }
+  }
+
+  claim every was in old replaced {
+    replaced.any(gone => gone.label == was.label and gone.successor == was.successor)
+  }
+
+  claim every gone in replaced {
+    (old replaced).has(gone) or (gone.label == label and gone.confirmed_before == next_sheet)
+  }
+
   // If a replaced label has turned up again, this is the moment that it comes back with.
-  if not @papers.any(paper => paper.label == label and paper.confirmed_before is not none) {
-    for edit gone in @replaced {
+  if not papers.any(paper => paper.label == label and paper.confirmed_before is not none) {
+    for edit gone in replaced {
       if gone.label == label { gone.confirmed_before = next_sheet }
     }
   }
 
-  if has_place {
-    @papers.retain(paper => not paper.gives_way_to(label.code.sheet, place))
-  }
-
-  match @papers.find_where(paper => paper.label == label) {
-    some(at) => if @papers[at].confirmed_before is none {
-      @papers[at] = Paper { ..@papers[at], confirmed_before: next_sheet, is_lost: false }
+  match papers.find_where(paper => paper.label == label) {
+    some(at) => if papers[at].confirmed_before is none {
+      papers[at] = Paper { ..papers[at], confirmed_before: next_sheet, is_lost: false }
     }
-    none => @papers.push(Paper { label, confirmed_before: next_sheet })
+    none => papers.push(Paper { label, confirmed_before: next_sheet })
   }
+}
 
-  // Only a label that counts can be taken back, so no history builds up. Each of the item's other
-  // places waits for a confirmation of its own.
-  @replaced.retain(gone => {
+// Only a label that counts can be taken back, so no history builds up. Each of the item's other
+// places waits for a confirmation of its own.
+fn forget_older_steps(edit replaced: List<Replaced>, place: Place, spots: Spots, papers: [Paper]) {
+  replaced.retain(gone => {
     there = gone.label.wording.place
-    (there != place and @spots.has(there))
-      or @papers.any(paper => paper.label.code == gone.successor)
+    (there != place and spots.has(there)) or papers.any(paper => paper.label.code == gone.successor)
   })
+}
 
-  if edit @spots.get(place) is some(spot) {
-    if spot.takes(label.edition) {
-      spot.stage = :up(label.code)
-    } else if spot.stage is :up(covered) {
-      spot.stage = :due(covered)
-    }
+// An outdated label may have been hung over the current one, which is then due again.
+fn Spot.hang(edit self, label: Label) {
+  if @takes(label.edition) {
+    @stage = :up(label.code)
+  } else if @stage is :up(covered) {
+    @stage = :due(covered)
   }
-
-  raise_if_safe(edit @register, @wanted.price, @spots, @papers)
 }
 
 // This label wasn't up after all, so the ones that it was thought to replace might still be.
