@@ -158,6 +158,19 @@ fn report(edit store: Store, action: Action, target: Target, sheet: [Label]) -> 
   if action is :unconfirm { check_unconfirm(store, target, labels) }
   for at, label in labels {
     invariant every done in labels[..at] { was_carried_out(action, target, done) }
+    invariant if action is :reprint {
+      every sku, was in old store.items { store.items.get(sku)?.register == was.register }
+    }
+
+    invariant if action is :confirm and target is :sheet(_) {
+      every sku, was in old store.items {
+        store.items.has(sku) and every paper in was.papers {
+          if paper.confirmed_before is none and not labels.has(paper.label) {
+            store.items[sku].papers.has(paper)
+          }
+        }
+      }
+    }
 
     match action {
       :confirm => store.confirm(label)
@@ -174,8 +187,21 @@ fn report(edit store: Store, action: Action, target: Target, sheet: [Label]) -> 
 }
 
 fn divide_sheet(store: Store, action: Action, target: Target, sheet: [Label]) -> Outcome {
+  proved require target is :sheet(_)
+  claim every label: Label {
+    result.applied.has(label) == names(action, target, sheet, store, label)
+  }
+
+  claim if result.left_out.is_empty() { sheet.all(label => result.applied.has(label)) }
+
   var applied = List<Label>(), left_out = List<LeftOut>()
-  for label in sheet {
+  for at, label in sheet {
+    invariant every done: Label {
+      applied.has(done) == names(action, target, sheet[..at], store, done)
+    }
+
+    invariant if left_out.is_empty() { sheet[..at].all(done => applied.has(done)) }
+
     match why_left_out(store.items[label.sku], action, label) {
       none => applied.push(label)
       some(reason) => left_out.push(LeftOut { label, reason })
