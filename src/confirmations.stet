@@ -27,6 +27,7 @@ pub spec fn Item.would_replace(self, paper: Paper, newer: Label) -> Bool {
 }
 
 // Staff have hung this label. It may be one that was thought to be gone.
+// allow(slow-guard): the `require` only goes through one spot's twins, as `Spot.hang` does anyway.
 pub fn Item.confirm(edit self, label: Label, next_sheet: Int) {
   require @owns(label) and label.code.sheet < next_sheet
 

@@ -1,6 +1,6 @@
 // What the commands tell their user.
 import unicode
-import ./codes
+import ./codes { Code }
 import ./floor { Outcome, Reason }
 import ./items { Item, Stage }
 import ./labels { Label }
@@ -134,8 +134,13 @@ pub fn floor_report(store: Store, action: floor.Action, outcomes: [Outcome]) -> 
   claim result.failures.is_empty()
     == (action is not :unconfirm or outcomes.all(outcome => outcome.left_out.is_empty()))
 
-  rows = outcomes.flat_map(outcome => outcome.applied.map(label => applied_row(store, label)))
-  text = unicode.format_table(rows, []) + outcomes.map(left_out_notes).join("")
+  var rows = List<List<Text>>(), notes = ""
+  for outcome in outcomes {
+    for label in outcome.applied { rows.push(applied_row(store, label)) }
+    if not outcome.left_out.is_empty() { notes.add(left_out_notes(outcome)) }
+  }
+
+  text = unicode.format_table(rows, []) + notes
   if action is not :unconfirm { return Answer { text } }
   failures = outcomes.flat_map(outcome => outcome.left_out.map(left => shelf_to_check(left.label)))
   Answer { text, failures }
@@ -148,29 +153,35 @@ fn applied_row(store: Store, label: Label) -> List<Text> {
 }
 
 fn left_out_notes(outcome: Outcome) -> Text {
+  start = "{outcome.target}: left out"
   var text = ""
   for reason in Reason.all {
-    labels = outcome.left_out.filter(left => left.reason == reason).map(left => left.label)
-    if labels.is_empty() { continue }
-    for note in explain(reason, labels) { text.add("{outcome.target}: left out {note}\n") }
+    left_out = outcome.left_out.filter_map(left => if left.reason == reason {
+      left.label.code
+    } else {
+      none
+    })
+
+    if not left_out.is_empty() { text.add(explain(start, reason, left_out)) }
   }
 
   text
 }
 
-// Returns a note on all of these labels, or one on each.
-fn explain(reason: Reason, labels: [Label]) -> List<Text> {
-  count = count_labels(labels.size)
+// Returns a line on all of these labels, or one on each.
+fn explain(start: Str, reason: Reason, left_out: [Code]) -> Text {
+  count = count_labels(left_out.size)
   match reason {
-    :no_longer_counts => ["{count} already replaced or discarded."]
-    :settled => ["{count} already confirmed or discarded. To include one, give its own code."]
-    :lost => labels.map(label => needs_own_code(label, "reported lost"))
-    :cancelled => labels.map(label => needs_own_code(label, "cancelled"))
+    :no_longer_counts => "{start} {count} already replaced or discarded.\n"
+    :settled =>
+      "{start} {count} already confirmed or discarded. To include one, give its own code.\n"
+    :lost => left_out.map(code => needs_own_code(start, code, "reported lost")).join("")
+    :cancelled => left_out.map(code => needs_own_code(start, code, "cancelled")).join("")
   }
 }
 
-fn needs_own_code(label: Label, why: Str) -> Text {
-  "{label.code}, which was {why}. To include it, give its own code."
+fn needs_own_code(start: Str, code: Code, why: Str) -> Text {
+  "{start} {code}, which was {why}. To include it, give its own code.\n"
 }
 
 fn shelf_to_check(label: Label) -> Text {

@@ -20,7 +20,7 @@ pub fn ended_display_is_safe(take item: Item, left: Label, returns: Bool, next_s
   _ = item.end_display(left.wording.place)
   if returns { _ = item.add_display(left.wording.place) }
   charged = item.register
-  item.confirm(left, next_sheet)  // allow(slow-guard): a theorem never runs.
+  item.confirm(left, next_sheet)
   item.register <= charged and charged <= left.wording.price
 }
 
@@ -33,7 +33,7 @@ pub fn cancelled_label_is_safe(take item: Item, mistyped: Label, next_sheet: Int
   item.cancel() catch _ { return true }
   charged = item.register
   is_cancelled = mistyped.wording.price != item.wanted.price
-  item.confirm(mistyped, next_sheet)  // allow(slow-guard): a theorem never runs.
+  item.confirm(mistyped, next_sheet)
   charged <= mistyped.wording.price and (item.register <= charged or not is_cancelled)
 }
 
@@ -56,7 +56,7 @@ pub fn second_cancel_is_safe(take item: Item, label: Label, next_sheet: Int) -> 
   })
 
   prove if item.is_latest(label) { label.wording.price == price }
-  item.confirm(label, next_sheet)  // allow(slow-guard): a theorem never runs.
+  item.confirm(label, next_sheet)
   prove item.papers.any(paper => is_up_at(paper, home, price))
   item.cancel() catch _ { return true }
   item.wanted.price == price
