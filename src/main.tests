@@ -10,6 +10,8 @@ import server/scenarios {
   power_loss, remove_file, start_command, wait, write_file,
 }
 
+with scenarios
+
 const catalog = """
   sku,price,name,aisle,bay,shelf
   tea,5.00,Green tea,2,1,1
@@ -56,7 +58,7 @@ fn register() -> Text {
   file.lines()[1..].map(line => line.cut(',').1 else panic("a row has a price")).join(" ")
 }
 
-test "cuts reach the register at once, and increases don't" with scenarios {
+test "cuts reach the register at once, and increases don't" {
   with_store(() => {
     expect read_file("s/register.csv") == "sku,price\ntea,5.00\njam,3.00\noat,2.00\n"
     expect shelf("change monday")
@@ -66,7 +68,7 @@ test "cuts reach the register at once, and increases don't" with scenarios {
 }
 
 // The claims say which of these is saved, and stores that exist rely on their names.
-test "the folder's files keep their names" with scenarios {
+test "the folder's files keep their names" {
   with_monday_printed(() => {
     for name in ["state", "register.csv", "last-sheet", "sheets/0", "sheets/1", "sheets/2"] {
       expect read_file_bytes("s/{name}") is not none
@@ -74,7 +76,7 @@ test "the folder's files keep their names" with scenarios {
   })
 }
 
-test "one bad row refuses the whole list" with scenarios {
+test "one bad row refuses the whole list" {
   with_store(() => {
     write_file("list", "sku,price\ntea,1\nteb,1\n")
     expect_refusal("change list", "SKU teb is new, so it needs a name, aisle, bay and shelf")
@@ -84,7 +86,7 @@ test "one bad row refuses the whole list" with scenarios {
   })
 }
 
-test "a list is refused if a spreadsheet has turned 007 into 7" with scenarios {
+test "a list is refused if a spreadsheet has turned 007 into 7" {
   with_lists(() => {
     write_file("shelves", "{catalog}\n007,5.00,Olive oil,2,1,1\n")
     _ = shelf("init shelves")
@@ -94,7 +96,7 @@ test "a list is refused if a spreadsheet has turned 007 into 7" with scenarios {
   })
 }
 
-test "a store has to be started, and only once" with scenarios {
+test "a store has to be started, and only once" {
   with_lists(() => {
     expect_refusal("change monday", `"s" has no store in it: run init first`)
     _ = shelf("init catalog")
@@ -104,14 +106,14 @@ test "a store has to be started, and only once" with scenarios {
   })
 }
 
-test "starting a store doesn't overwrite a catalog that's named register.csv" with scenarios {
+test "starting a store doesn't overwrite a catalog that's named register.csv" {
   with_lists(() => {
     write_file("s/register.csv", catalog)
     expect_refusal("init s/register.csv", `"s/register.csv" would be overwritten, so move it first`)
   })
 }
 
-test "starting a store harms no file that somebody else put in its folder" with scenarios {
+test "starting a store harms no file that somebody else put in its folder" {
   with_lists(() => {
     name = each("notes", "state", "register.csv", "last-sheet", "sheets")
     contents = each("", "sku,price\nrye,1.00\n", catalog)
@@ -121,8 +123,7 @@ test "starting a store harms no file that somebody else put in its folder" with 
   })
 }
 
-test "a damaged state is refused, and the register is left alone" (at: u16, cuts: Bool)
-    with scenarios {
+test "a damaged state is refused, and the register is left alone" (at: u16, cuts: Bool) {
   with_store(() => {
     var state = read_file_bytes("s/state") else panic("init saved it")
     index = Int(at) % state.size
@@ -132,7 +133,7 @@ test "a damaged state is refused, and the register is left alone" (at: u16, cuts
   })
 }
 
-test "whatever fails, a list is taken whole or not at all" with scenarios {
+test "whatever fails, a list is taken whole or not at all" {
   with_store(() => check_all_or_nothing("s change monday", reads: ["s status", "s show tea"]))
 }
 
@@ -157,7 +158,7 @@ fn with_monday(scene: fn()) {
   })
 }
 
-test "each label is printed once" with scenarios {
+test "each label is printed once" {
   with_monday(() => {
     expect print_sheets() == "1-01K 1-02L 2-01U"
     expect run_command("s print") == CommandResult { stderr: "Printed 0 labels on 0 sheets.\n" }
@@ -165,7 +166,7 @@ test "each label is printed once" with scenarios {
   })
 }
 
-test "the sheet that a printer broke on is reprinted, and the rest are new" with scenarios {
+test "the sheet that a printer broke on is reprinted, and the rest are new" {
   with_monday(() => {
     process = start_command("s print")
     process.close_output()
@@ -174,7 +175,7 @@ test "the sheet that a printer broke on is reprinted, and the rest are new" with
   })
 }
 
-test "a state from before the last print is refused" with scenarios {
+test "a state from before the last print is refused" {
   with_store(() => {
     _ = shelf("change {each("monday", "tuesday")}")  // These take two sheets, and one.
     backup = read_file_bytes("s/state") else panic("init saved it")
@@ -193,7 +194,7 @@ fn with_monday_printed(scene: fn()) {
   })
 }
 
-test "confirming a sheet activates its increases" with scenarios {
+test "confirming a sheet activates its increases" {
   with_monday_printed(() => {
     expect shelf("confirm s1j") == "1-01K  oat  register 1.80\n1-02L  jam  register 3.50\n"
     expect register() == "4.00 3.50 1.80"
@@ -202,8 +203,7 @@ test "confirming a sheet activates its increases" with scenarios {
   })
 }
 
-test "Monday's label doesn't activate Tuesday's increase, and holds it until it's gone"
-    with scenarios {
+test "Monday's label doesn't activate Tuesday's increase, and holds it until it's gone" {
   with_monday_printed(() => {
     _ = shelf("change tuesday")
     expect print_sheets() == "3-01C"
@@ -220,7 +220,7 @@ test "Monday's label doesn't activate Tuesday's increase, and holds it until it'
   })
 }
 
-test "what's left of a lost or spoiled sheet is printed again, and marked" with scenarios {
+test "what's left of a lost or spoiled sheet is printed again, and marked" {
   with_monday_printed(() => {
     _ = shelf("confirm 1-01K")
     _ = shelf("{each("reprint", "discard")} S1J")
@@ -232,8 +232,7 @@ test "what's left of a lost or spoiled sheet is printed again, and marked" with 
   })
 }
 
-test "confirming the rest of a sheet doesn't raise the price of a label that was reported lost"
-    with scenarios {
+test "confirming the rest of a sheet doesn't raise the price of a label that was reported lost" {
   with_monday_printed(() => {
     _ = shelf("reprint 1-02L")
     expect shelf("confirm S1J") == """
@@ -250,7 +249,7 @@ test "confirming the rest of a sheet doesn't raise the price of a label that was
   })
 }
 
-test "discarding the rest of a sheet doesn't forget a label that was reported lost" with scenarios {
+test "discarding the rest of a sheet doesn't forget a label that was reported lost" {
   with_monday_printed(() => {
     _ = shelf("reprint 1-01K")
     _ = shelf("discard S1J")
@@ -262,7 +261,7 @@ test "discarding the rest of a sheet doesn't forget a label that was reported lo
   })
 }
 
-test "a label that's lost after it was confirmed is printed again" with scenarios {
+test "a label that's lost after it was confirmed is printed again" {
   with_monday_printed(() => {
     _ = shelf("confirm S1J")
     expect shelf("reprint 1-02L") == "1-02L  jam  register 3.50; print its label for 3.50 again\n"
@@ -273,7 +272,7 @@ test "a label that's lost after it was confirmed is printed again" with scenario
   })
 }
 
-test "a lost label that's hung and confirmed afresh can be replaced again" with scenarios {
+test "a lost label that's hung and confirmed afresh can be replaced again" {
   with_store(() => {
     _ = shelf("reprint 0-02C")
     expect shelf("confirm 0-02C") == "0-02C  jam  register 3.00\n"
@@ -288,7 +287,7 @@ test "a lost label that's hung and confirmed afresh can be replaced again" with 
   })
 }
 
-test "a confirmed label that falls off holds back an increase until it's discarded" with scenarios {
+test "a confirmed label that falls off holds back an increase until it's discarded" {
   with_monday(() => {
     expect shelf("reprint 0-02C")
       == "0-02C  jam  outdated; register 3.00; print its label for 3.50\n"
@@ -308,7 +307,7 @@ test "a confirmed label that falls off holds back an increase until it's discard
   })
 }
 
-test "one wrong code refuses the whole report" with scenarios {
+test "one wrong code refuses the whole report" {
   with_monday_printed(() => {
     report = each("confirm", "unconfirm")
     if report == "unconfirm" { _ = shelf("confirm 1-02L") }
@@ -319,7 +318,7 @@ test "one wrong code refuses the whole report" with scenarios {
   })
 }
 
-test "a sheet that's on record, but was never begun, can't be confirmed" with scenarios {
+test "a sheet that's on record, but was never begun, can't be confirmed" {
   with_monday(() => {
     // This is what a kill leaves between saving a sheet's labels and noting that it's begun.
     nothing_begun = read_file_bytes("s/last-sheet") else panic("init saved it")
@@ -333,25 +332,30 @@ test "a sheet that's on record, but was never begun, can't be confirmed" with sc
   })
 }
 
-test "a print that hasn't begun a sheet holds up no report on the print before" with scenarios {
+// Starts a print whose printer sticks on the first sheet, runs `meanwhile`, and kills the print.
+fn during_a_stuck_print(meanwhile: fn()) {
+  Exec.register("lp", Script { steps: [:read_to_end, :sleep(1h)] })
+  process = start_command("s print --via lp")
+  wait(1m)
+  meanwhile()
+  process.signal(:kill)
+  _ = process.wait_for_exit(1m)
+}
+
+test "a print that hasn't begun a sheet holds up no report on the print before" {
   with_monday_printed(() => {
     _ = shelf("change tuesday")
     none_begun = read_file_bytes("s/last-sheet") else panic("the print saved it")
-    Exec.register("lp", Script { steps: [:read_to_end, :sleep(1h)] })
-    process = start_command("s print --via lp")
-    wait(1m)
-
-    // This is how the folder looks between releasing a sheet and noting that it's begun.
-    write_file("s/last-sheet", none_begun)
-    expect shelf("discard S2T").starts_with("2-01U  tea  outdated;")
-    expect_refusal("discard S3B", "sheet S3B is still being printed")
-
-    process.signal(:kill)
-    _ = process.wait_for_exit(1m)
+    during_a_stuck_print(() => {
+      // This is how the folder looks between releasing a sheet and noting that it's begun.
+      write_file("s/last-sheet", none_begun)
+      expect shelf("discard S2T").starts_with("2-01U  tea  outdated;")
+      expect_refusal("discard S3B", "sheet S3B is still being printed")
+    })
   })
 }
 
-test "status lists the sheets to hang by aisle, whenever they were printed" with scenarios {
+test "status lists the sheets to hang by aisle, whenever they were printed" {
   with_monday_printed(() => {
     _ = shelf("discard 1-02L")
     _ = print_sheets()
@@ -360,7 +364,7 @@ test "status lists the sheets to hang by aisle, whenever they were printed" with
   })
 }
 
-test "status lists the work that's left, and the labels that might be hanging" with scenarios {
+test "status lists the work that's left, and the labels that might be hanging" {
   with_monday_printed(() => {
     _ = shelf("reprint S1J")
     _ = shelf("change tuesday")
@@ -399,7 +403,7 @@ test "status lists the work that's left, and the labels that might be hanging" w
   })
 }
 
-test "the ticket's day: jam's label is lost, and tea's is confirmed by mistake" with scenarios {
+test "a day on which jam's label is lost, and tea's is confirmed by mistake" {
   with_lists(() => {
     write_file(
       "two",
@@ -438,8 +442,7 @@ fn expect_no_undo(typed: Str, why: Str) {
   )
 }
 
-test "a sheet that's taken back is to hang again, and taking it back twice changes nothing"
-    with scenarios {
+test "a sheet that's taken back is to hang again, and taking it back twice changes nothing" {
   with_monday_printed(() => {
     reads = ["status", "show tea"]
     before = reads.map(shelf)
@@ -461,49 +464,46 @@ test "a sheet that's taken back is to hang again, and taking it back twice chang
   })
 }
 
-test "taking back a sheet includes a lost label, and leaves out a discarded one" with scenarios {
+test "taking back a sheet includes a lost label, and leaves out a discarded one" {
   with_monday_printed(() => {
     for command in ["confirm S1J", "discard 1-01K", "reprint 1-02L"] { _ = shelf(command) }
     expect_no_undo("1-02L 1-01K", "1-01K: it no longer counts")
-    expect run_command("s unconfirm S1J") == CommandResult {
-      exit_code: 1,
-      stdout: """
-        1-02L  jam  register 3.00; print its label for 3.50 again
-        S1J: left out 1 label already replaced or discarded.
-
-        """,
-      stderr: check_shelf("1-01K (SKU oat, aisle 1, bay 1, shelf 3)"),
-    }
+    expect_partial_unconfirm(
+      "S1J",
+      taken_back: "1-02L  jam  register 3.00; print its label for 3.50 again\n",
+      left_out: "1-01K (SKU oat, aisle 1, bay 1, shelf 3)",
+    )
 
     power_loss()
     expect register() == "4.00 3.00 1.80"
   })
 }
 
-fn check_shelf(label: Str) -> Text {
-  "shelf: {label} was left out, so check that shelf and list its price\n"
+// Expects `unconfirm` to leave out one label of the first sheet that's typed, name it, and fail.
+fn expect_partial_unconfirm(typed: Str, taken_back: Str, left_out: Str) {
+  sheet = typed.cut(' ').0
+  expect run_command("s unconfirm {typed}") == CommandResult {
+    exit_code: 1,
+    stdout: "{taken_back}{sheet}: left out 1 label already replaced or discarded.\n",
+    stderr: "shelf: {left_out} was left out, so check that shelf and list its price\n",
+  }
 }
 
-test "unconfirm fails if a sheet's label was discarded, and saves the rest" with scenarios {
+test "unconfirm fails if a sheet's label was discarded, and saves the rest" {
   with_monday_printed(() => {
     for command in ["confirm S1J", "discard 1-02L"] { _ = shelf(command) }
-    expect run_command("s unconfirm S1J") == CommandResult {
-      exit_code: 1,
-      stdout: """
-        1-01K  oat  register 1.80; hang 1-01K for 1.80
-        S1J: left out 1 label already replaced or discarded.
-
-        """,
-      stderr: check_shelf("1-02L (SKU jam, aisle 1, bay 4, shelf 2)"),
-    }
+    expect_partial_unconfirm(
+      "S1J",
+      taken_back: "1-01K  oat  register 1.80; hang 1-01K for 1.80\n",
+      left_out: "1-02L (SKU jam, aisle 1, bay 4, shelf 2)",
+    )
 
     power_loss()
     expect shelf("show oat").starts_with("oat (Oat milk): register 1.80; hang 1-01K for 1.80\n")
   })
 }
 
-test "unconfirm fails if it can only take back the second of two mistaken increases"
-    with scenarios {
+test "unconfirm fails if it can only take back the second of two mistaken increases" {
   with_store(() => {
     for (price, sheet) in [(6, "S1J"), (7, "S2T")] {
       write_file("list", "sku,price\ntea,{price}\n")
@@ -512,21 +512,17 @@ test "unconfirm fails if it can only take back the second of two mistaken increa
       _ = shelf("confirm {sheet}")
     }
 
-    expect run_command("s unconfirm S1J S2T") == CommandResult {
-      exit_code: 1,
-      stdout: """
-        2-01U  tea  register 6.00; hang 2-01U for 7.00
-        S1J: left out 1 label already replaced or discarded.
-
-        """,
-      stderr: check_shelf("1-01K (SKU tea, aisle 2, bay 1, shelf 1)"),
-    }
+    expect_partial_unconfirm(
+      "S1J S2T",
+      taken_back: "2-01U  tea  register 6.00; hang 2-01U for 7.00\n",
+      left_out: "1-01K (SKU tea, aisle 2, bay 1, shelf 1)",
+    )
 
     expect register() == "6.00 3.00 2.00"
   })
 }
 
-test "unconfirm goes back one step only" with scenarios {
+test "unconfirm goes back one step only" {
   with_monday_printed(() => {
     for command in ["confirm S2T", "change tuesday"] { _ = shelf(command) }
     _ = print_sheets()
@@ -534,11 +530,11 @@ test "unconfirm goes back one step only" with scenarios {
     expect_no_undo("S0A", "S0A: sheet 0 is what hung at init")
     expect_no_undo("2-01U", "2-01U: it no longer counts")
     expect_no_undo("S3B S2T", "S2T: an earlier unconfirm made 2-01U count again")
-    expect run_command("s unconfirm S2T") == CommandResult {
-      exit_code: 1,
-      stdout: "S2T: left out 1 label already replaced or discarded.\n",
-      stderr: check_shelf("2-01U (SKU tea, aisle 2, bay 1, shelf 1)"),
-    }
+    expect_partial_unconfirm(
+      "S2T",
+      taken_back: "",
+      left_out: "2-01U (SKU tea, aisle 2, bay 1, shelf 1)",
+    )
 
     expect shelf("unconfirm S3B") == "3-01C  tea  register 4.00; hang 3-01C for 6.00\n"
 
@@ -549,7 +545,7 @@ test "unconfirm goes back one step only" with scenarios {
   })
 }
 
-test "whatever fails, a confirmation that's reported as taken back stays so" with scenarios {
+test "whatever fails, a confirmation that's reported as taken back stays so" {
   with_monday_printed(() => {
     _ = shelf("confirm S1J")
     if simulate(() => run_command("s unconfirm S1J")).stdout == "" { _ = shelf("unconfirm S1J") }
@@ -558,7 +554,7 @@ test "whatever fails, a confirmation that's reported as taken back stays so" wit
   })
 }
 
-test "whatever fails, confirmations are taken back all together or not at all" with scenarios {
+test "whatever fails, confirmations are taken back all together or not at all" {
   set_time_limit(120s)
   with_monday_printed(() => {
     _ = shelf("confirm S1J S2T")
@@ -570,14 +566,14 @@ fn write_state(base64: Str) {
   write_file("s/state", codec.from_base64(base64) else panic("it's base64"))
 }
 
-test "starting a store can be finished, even if an older build began it" with scenarios {
+test "starting a store can be finished, even if an older build began it" {
   with_lists(() => {
     write_state(old_states.just_started)
     expect shelf("init catalog") == "The register has 3 items.\n"
   })
 }
 
-test "an older build's store opens as it was left" with scenarios {
+test "an older build's store opens as it was left" {
   with_monday_printed(() => {
     _ = shelf("confirm 1-02L")
     reads = ["status", "show tea", "show jam", "show oat"]
@@ -587,7 +583,7 @@ test "an older build's store opens as it was left" with scenarios {
   })
 }
 
-test "a store from before displays opens as if this build had done the same work" with scenarios {
+test "a store from before displays opens as if this build had done the same work" {
   with_monday_printed(() => {
     write_file("move", "sku,price,aisle,bay,shelf\noat,1.80,3,1,1\n")
     for command in ["confirm S1J", "change move"] { _ = shelf(command) }
@@ -597,7 +593,7 @@ test "a store from before displays opens as if this build had done the same work
   })
 }
 
-test "only a list brings down a price that an older build confirmed" with scenarios {
+test "only a list brings down a price that an older build confirmed" {
   with_monday_printed(() => {
     write_state(old_states.jam_confirmed)
     for command in ["status", "confirm 1-02L", "reprint 1-02L", "confirm 1-02L"] {
@@ -635,7 +631,7 @@ fn with_displays(scene: fn()) {
   })
 }
 
-test "a display is added once, with a label at the latest listed price" with scenarios {
+test "a display is added once, with a label at the latest listed price" {
   with_monday_printed(() => {
     list_places("jam,9,1,1\njam,1,4,2\njam,9,1,1")
     expect shelf("place places") == "Added: 1 display\nTo print: 1 label\n"
@@ -654,7 +650,7 @@ test "a display is added once, with a label at the latest listed price" with sce
   })
 }
 
-test "one bad row refuses a whole list of displays" with scenarios {
+test "one bad row refuses a whole list of displays" {
   with_displays(() => {
     command = each("place", "unplace")
     list_places("tea,9,1,1\ntea,10,1,1\nteb,9,1,1")
@@ -668,8 +664,7 @@ test "one bad row refuses a whole list of displays" with scenarios {
   })
 }
 
-test "an increase waits for each place, and the next step is the first in walking order"
-    with scenarios {
+test "an increase waits for each place, and the next step is the first in walking order" {
   with_displays(() => {
     expect shelf("change tuesday")
       == "In the register: 0 prices\nHeld back: 1 increase\nTo print: 3 labels\n"
@@ -696,7 +691,7 @@ test "an increase waits for each place, and the next step is the first in walkin
   })
 }
 
-test "a row moves only the home, and never onto one of its item's displays" with scenarios {
+test "a row moves only the home, and never onto one of its item's displays" {
   with_displays(() => {
     write_file("list", "sku,price,aisle,bay,shelf\njam,1,10,1,1\ntea,5,10,1,1\n")
     expect_refusal(
@@ -711,7 +706,7 @@ test "a row moves only the home, and never onto one of its item's displays" with
   })
 }
 
-test "a print that dies among an item's labels is redone place by place" with scenarios {
+test "a print that dies among an item's labels is redone place by place" {
   with_displays(() => {
     _ = shelf("change tuesday")
     Exec.register_once("lp", Script { steps: [:read_to_end] })
@@ -721,7 +716,7 @@ test "a print that dies among an item's labels is redone place by place" with sc
   })
 }
 
-test "a home can't be ended" with scenarios {
+test "a home can't be ended" {
   with_displays(() => {
     list_places("tea,10,1,1\ntea,2,1,1")
     expect_refusal(
@@ -731,8 +726,7 @@ test "a home can't be ended" with scenarios {
   })
 }
 
-test "an ended display gets no label, and its old one holds an increase until it's discarded"
-    with scenarios {
+test "an ended display gets no label, and its old one holds an increase until it's discarded" {
   with_displays(() => {
     _ = shelf("change tuesday")
     list_places("tea,10,1,1\ntea,10,1,1\njam,10,1,1")
@@ -760,7 +754,7 @@ fn with_jam_waiting(scene: fn()) {
   })
 }
 
-test "ending the last display that an increase waited for makes it" with scenarios {
+test "ending the last display that an increase waited for makes it" {
   with_jam_waiting(() => {
     left = if each(false, true) { print_sheets().words().count() } else { 0 }
     expect shelf("unplace places")
@@ -769,7 +763,7 @@ test "ending the last display that an increase waited for makes it" with scenari
   })
 }
 
-test "a label stays outdated when its display comes back" with scenarios {
+test "a label stays outdated when its display comes back" {
   with_monday_printed(() => {
     list_places("jam,9,1,1")
     _ = shelf("place places")
@@ -783,21 +777,18 @@ test "a label stays outdated when its display comes back" with scenarios {
   })
 }
 
-test "a display that's ended during a print isn't printed again when that dies" with scenarios {
+test "a display that's ended during a print isn't printed again when that dies" {
   with_jam_waiting(() => {
-    Exec.register("lp", Script { steps: [:read_to_end, :sleep(1h)] })
-    process = start_command("s print --via lp")
-    wait(1m)
-    expect shelf("unplace places") == "Ended: 1 display\nTo take down: 1 label\n"
+    during_a_stuck_print(() => {
+      expect shelf("unplace places") == "Ended: 1 display\nTo take down: 1 label\n"
+    })
 
-    process.signal(:kill)
-    _ = process.wait_for_exit(1m)
     expect print_sheets() == ""
     expect shelf("status").ends_with("  3-01C  jam  Plum jam  3.50  aisle 9, bay 1, shelf 1\n")
   })
 }
 
-test "whatever fails, a list of displays is taken whole or not at all" with scenarios {
+test "whatever fails, a list of displays is taken whole or not at all" {
   set_time_limit(120s)
   with_jam_waiting(() => {
     list_places("jam,9,1,1\ntea,9,1,1\noat,9,1,1")
@@ -805,14 +796,14 @@ test "whatever fails, a list of displays is taken whole or not at all" with scen
   })
 }
 
-test "displays are added and ended in turn with other commands" with scenarios {
+test "displays are added and ended in turn with other commands" {
   set_time_limit(120s)
   with_jam_waiting(() => {
     check_concurrent("s unplace places", "s {each("place places", "unconfirm S1J")}")
   })
 }
 
-test "each row of a catalog is the label of sheet 0 with its number" with scenarios {
+test "each row of a catalog is the label of sheet 0 with its number" {
   with_lists(() => {
     write_file("list", "{catalog}\ntea,5,Green tea,1,1,1\nrye,1,Rye,1,1,2\njam,3,Plum jam,9,1,1")
     for _ in 0..2 { expect shelf("init list") == "The register has 4 items.\n" }
@@ -823,7 +814,7 @@ test "each row of a catalog is the label of sheet 0 with its number" with scenar
   })
 }
 
-test "the ticket's promotion: tea's display ends while its increase is held" with scenarios {
+test "a promotion in which tea's display ends while its increase is held" {
   with_lists(() => {
     write_file(
       "promotion",
@@ -878,7 +869,7 @@ test "the ticket's promotion: tea's display ends while its increase is held" wit
   })
 }
 
-test "the ticket's slip: tea's cut and jam's increase and name are cancelled" with scenarios {
+test "a mistyped list, whose cut for tea and increase and name for jam are cancelled" {
   with_lists(() => {
     write_file(
       "shelves",
@@ -929,8 +920,7 @@ test "the ticket's slip: tea's cut and jam's increase and name are cancelled" wi
   })
 }
 
-test "the ticket's five disagreements: 007, an Arabic name, a long one, a cancel and an unconfirm"
-    with scenarios {
+test "a day with SKU 007, an Arabic name, a long one, a cancel and a partial unconfirm" {
   with_lists(() => {
     write_file(
       "shelves",
@@ -982,19 +972,15 @@ test "the ticket's five disagreements: 007, an Arabic name, a long one, a cancel
 
       """
     expect shelf("discard 1-02L") == "1-02L  jam  outdated; register 3.00\n"
-    expect run_command("s unconfirm S1J") == CommandResult {
-      exit_code: 1,
-      stdout: """
-        1-01K  tea  register 5.00; hang 1-01K for 6.00
-        S1J: left out 1 label already replaced or discarded.
-
-        """,
-      stderr: check_shelf("1-02L (SKU jam, aisle 1, bay 4, shelf 2)"),
-    }
+    expect_partial_unconfirm(
+      "S1J",
+      taken_back: "1-01K  tea  register 5.00; hang 1-01K for 6.00\n",
+      left_out: "1-02L (SKU jam, aisle 1, bay 4, shelf 2)",
+    )
   })
 }
 
-test "a cancel needs a SKU, and one that's unknown or in doubt refuses it all" with scenarios {
+test "a cancel needs a SKU, and one that's unknown or in doubt refuses it all" {
   with_monday_printed(() => {
     expect run_command("s cancel").exit_code == 2
     expect_refusal("cancel jam teb", "there's no SKU teb")
@@ -1006,8 +992,7 @@ test "a cancel needs a SKU, and one that's unknown or in doubt refuses it all" w
   })
 }
 
-test "a cancel gives a line for each SKU, and changes nothing if there's nothing to cancel"
-    with scenarios {
+test "a cancel gives a line for each SKU, and changes nothing if there's nothing to cancel" {
   with_monday(() => {
     if each(false, true) {
       _ = shelf("cancel tea oat")
@@ -1023,8 +1008,7 @@ test "a cancel gives a line for each SKU, and changes nothing if there's nothing
   })
 }
 
-test "a cancelled label that was printed isn't to hang, and a cheaper one holds the price"
-    with scenarios {
+test "a cancelled label that was printed isn't to hang, and a cheaper one holds the price" {
   with_monday_printed(() => {
     expect shelf("cancel tea jam") == """
       tea (Green tea): register 4.00; 5.00 is held until you discard 2-01U
@@ -1050,8 +1034,7 @@ test "a cancelled label that was printed isn't to hang, and a cheaper one holds 
   })
 }
 
-test "a sheet's code doesn't confirm a cancelled label, so another cancel can't charge its price"
-    with scenarios {
+test "a sheet's code doesn't confirm a cancelled label, so another cancel can't charge its price" {
   with_store(() => {
     write_file("list", "sku,price\noat,2.50\njam,35.00\n")
     _ = shelf("change list")
@@ -1067,8 +1050,7 @@ test "a sheet's code doesn't confirm a cancelled label, so another cancel can't 
   })
 }
 
-test "a cancelled label that its sheet leaves out still holds the price, after later lists too"
-    with scenarios {
+test "a cancelled label that its sheet leaves out still holds the price, after later lists too" {
   with_monday_printed(() => {
     for command in ["cancel tea", "change tuesday"] { _ = shelf(command) }
     expect print_sheets() == "3-01C"
@@ -1085,7 +1067,7 @@ test "a cancelled label that its sheet leaves out still holds the price, after l
   })
 }
 
-test "a cancelled label that's left out for another reason gets no line of its own" with scenarios {
+test "a cancelled label that's left out for another reason gets no line of its own" {
   with_monday_printed(() => {
     report = each("confirm", "discard", "reprint")
     for command in ["cancel oat jam", "{report} 1-02L"] { _ = shelf(command) }
@@ -1103,8 +1085,7 @@ test "a cancelled label that's left out for another reason gets no line of its o
   })
 }
 
-test "a mistyped label that was confirmed by mistake can be taken back and cancelled"
-    with scenarios {
+test "a mistyped label that was confirmed by mistake can be taken back and cancelled" {
   with_monday_printed(() => {
     if each(false, true) { _ = shelf("cancel tea") }
     for command in ["confirm S2T", "unconfirm S2T", "discard S2T"] { _ = shelf(command) }
@@ -1113,23 +1094,19 @@ test "a mistyped label that was confirmed by mistake can be taken back and cance
   })
 }
 
-test "a label that's cancelled during a print holds the price, unless it's never sent"
-    with scenarios {
+test "a label that's cancelled during a print holds the price, unless it's never sent" {
   with_monday(() => {
-    Exec.register("lp", Script { steps: [:read_to_end, :sleep(1h)] })
-    process = start_command("s print --via lp")
-    wait(1m)
-    _ = shelf("cancel tea oat")
-    expect register() == "4.00 3.00 1.80"
+    during_a_stuck_print(() => {
+      _ = shelf("cancel tea oat")
+      expect register() == "4.00 3.00 1.80"
+    })
 
-    process.signal(:kill)
-    _ = process.wait_for_exit(1m)
     expect print_sheets() == "3-01C *1-02L"
     expect register() == "5.00 3.00 1.80"
   })
 }
 
-test "an older build's items can be cancelled" with scenarios {
+test "an older build's items can be cancelled" {
   with_monday_printed(() => {
     write_state(each(old_states.jam_confirmed, old_states.oat_moved))
     write_file("list", "sku,price\njam,0.35\n")
@@ -1139,7 +1116,7 @@ test "an older build's items can be cancelled" with scenarios {
   })
 }
 
-test "a store from before cancel opens as if this build had done the same work" with scenarios {
+test "a store from before cancel opens as if this build had done the same work" {
   with_displays(() => {
     _ = shelf("change monday")
     expected = (shelf("status"), read_file_bytes("s/state"))
@@ -1149,8 +1126,7 @@ test "a store from before cancel opens as if this build had done the same work" 
   })
 }
 
-test "a store that kept no record of a cancel opens, and its later cancels are noticed"
-    with scenarios {
+test "a store that kept no record of a cancel opens, and its later cancels are noticed" {
   with_monday_printed(() => {
     _ = shelf("cancel jam")
     expected = shelf("status")
@@ -1166,7 +1142,7 @@ test "a store that kept no record of a cancel opens, and its later cancels are n
   })
 }
 
-test "a sheet's code gives each of its three reasons for leaving a label out" with scenarios {
+test "a day on which one sheet has a confirmed, a lost and a cancelled label" {
   with_lists(() => {
     write_file(
       "export",
@@ -1242,8 +1218,7 @@ test "a sheet's code gives each of its three reasons for leaving a label out" wi
   })
 }
 
-test "a store with a lost, a replaced and a cancelled label opens as this build would save it"
-    with scenarios {
+test "a store with a lost, a replaced and a cancelled label opens as this build would save it" {
   with_monday_printed(() => {
     for command in ["confirm 1-02L", "reprint 1-01K", "cancel tea"] { _ = shelf(command) }
     expected = (shelf("status"), read_file_bytes("s/state"))
@@ -1252,12 +1227,12 @@ test "a store with a lost, a replaced and a cancelled label opens as this build 
   })
 }
 
-test "whatever fails, items are cancelled all together or not at all" with scenarios {
+test "whatever fails, items are cancelled all together or not at all" {
   set_time_limit(120s)
   with_monday(() => check_all_or_nothing("s cancel tea jam oat", reads: ["s status", "s show tea"]))
 }
 
-test "whatever fails, a cancelled cut's label is never cheaper than the register" with scenarios {
+test "whatever fails, a cancelled cut's label is never cheaper than the register" {
   with_monday(() => {
     pages = simulate(() => {
       _ = run_command("s cancel tea oat")
@@ -1269,7 +1244,7 @@ test "whatever fails, a cancelled cut's label is never cheaper than the register
   })
 }
 
-test "a cancel that races a print either stops the label or is held by it" with scenarios {
+test "a cancel that races a print either stops the label or is held by it" {
   with_monday(() => {
     commands = ["s print", "s cancel tea"]
     outcomes = simulate(only: [], () => tasks.map_index(2, at => run_command(commands[at])))
@@ -1286,7 +1261,7 @@ fn expect_nobody_is_overcharged(paper: [Printed]) {
   }
 }
 
-test "whatever fails, a label that came out is never cheaper than the register" with scenarios {
+test "whatever fails, a label that came out is never cheaper than the register" {
   with_store(() => {
     // The print goes ahead even if the change died before it had saved the register.
     pages = simulate(() => {
@@ -1300,7 +1275,7 @@ test "whatever fails, a label that came out is never cheaper than the register" 
   })
 }
 
-test "whatever fails in a print, each label ends up on one current sheet" with scenarios {
+test "whatever fails in a print, each label ends up on one current sheet" {
   with_monday(() => {
     first = labels_on(simulate(() => run_command("s print")).stdout)
     power_loss()
@@ -1319,7 +1294,7 @@ test "whatever fails in a print, each label ends up on one current sheet" with s
   })
 }
 
-test "whatever fails in a print, its cheap label holds back a later increase" with scenarios {
+test "whatever fails in a print, its cheap label holds back a later increase" {
   with_monday(() => {
     loose = labels_on(simulate(() => run_command("s print")).stdout)
     _ = shelf("change tuesday")
@@ -1328,8 +1303,7 @@ test "whatever fails in a print, its cheap label holds back a later increase" wi
   })
 }
 
-test "whatever fails in a print, just the labels that may have come out can be confirmed"
-    with scenarios {
+test "whatever fails in a print, just the labels that may have come out can be confirmed" {
   with_monday(() => {
     _ = simulate(() => run_command("s print"))
     _ = print_sheets()
@@ -1340,7 +1314,7 @@ test "whatever fails in a print, just the labels that may have come out can be c
   })
 }
 
-test "whatever fails, a report is taken whole or not at all" with scenarios {
+test "whatever fails, a report is taken whole or not at all" {
   set_time_limit(120s)
   with_monday_printed(() => {
     check_all_or_nothing("s {each("confirm", "discard")} S1J S2T", reads: [
@@ -1349,7 +1323,7 @@ test "whatever fails, a report is taken whole or not at all" with scenarios {
   })
 }
 
-test "whatever fails, starting a store can be finished" with scenarios {
+test "whatever fails, starting a store can be finished" {
   with_lists(() => {
     _ = simulate(() => run_command("s init catalog"))
     _ = shelf("init catalog")
@@ -1372,12 +1346,12 @@ table Concurrent | arguments: Str {
 test "two commands at once act as if one ran after the other" (
   first: Concurrent,
   second: Concurrent,
-) with scenarios {
+) {
   set_time_limit(120s)
   with_monday_printed(() => check_concurrent(first.arguments, second.arguments))
 }
 
-test "of two stores that are started at once in a folder, only one is" with scenarios {
+test "of two stores that are started at once in a folder, only one is" {
   with_lists(() => {
     write_file("other", catalog.replace("5.00", "7.00"))
     commands = ["s init catalog", "s init other"]
@@ -1388,7 +1362,7 @@ test "of two stores that are started at once in a folder, only one is" with scen
   })
 }
 
-test "two prints at once share no label, and nobody takes either for dead" with scenarios {
+test "two prints at once share no label, and nobody takes either for dead" {
   with_monday(() => {
     commands = ["s print", "s print", "s status"]
     outcomes = simulate(only: [], () => tasks.map_index(3, at => run_command(commands[at])))
@@ -1398,7 +1372,7 @@ test "two prints at once share no label, and nobody takes either for dead" with 
   })
 }
 
-test "a printing program gets one sheet at a time, until it fails" with scenarios {
+test "a printing program gets one sheet at a time, until it fails" {
   with_monday(() => {
     Exec.register_once("lp", Script { steps: [:read_to_end] })
     Exec.register("lp", Script { steps: [:read_to_end], code: 3 })
@@ -1412,7 +1386,7 @@ test "a printing program gets one sheet at a time, until it fails" with scenario
   })
 }
 
-test "a sheet that a print died on is only confirmed label by label" with scenarios {
+test "a sheet that a print died on is only confirmed label by label" {
   with_monday(() => {
     // The oat milk's label comes out, and the jam's doesn't.
     Exec.register("lp", Script { code: 3 })
@@ -1431,19 +1405,16 @@ test "a sheet that a print died on is only confirmed label by label" with scenar
   })
 }
 
-test "a stuck printer holds up only its own sheets, which are redone after a kill" with scenarios {
+test "a stuck printer holds up only its own sheets, which are redone after a kill" {
   with_monday(() => {
-    Exec.register("lp", Script { steps: [:read_to_end, :sleep(1h)] })
-    process = start_command("s print --via lp")
-    wait(1m)
-    expect shelf("status").contains("A print is running.")
-    expect_refusal("discard S1J", "sheet S1J is still being printed")
-    expect_refusal("confirm 2-01U", "sheet S2T is still being printed")
-    expect_refusal("unconfirm S1J", "sheet S1J is still being printed")
-    _ = shelf("change tuesday")
+    during_a_stuck_print(() => {
+      expect shelf("status").contains("A print is running.")
+      expect_refusal("discard S1J", "sheet S1J is still being printed")
+      expect_refusal("confirm 2-01U", "sheet S2T is still being printed")
+      expect_refusal("unconfirm S1J", "sheet S1J is still being printed")
+      _ = shelf("change tuesday")
+    })
 
-    process.signal(:kill)
-    _ = process.wait_for_exit(1m)
     expect shelf("status").contains("S1J needs printing again: 2 labels")
     expect print_sheets() == "3-01C *1-01K 3-02D *1-02L 4-01L"
 
@@ -1455,7 +1426,7 @@ test "a stuck printer holds up only its own sheets, which are redone after a kil
 
 test "through a week of lists, dead prints and reports, the register follows the real paper" (
   seed: u64,
-) with scenarios {
+) {
   set_time_limit(120s)
   scenarios.run(main, autostart: false, () => {
     var shop = Shop.open(seed)
