@@ -2,61 +2,20 @@
 import codec
 import exec { Script }
 import tasks
-import ./old_states
+import server/scenarios {
+  CommandResult, check_all_or_nothing, check_concurrent, power_loss, read_file, read_file_bytes,
+  remove_file, run_command, start_command, write_file,
+}
 import ./pages { Printed, labels_on, price_of }
 import ./shop { Shop }
-import server/scenarios {
-  CommandResult, check_all_or_nothing, check_concurrent, read_file, read_file_bytes, run_command,
-  power_loss, remove_file, start_command, wait, write_file,
+import ./commands/helpers {
+  catalog, codes_on, during_a_stuck_print, expect_no_undo, expect_partial_unconfirm, expect_refusal,
+  list_places, print_sheets, register, shelf, with_displays, with_jam_waiting, with_lists,
+  with_monday, with_monday_printed, with_store,
 }
+import ./old_states
 
 with scenarios
-
-const catalog = """
-  sku,price,name,aisle,bay,shelf
-  tea,5.00,Green tea,2,1,1
-  jam,3.00,Plum jam,1,4,2
-  oat,2.00,Oat milk,1,1,3
-  """
-
-// Two cuts and an increase, in two aisles.
-const monday = "sku,price\ntea,4.00\njam,3.50\noat,1.80\n"
-const tuesday = "sku,price\ntea,6.00\n"
-
-fn with_lists(scene: fn()) {
-  scenarios.run(
-    main,
-    autostart: false,
-    files: [("catalog", catalog), ("monday", monday), ("tuesday", tuesday)],
-    scene,
-  )
-}
-
-// Runs a command that has to succeed, and returns what it printed.
-fn shelf(command: Str) -> Text {
-  outcome = run_command("s {command}")
-  expect outcome.exit_code == 0 and outcome.stderr == ""
-  outcome.stdout
-}
-
-fn expect_refusal(command: Str, message: Str) {
-  before = (read_file_bytes("s/state"), read_file("s/register.csv"))
-  expect run_command("s {command}") == CommandResult { exit_code: 1, stderr: "shelf: {message}\n" }
-  expect (read_file_bytes("s/state"), read_file("s/register.csv")) == before
-}
-
-fn with_store(scene: fn()) {
-  with_lists(() => {
-    expect shelf("init catalog") == "The register has 3 items.\n"
-    scene()
-  })
-}
-
-// Returns the prices of tea, jam and oat milk, as the registers read them.
-fn register() -> Text {
-  file = read_file("s/register.csv") else panic("there's always a register file")
-  file.lines()[1..].map(line => line.cut(',').1 else panic("a row has a price")).join(" ")
-}
 
 test "cuts reach the register at once, and increases don't" {
   with_store(() => {
@@ -137,27 +96,6 @@ test "whatever fails, a list is taken whole or not at all" {
   with_store(() => check_all_or_nothing("s change monday", reads: ["s status", "s show tea"]))
 }
 
-// Lists the codes, with a star before the code of any label that one of them reprints.
-fn codes_on(pages: Str) -> Text {
-  labels_on(pages)
-    .map(label => if label.reprint_of is some(code) { "{label.code} *{code}" } else { label.code })
-    .join(" ")
-}
-
-fn print_sheets() -> Text {
-  outcome = run_command("s print")
-  expect outcome.exit_code == 0
-  codes_on(outcome.stdout)
-}
-
-// Monday's labels are oat milk 1-01K, jam 1-02L and tea 2-01U.
-fn with_monday(scene: fn()) {
-  with_store(() => {
-    _ = shelf("change monday")
-    scene()
-  })
-}
-
 test "each label is printed once" {
   with_monday(() => {
     expect print_sheets() == "1-01K 1-02L 2-01U"
@@ -184,13 +122,6 @@ test "a state from before the last print is refused" {
     expect_refusal("print", `the state in s is older than its sheets, so it can't be trusted`)
     remove_file("s/state")
     expect_refusal("init catalog", `"s" has a store in it already`)
-  })
-}
-
-fn with_monday_printed(scene: fn()) {
-  with_monday(() => {
-    _ = print_sheets()
-    scene()
   })
 }
 
@@ -332,16 +263,6 @@ test "a sheet that's on record, but was never begun, can't be confirmed" {
   })
 }
 
-// Starts a print whose printer sticks on the first sheet, runs `meanwhile`, and kills the print.
-fn during_a_stuck_print(meanwhile: fn()) {
-  Exec.register("lp", Script { steps: [:read_to_end, :sleep(1h)] })
-  process = start_command("s print --via lp")
-  wait(1m)
-  meanwhile()
-  process.signal(:kill)
-  _ = process.wait_for_exit(1m)
-}
-
 test "a print that hasn't begun a sheet holds up no report on the print before" {
   with_monday_printed(() => {
     _ = shelf("change tuesday")
@@ -435,13 +356,6 @@ test "a day on which jam's label is lost, and tea's is confirmed by mistake" {
   })
 }
 
-fn expect_no_undo(typed: Str, why: Str) {
-  expect_refusal(
-    "unconfirm {typed}",
-    "can't unconfirm {why}. To bring the register down, list the shelf's price",
-  )
-}
-
 test "a sheet that's taken back is to hang again, and taking it back twice changes nothing" {
   with_monday_printed(() => {
     reads = ["status", "show tea"]
@@ -477,16 +391,6 @@ test "taking back a sheet includes a lost label, and leaves out a discarded one"
     power_loss()
     expect register() == "4.00 3.00 1.80"
   })
-}
-
-// Expects `unconfirm` to leave out one label of the first sheet that's typed, name it, and fail.
-fn expect_partial_unconfirm(typed: Str, taken_back: Str, left_out: Str) {
-  sheet = typed.cut(' ').0
-  expect run_command("s unconfirm {typed}") == CommandResult {
-    exit_code: 1,
-    stdout: "{taken_back}{sheet}: left out 1 label already replaced or discarded.\n",
-    stderr: "shelf: {left_out} was left out, so check that shelf and list its price\n",
-  }
 }
 
 test "unconfirm fails if a sheet's label was discarded, and saves the rest" {
@@ -614,23 +518,6 @@ test "only a list brings down a price that an older build confirmed" {
   })
 }
 
-// Writes a list of places, to the file "places".
-fn list_places(rows: Str) { write_file("places", "sku,aisle,bay,shelf\n{rows}\n") }
-
-// Tea's home is in aisle 2, between its displays.
-const displays = "tea,10,1,1\ntea,1,9,1"
-
-// Tea's labels all say 5.00: 1-01K in aisle 1, 0-01B at home and 2-01U in aisle 10.
-fn with_displays(scene: fn()) {
-  with_store(() => {
-    list_places(displays)
-    expect shelf("place places") == "Added: 2 displays\nTo print: 2 labels\n"
-    expect print_sheets() == "1-01K 2-01U"
-    _ = shelf("confirm S1J S2T")
-    scene()
-  })
-}
-
 test "a display is added once, with a label at the latest listed price" {
   with_monday_printed(() => {
     list_places("jam,9,1,1\njam,1,4,2\njam,9,1,1")
@@ -741,16 +628,6 @@ test "an ended display gets no label, and its old one holds an increase until it
 
     expect shelf("discard 2-01U") == "2-01U  tea  outdated; register 6.00\n"
     expect print_sheets() == ""
-  })
-}
-
-// Jam's increase to 3.50 waits only for a new display, whose label is due.
-fn with_jam_waiting(scene: fn()) {
-  with_monday_printed(() => {
-    list_places("jam,9,1,1")
-    for command in ["place places", "confirm S1J"] { _ = shelf(command) }
-    expect register() == "4.00 3.00 1.80"
-    scene()
   })
 }
 
