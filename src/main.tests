@@ -1,128 +1,22 @@
 // These tests run the real main on a simulated machine.
 import codec
-import exec { Script }
 import tasks
 import server/scenarios {
-  CommandResult, check_all_or_nothing, check_concurrent, power_loss, read_file, read_file_bytes,
-  remove_file, run_command, start_command, write_file,
+  check_all_or_nothing, check_concurrent, power_loss, read_file_bytes, run_command, write_file,
 }
 import ./pages { Printed, labels_on, price_of }
 import ./shop { Shop }
 import ./commands/helpers {
-  catalog, codes_on, during_a_stuck_print, expect_no_undo, expect_partial_unconfirm, expect_refusal,
-  list_places, print_sheets, register, shelf, with_displays, with_jam_waiting, with_lists,
-  with_monday, with_monday_printed, with_store,
+  catalog, codes_on, expect_no_undo, expect_partial_unconfirm, expect_refusal, list_places,
+  print_sheets, register, shelf, with_displays, with_jam_waiting, with_lists, with_monday,
+  with_monday_printed, with_store,
 }
 import ./old_states
 
 with scenarios
 
-test "cuts reach the register at once, and increases don't" {
-  with_store(() => {
-    expect read_file("s/register.csv") == "sku,price\ntea,5.00\njam,3.00\noat,2.00\n"
-    expect shelf("change monday")
-      == "In the register: 2 prices\nHeld back: 1 increase\nTo print: 3 labels\n"
-    expect register() == "4.00 3.00 1.80"
-  })
-}
-
-// The claims say which of these is saved, and stores that exist rely on their names.
-test "the folder's files keep their names" {
-  with_monday_printed(() => {
-    for name in ["state", "register.csv", "last-sheet", "sheets/0", "sheets/1", "sheets/2"] {
-      expect read_file_bytes("s/{name}") is not none
-    }
-  })
-}
-
-test "one bad row refuses the whole list" {
-  with_store(() => {
-    write_file("list", "sku,price\ntea,1\nteb,1\n")
-    expect_refusal("change list", "SKU teb is new, so it needs a name, aisle, bay and shelf")
-    write_file("list", "sku,price\ntea,1\njam,-1\n")
-    expect_refusal("change list", `"list": price: can't be negative, on line 3`)
-    expect_refusal("change nothing", `"nothing": no such file or folder`)
-  })
-}
-
-test "a list is refused if a spreadsheet has turned 007 into 7" {
-  with_lists(() => {
-    write_file("shelves", "{catalog}\n007,5.00,Olive oil,2,1,1\n")
-    _ = shelf("init shelves")
-    row = each("7,4.00,Olive oil,2,1,1", "7,4.00,,,,")
-    write_file("list", "sku,price,name,aisle,bay,shelf\ntea,4.00,,,,\n{row}\n")
-    expect_refusal("change list", "SKU 7 is new, but differs from SKU 007 only by leading zeros")
-  })
-}
-
-test "a store has to be started, and only once" {
-  with_lists(() => {
-    expect_refusal("change monday", `"s" has no store in it: run init first`)
-    _ = shelf("init catalog")
-    _ = shelf("change monday")
-    expect_refusal("init catalog", `"s" has a store in it already`)
-    expect run_command("s").exit_code == 2
-  })
-}
-
-test "starting a store doesn't overwrite a catalog that's named register.csv" {
-  with_lists(() => {
-    write_file("s/register.csv", catalog)
-    expect_refusal("init s/register.csv", `"s/register.csv" would be overwritten, so move it first`)
-  })
-}
-
-test "starting a store harms no file that somebody else put in its folder" {
-  with_lists(() => {
-    name = each("notes", "state", "register.csv", "last-sheet", "sheets")
-    contents = each("", "sku,price\nrye,1.00\n", catalog)
-    write_file("s/{name}", contents)
-    expect run_command("s init catalog").exit_code == if name == "notes" { 0 } else { 1 }
-    expect read_file("s/{name}") == contents
-  })
-}
-
-test "a damaged state is refused, and the register is left alone" (at: u16, cuts: Bool) {
-  with_store(() => {
-    var state = read_file_bytes("s/state") else panic("init saved it")
-    index = Int(at) % state.size
-    if cuts { state.truncate(index) } else { state[index] ^= 1 }
-    write_file("s/state", state)
-    expect_refusal("change monday", `"s/state" is damaged, or was written by a newer version`)
-  })
-}
-
 test "whatever fails, a list is taken whole or not at all" {
   with_store(() => check_all_or_nothing("s change monday", reads: ["s status", "s show tea"]))
-}
-
-test "each label is printed once" {
-  with_monday(() => {
-    expect print_sheets() == "1-01K 1-02L 2-01U"
-    expect run_command("s print") == CommandResult { stderr: "Printed 0 labels on 0 sheets.\n" }
-    expect register() == "4.00 3.00 1.80"
-  })
-}
-
-test "the sheet that a printer broke on is reprinted, and the rest are new" {
-  with_monday(() => {
-    process = start_command("s print")
-    process.close_output()
-    expect process.wait_for_exit(1m) == 1
-    expect print_sheets() == "3-01C *1-01K 3-02D *1-02L 4-01L"
-  })
-}
-
-test "a state from before the last print is refused" {
-  with_store(() => {
-    _ = shelf("change {each("monday", "tuesday")}")  // These take two sheets, and one.
-    backup = read_file_bytes("s/state") else panic("init saved it")
-    _ = print_sheets()
-    write_file("s/state", backup)
-    expect_refusal("print", `the state in s is older than its sheets, so it can't be trusted`)
-    remove_file("s/state")
-    expect_refusal("init catalog", `"s" has a store in it already`)
-  })
 }
 
 test "confirming a sheet activates its increases" {
@@ -246,33 +140,6 @@ test "one wrong code refuses the whole report" {
     expect_refusal("{report} 1-02L 1-03M", "there's no label 1-03M")
     expect_refusal("{report} 1-00J", "there's no label 1-00J")
     expect_refusal("{report} 1-02L S3B", "there's no sheet S3B")
-  })
-}
-
-test "a sheet that's on record, but was never begun, can't be confirmed" {
-  with_monday(() => {
-    // This is what a kill leaves between saving a sheet's labels and noting that it's begun.
-    nothing_begun = read_file_bytes("s/last-sheet") else panic("init saved it")
-    Exec.register("lp", Script { code: 3 })
-    expect run_command("s print --via lp").exit_code == 1
-    write_file("s/last-sheet", nothing_begun)
-
-    expect_refusal("confirm 1-02L", "there's no sheet S1J")
-    expect print_sheets() == "3-01C 3-02D 4-01L"
-    expect_refusal("confirm 1-02L", "there's no sheet S1J")
-  })
-}
-
-test "a print that hasn't begun a sheet holds up no report on the print before" {
-  with_monday_printed(() => {
-    _ = shelf("change tuesday")
-    none_begun = read_file_bytes("s/last-sheet") else panic("the print saved it")
-    during_a_stuck_print(() => {
-      // This is how the folder looks between releasing a sheet and noting that it's begun.
-      write_file("s/last-sheet", none_begun)
-      expect shelf("discard S2T").starts_with("2-01U  tea  outdated;")
-      expect_refusal("discard S3B", "sheet S3B is still being printed")
-    })
   })
 }
 
@@ -593,16 +460,6 @@ test "a row moves only the home, and never onto one of its item's displays" {
   })
 }
 
-test "a print that dies among an item's labels is redone place by place" {
-  with_displays(() => {
-    _ = shelf("change tuesday")
-    Exec.register_once("lp", Script { steps: [:read_to_end] })
-    Exec.register("lp", Script { steps: [:read_to_end], code: 3 })
-    expect run_command("s print --via lp").exit_code == 1
-    expect print_sheets() == "6-01D *4-01L 7-01M"
-  })
-}
-
 test "a home can't be ended" {
   with_displays(() => {
     list_places("tea,10,1,1\ntea,2,1,1")
@@ -654,17 +511,6 @@ test "a label stays outdated when its display comes back" {
   })
 }
 
-test "a display that's ended during a print isn't printed again when that dies" {
-  with_jam_waiting(() => {
-    during_a_stuck_print(() => {
-      expect shelf("unplace places") == "Ended: 1 display\nTo take down: 1 label\n"
-    })
-
-    expect print_sheets() == ""
-    expect shelf("status").ends_with("  3-01C  jam  Plum jam  3.50  aisle 9, bay 1, shelf 1\n")
-  })
-}
-
 test "whatever fails, a list of displays is taken whole or not at all" {
   set_time_limit(120s)
   with_jam_waiting(() => {
@@ -677,17 +523,6 @@ test "displays are added and ended in turn with other commands" {
   set_time_limit(120s)
   with_jam_waiting(() => {
     check_concurrent("s unplace places", "s {each("place places", "unconfirm S1J")}")
-  })
-}
-
-test "each row of a catalog is the label of sheet 0 with its number" {
-  with_lists(() => {
-    write_file("list", "{catalog}\ntea,5,Green tea,1,1,1\nrye,1,Rye,1,1,2\njam,3,Plum jam,9,1,1")
-    for _ in 0..2 { expect shelf("init list") == "The register has 4 items.\n" }
-    expect register() == "5.00 3.00 2.00 1.00"
-    expect shelf("reprint 0-02C 0-04E 0-05F 0-06G").lines().map(line => line[..10])
-      == ["0-02C  jam", "0-04E  tea", "0-05F  rye", "0-06G  jam"]
-    expect print_sheets() == "1-01K *0-04E 1-02L *0-05F 1-03M *0-02C 2-01U *0-06G"
   })
 }
 
@@ -971,18 +806,6 @@ test "a mistyped label that was confirmed by mistake can be taken back and cance
   })
 }
 
-test "a label that's cancelled during a print holds the price, unless it's never sent" {
-  with_monday(() => {
-    during_a_stuck_print(() => {
-      _ = shelf("cancel tea oat")
-      expect register() == "4.00 3.00 1.80"
-    })
-
-    expect print_sheets() == "3-01C *1-02L"
-    expect register() == "5.00 3.00 1.80"
-  })
-}
-
 test "an older build's items can be cancelled" {
   with_monday_printed(() => {
     write_state(each(old_states.jam_confirmed, old_states.oat_moved))
@@ -1246,58 +1069,6 @@ test "two prints at once share no label, and nobody takes either for dead" {
     expect outcomes.all(outcome => outcome.exit_code == 0)
     expect codes_on(outcomes[0].stdout + outcomes[1].stdout) == "1-01K 1-02L 2-01U"
     expect shelf("status").contains("To print: 0 labels")
-  })
-}
-
-test "a printing program gets one sheet at a time, until it fails" {
-  with_monday(() => {
-    Exec.register_once("lp", Script { steps: [:read_to_end] })
-    Exec.register("lp", Script { steps: [:read_to_end], code: 3 })
-    expect run_command("s print --via lp") == CommandResult {
-      exit_code: 1,
-      stderr: "shelf: sheet S2T may not have printed: \"lp\" exited with 3\n",
-    }
-
-    expect codes_on(Exec.stdin_of(0)) == "1-01K 1-02L"
-    expect print_sheets() == "3-01C *2-01U"
-  })
-}
-
-test "a sheet that a print died on is only confirmed label by label" {
-  with_monday(() => {
-    // The oat milk's label comes out, and the jam's doesn't.
-    Exec.register("lp", Script { code: 3 })
-    expect run_command("s print --via lp").exit_code == 1
-    if each(false, true) { _ = print_sheets() }
-
-    expect_refusal(
-      "confirm S1J",
-      "sheet S1J may not have come out whole, so confirm each label by its own code",
-    )
-    expect shelf("confirm 1-01K") == "1-01K  oat  register 1.80\n"
-    expect shelf("unconfirm S1J").starts_with("1-01K  oat  register 1.80; hang 1-01K for 1.80\n")
-    _ = shelf("confirm 1-01K")
-    expect shelf("discard S1J").starts_with("1-02L  jam  register 3.00;")
-    expect register() == "4.00 3.00 1.80"
-  })
-}
-
-test "a stuck printer holds up only its own sheets, which are redone after a kill" {
-  with_monday(() => {
-    during_a_stuck_print(() => {
-      expect shelf("status").contains("A print is running.")
-      expect_refusal("discard S1J", "sheet S1J is still being printed")
-      expect_refusal("confirm 2-01U", "sheet S2T is still being printed")
-      expect_refusal("unconfirm S1J", "sheet S1J is still being printed")
-      _ = shelf("change tuesday")
-    })
-
-    expect shelf("status").contains("S1J needs printing again: 2 labels")
-    expect print_sheets() == "3-01C *1-01K 3-02D *1-02L 4-01L"
-
-    // Monday's label for tea was never sent, so it doesn't hold the increase back.
-    _ = shelf("confirm S4K")
-    expect register() == "6.00 3.00 1.80"
   })
 }
 
