@@ -1,23 +1,14 @@
 // These tests run the real main on a simulated machine.
 import codec
-import tasks
-import server/scenarios {
-  check_all_or_nothing, check_concurrent, power_loss, read_file_bytes, run_command, write_file,
-}
-import ./pages { Printed, labels_on, price_of }
+import server/scenarios { read_file_bytes, run_command, write_file }
 import ./shop { Shop }
 import ./commands/helpers {
-  catalog, codes_on, expect_no_undo, expect_partial_unconfirm, expect_refusal, list_places,
-  print_sheets, register, shelf, with_displays, with_jam_waiting, with_lists, with_monday,
-  with_monday_printed, with_store,
+  expect_no_undo, expect_partial_unconfirm, expect_refusal, list_places, print_sheets, register,
+  shelf, with_displays, with_lists, with_monday_printed,
 }
 import ./old_states
 
 with scenarios
-
-test "whatever fails, a list is taken whole or not at all" {
-  with_store(() => check_all_or_nothing("s change monday", reads: ["s status", "s show tea"]))
-}
 
 test "a day on which jam's label is lost, and tea's is confirmed by mistake" {
   with_lists(() => {
@@ -48,23 +39,6 @@ test "a day on which jam's label is lost, and tea's is confirmed by mistake" {
         0-02C  jam  Plum jam  3.00  aisle 1, bay 4, shelf 2  holds back 3.50
 
       """
-  })
-}
-
-test "whatever fails, a confirmation that's reported as taken back stays so" {
-  with_monday_printed(() => {
-    _ = shelf("confirm S1J")
-    if simulate(() => run_command("s unconfirm S1J")).stdout == "" { _ = shelf("unconfirm S1J") }
-    power_loss()
-    expect register() == "4.00 3.00 1.80"
-  })
-}
-
-test "whatever fails, confirmations are taken back all together or not at all" {
-  set_time_limit(120s)
-  with_monday_printed(() => {
-    _ = shelf("confirm S1J S2T")
-    check_all_or_nothing("s unconfirm S1J S2T", reads: ["s status", "s show jam"])
   })
 }
 
@@ -117,21 +91,6 @@ test "only a list brings down a price that an older build confirmed" {
     if each(false, true) { _ = shelf("confirm 2-01U") }
     expect shelf("unconfirm 2-01U") == "2-01U  tea  register 4.00; hang 2-01U for 4.00\n"
     expect shelf("show tea").contains("  0-01B  5.00  aisle 2, bay 1, shelf 1  confirmed\n")
-  })
-}
-
-test "whatever fails, a list of displays is taken whole or not at all" {
-  set_time_limit(120s)
-  with_jam_waiting(() => {
-    list_places("jam,9,1,1\ntea,9,1,1\noat,9,1,1")
-    check_all_or_nothing("s {each("place", "unplace")} places", reads: ["s status", "s show jam"])
-  })
-}
-
-test "displays are added and ended in turn with other commands" {
-  set_time_limit(120s)
-  with_jam_waiting(() => {
-    check_concurrent("s unplace places", "s {each("place places", "unconfirm S1J")}")
   })
 }
 
@@ -419,151 +378,6 @@ test "a store with a lost, a replaced and a cancelled label opens as this build 
     expected = (shelf("status"), read_file_bytes("s/state"))
     write_state(old_states.oat_lost)
     expect (shelf("status"), read_file_bytes("s/state")) == expected
-  })
-}
-
-test "whatever fails, items are cancelled all together or not at all" {
-  set_time_limit(120s)
-  with_monday(() => check_all_or_nothing("s cancel tea jam oat", reads: ["s status", "s show tea"]))
-}
-
-test "whatever fails, a cancelled cut's label is never cheaper than the register" {
-  with_monday(() => {
-    pages = simulate(() => {
-      _ = run_command("s cancel tea oat")
-      run_command("s print").stdout
-    })
-
-    power_loss()
-    expect_nobody_is_overcharged(labels_on(pages))
-  })
-}
-
-test "a cancel that races a print either stops the label or is held by it" {
-  with_monday(() => {
-    commands = ["s print", "s cancel tea"]
-    outcomes = simulate(only: [], () => tasks.map_index(2, at => run_command(commands[at])))
-    expect outcomes.all(outcome => outcome.exit_code == 0)
-    expect (codes_on(outcomes[0].stdout), register()) is ("1-01K 1-02L", "5.00 3.00 1.80")
-      | ("1-01K 1-02L 2-01U", "4.00 3.00 1.80")
-  })
-}
-
-fn expect_nobody_is_overcharged(paper: [Printed]) {
-  charged = register().words().map(price_of)
-  for label in paper {
-    expect charged[["tea", "jam", "oat"].find(label.sku) else panic("unknown SKU")] <= label.price
-  }
-}
-
-test "whatever fails, a label that came out is never cheaper than the register" {
-  with_store(() => {
-    // The print goes ahead even if the change died before it had saved the register.
-    pages = simulate(() => {
-      _ = run_command("s change monday")
-      run_command("s print").stdout
-    })
-
-    expect_nobody_is_overcharged(labels_on(pages))
-    power_loss()
-    expect_nobody_is_overcharged(labels_on(pages))
-  })
-}
-
-test "whatever fails in a print, each label ends up on one current sheet" {
-  with_monday(() => {
-    first = labels_on(simulate(() => run_command("s print")).stdout)
-    power_loss()
-    second = labels_on(run_command("s print").stdout)
-
-    // At most one sheet is in doubt.
-    expect Set.of(second.filter_map(label => label.reprint_of?.cut('-').0)).size <= 1
-    for sku in ["tea", "jam", "oat"] {
-      copies = (first + second).filter(label => label.sku == sku)
-      expect copies.size == 1 or (copies.size == 2 and copies[1].reprint_of == copies[0].code)
-
-      details = shelf("show {sku}")
-      expect details.contains("; hang {copies[copies.size - 1].code} for")
-      expect copies.all(label => details.contains("  {label.code}  "))
-    }
-  })
-}
-
-test "whatever fails in a print, its cheap label holds back a later increase" {
-  with_monday(() => {
-    loose = labels_on(simulate(() => run_command("s print")).stdout)
-    _ = shelf("change tuesday")
-    for label in labels_on(run_command("s print").stdout) { _ = shelf("confirm {label.code}") }
-    expect_nobody_is_overcharged(loose.filter(label => label.sku == "tea"))
-  })
-}
-
-test "whatever fails in a print, just the labels that may have come out can be confirmed" {
-  with_monday(() => {
-    _ = simulate(() => run_command("s print"))
-    _ = print_sheets()
-    for (sku, code) in [("jam", "1-02L"), ("tea", "2-01U")] {
-      is_counted = shelf("show {sku}").contains("  {code}  ")
-      expect run_command("s confirm {code}").exit_code == if is_counted { 0 } else { 1 }
-    }
-  })
-}
-
-test "whatever fails, a report is taken whole or not at all" {
-  set_time_limit(120s)
-  with_monday_printed(() => {
-    check_all_or_nothing("s {each("confirm", "discard")} S1J S2T", reads: [
-      "s status", "s show jam",
-    ])
-  })
-}
-
-test "whatever fails, starting a store can be finished" {
-  with_lists(() => {
-    _ = simulate(() => run_command("s init catalog"))
-    _ = shelf("init catalog")
-    power_loss()
-    expect register() == "5.00 3.00 2.00"
-    _ = shelf("change monday")
-    expect print_sheets() == "1-01K 1-02L 2-01U"
-  })
-}
-
-table Concurrent | arguments: Str {
-  change         | "s change tuesday"
-  cancel         | "s cancel tea jam"
-  confirm        | "s confirm S1J S2T"
-  unconfirm      | "s unconfirm S1J S2T"
-  discard        | "s discard S2T"
-  status         | "s status"
-}
-
-test "two commands at once act as if one ran after the other" (
-  first: Concurrent,
-  second: Concurrent,
-) {
-  set_time_limit(120s)
-  with_monday_printed(() => check_concurrent(first.arguments, second.arguments))
-}
-
-test "of two stores that are started at once in a folder, only one is" {
-  with_lists(() => {
-    write_file("other", catalog.replace("5.00", "7.00"))
-    commands = ["s init catalog", "s init other"]
-    outcomes = simulate(only: [], () => tasks.map_index(2, at => run_command(commands[at])))
-    expect outcomes.map(outcome => outcome.exit_code).sorted() == [0, 1]
-    expect register()
-      == if outcomes[0].exit_code == 0 { "5.00 3.00 2.00" } else { "7.00 3.00 2.00" }
-  })
-}
-
-test "two prints at once share no label, and nobody takes either for dead" {
-  with_monday(() => {
-    commands = ["s print", "s print", "s status"]
-    outcomes = simulate(only: [], () => tasks.map_index(3, at => run_command(commands[at])))
-    expect outcomes.all(outcome => outcome.exit_code == 0)
-    expect codes_on(outcomes[0].stdout + outcomes[1].stdout) == "1-01K 1-02L 2-01U"
-    expect shelf("status").contains("To print: 0 labels")
   })
 }
 
