@@ -1,4 +1,4 @@
-// State files, in base64, from older builds. They were made from the lists in main.tests.
+// State files, in base64, from older builds. They were made from the lists in helpers.tests.
 
 // From the last build that didn't record what a confirmation replaced, after `init catalog`.
 pub const just_started = """
