@@ -22,7 +22,7 @@ test "a cancelled label counts until it's discarded, even one for a list that ca
   expect item.is_outdated(cheap) and item.is_outdated(alike)
 
   item.discard(cheap.code)
-  expect item.register == 5 and item.due_places().is_empty()
+  expect item.register == 5 and due_places(item).is_empty()
 }
 
 test "a cancelled label doesn't stand in for a later list's, even at the same price" {
@@ -162,5 +162,5 @@ test "a cancel undoes no move, but goes by the old label if the item has moved b
 
   item.change(wording(4))
   item.cancel()
-  expect item.register == 5 and item.due_places().is_empty()
+  expect item.register == 5 and due_places(item).is_empty()
 }

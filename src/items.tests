@@ -1,14 +1,18 @@
 import ./labels { Money, Place }
 
-fn place_in(aisle: Int) -> Place { Place { aisle, bay: 1, shelf: 1 } }
+pub fn place_in(aisle: Int) -> Place { Place { aisle, bay: 1, shelf: 1 } }
 
-fn wording(price: Price, aisle: Int = 1) -> Wording {
+pub fn wording(price: Price, aisle: Int = 1) -> Wording {
   Wording { name: "Tea", place: place_in(aisle), price }
 }
 
 fn Item.print(edit self, sheet: Int) -> Label { @release(@wanted.place, Code { sheet, slot: 1 }) }
 
 fn Item.home_stage(self) -> Stage { @spots[@wanted.place].stage }
+
+pub fn due_places(item: Item) -> List<Place> {
+  item.spots.keys().filter(place => item.spots[place].stage is :due(_))
+}
 
 // Tea whose label, from sheet 0, is up and says 5.00.
 fn tea() -> Item {
@@ -264,133 +268,4 @@ test "confirming a display's label leaves what was replaced at home to be taken 
 
   item.unconfirm(label.code)
   expect item.register == 5 and item.spots[display].stage is :up(_)
-}
-
-type Pick = Int where 0 <= it <= 3
-
-type Step =
-  | change(dollars: Pick, moves: Bool)
-  | cancel
-  | add_display(is_far: Bool)
-  | end_display(is_far: Bool)
-  | print(comes_out: Bool)
-  | hang(Pick)
-  | report_hung(Pick)
-  | bin(Pick)
-  | ask_for_reprint(Pick)
-  | fall_off(Pick)
-
-// The real paper. Staff hang any label that they hold, in any order, and bin the one that it
-// replaces. What they report is true, but it may be late, repeated, out of order or never made.
-type Floor {
-  in_hand: List<Label> = [],
-  on_shelf: List<Label> = [],
-  ever_hung: List<Label> = [],
-  released: List<Label> = [],
-}
-
-fn pick(labels: [Label], from_end: Pick) -> Label? { labels.get(labels.size - 1 - from_end) }
-
-fn Item.due_places(self) -> List<Place> {
-  @spots.keys().filter(place => @spots[place].stage is :due(_))
-}
-
-fn is_for(label: Label, place: Place, spot: Spot) -> Bool {
-  label.wording.place == place and ([spot.edition] + spot.twins).has(label.edition)
-}
-
-fn Floor.act(edit self, edit item: Item, step: Step) {
-  next_sheet = @released.size
-  match step {
-    :change(dollars, moves) => {
-      aisle = if moves and not item.has_display(place_in(2)) { 2 } else { 1 }
-      item.change(wording(Money.units(dollars * 100), aisle))
-    }
-    :cancel => {
-      item.cancel() catch _ { return }
-      expect item.due_places().is_empty()
-    }
-    :add_display(is_far) => _ = item.add_display(place_in(if is_far { 9 } else { 2 }))
-    :end_display(is_far) => _ = item.end_display(place_in(if is_far { 9 } else { 2 }))
-    :print(comes_out) => for place in item.due_places() {
-      label = item.release(place, Code { sheet: @released.size, slot: 1 })
-      copies = @released.filter(other => is_for(other, place, item.spots[place]))
-      expect if label.reprint_of is some(code) {
-        copies.any(other => other.code == code)
-      } else {
-        copies.is_empty()
-      }
-
-      @released.push(label)
-      if comes_out { @in_hand.push(label) }
-    }
-    :hang(which) => if pick(@in_hand, which) is some(label) {
-      @on_shelf.retain(other => other.wording.place != label.wording.place)
-      @on_shelf.push(label)
-      @ever_hung.push(label)
-      @in_hand.retain(other => other != label)
-    }
-    :report_hung(which) => if pick(@ever_hung, which) is some(label) {
-      item.confirm(label, next_sheet)
-    }
-    :bin(which) => if pick(@released, which) is some(label) {
-      @in_hand.retain(other => other != label)
-      @on_shelf.retain(other => other != label)
-      item.discard(label.code)
-    }
-    :ask_for_reprint(which) => if pick(@released, which) is some(label) { item.reprint(label.code) }
-    // It's reported lost, and whoever finds it may hang it again.
-    :fall_off(which) => if pick(@on_shelf, which) is some(label) {
-      @on_shelf.retain(other => other != label)
-      @ever_hung.retain(other => other != label)
-      @in_hand.push(label)
-      item.lose(label)
-    }
-  }
-}
-
-fn Floor.check(edit self, edit item: Item, step: Step) {
-  before = item.register
-  @act(edit item, step)
-  for label in @on_shelf + @in_hand { expect item.register <= label.wording.price }
-  for label in @released {
-    expect item.is_outdated(label) or not item.is_cancelled(label)
-  }
-
-  if item.register > before {
-    expect step is :report_hung(_) | :bin(_) | :end_display(_) | :cancel
-    for place, spot in item.spots {
-      expect @ever_hung.any(
-        label => is_for(label, place, spot) and label.wording.price == item.register
-      )
-    }
-  }
-}
-
-test "whatever staff do, nobody pays more than the real shelf says" (
-  rounds: List<(Pick, List<Step>, Bool)>,
-) {
-  var item = Item("tea", wording(2)), floor = Floor {}
-  for (dollars, steps, finishes) in rounds {
-    floor.check(edit item, :change(dollars, false))
-    floor.check(edit item, :print(true))
-    for step in steps { floor.check(edit item, step) }
-    if finishes {
-      for _ in 0..item.spots.size {
-        floor.check(edit item, :hang(0))
-        floor.check(edit item, :report_hung(0))
-      }
-    }
-  }
-
-  // However it went, clearing out the old paper and hanging new labels settles the price.
-  for label in floor.released { item.discard(label.code) }
-  for slot, place in item.due_places() {
-    item.confirm(
-      item.release(place, Code { sheet: floor.released.size, slot }),
-      floor.released.size + 1,
-    )
-  }
-
-  expect item.register == item.wanted.price
 }

@@ -2,15 +2,27 @@
 //
 // Staff hang any label that they hold, in any order, and bin the one that it replaces. What they
 // report is true, but it may be late, repeated, out of order or never made. The exception is a
-// mistaken confirmation, which they take back. The model follows NOTES.md and shares no code with
-// the program. It tells time by a clock, and not by sheet numbers.
+// mistaken confirmation, which they take back. The model follows README.md and NOTES.md, and shares
+// no code with the program. It tells time by a clock, and not by sheet numbers.
 import exec { Script }
 import random
 import server/scenarios { power_loss, read_file, run_command, start_command, wait, write_file }
-import ./labels { Money, Price }
-import ./pages { labels_on, price_of, sheet_code_on }
+import ../labels { Money, Price }
+import ../main
+import ../pages { labels_on, price_of, sheet_code_on }
 
 with scenarios
+
+test "through a week of lists, dead prints and reports, the register follows the real paper" (
+  seed: u64,
+) {
+  set_time_limit(120s)
+  scenarios.run(main.main, autostart: false, () => {
+    var shop = Shop.open(seed)
+    for _ in 0..6 { shop.work_a_day() }
+    shop.catch_up()
+  })
+}
 
 // Where a label really is.
 type Whereabouts = unsent | in_hand | on_shelf | nowhere
@@ -59,7 +71,7 @@ const header = "sku,price,name,aisle,bay,shelf\n"
 // Each has its aisle and bay. The last isn't in the catalog, and comes in with a list.
 const stock: List<(Text, Int, Int)> = [("tea", 2, 1), ("jam", 1, 4), ("oat", 1, 2), ("rye", 3, 3)]
 
-pub type Shop {
+type Shop {
   dice: random.Rng,
   products: Map<Text, Product> = Map(),
   papers: List<Paper> = [],
@@ -70,7 +82,7 @@ pub type Shop {
   unrecovered: Text? = none,
 }
 
-pub fn Shop.open(seed: u64) -> Shop {
+fn Shop.open(seed: u64) -> Shop {
   var shop = Shop { dice: random.new(seed) }, catalog = "{header}"
   for at, code in ["0-01B", "0-02C", "0-03D", "0-04E"] {
     (sku, home, bay) = stock[at % 3]
@@ -96,7 +108,7 @@ pub fn Shop.open(seed: u64) -> Shop {
   shop
 }
 
-pub fn Shop.work_a_day(edit self) {
+fn Shop.work_a_day(edit self) {
   if @dice.chance(0.4) { @rearrange(adds: true) }
   @take_a_list()
   if @dice.chance(0.3) { @cancel() }
@@ -109,7 +121,7 @@ pub fn Shop.work_a_day(edit self) {
 }
 
 // However the week went, doing what `status` says puts every listed price in the register.
-pub fn Shop.catch_up(edit self) {
+fn Shop.catch_up(edit self) {
   for line in @run("status").lines() {
     if @papers.find_where(paper => line.starts_with("  {paper.code}  ")) is some(at) {
       @report_label(:discard, at)
