@@ -83,29 +83,33 @@ type Shop {
 }
 
 fn Shop.open(seed: u64) -> Shop {
-  var shop = Shop { dice: random.new(seed) }, catalog = "{header}"
-  for at, code in ["0-01B", "0-02C", "0-03D", "0-04E"] {
-    (sku, home, bay) = stock[at % 3]
-
-    // Tea may start with a display.
-    if at == 3 and shop.dice.chance(0.5) { break }
-    aisle = if at == 3 { 1 } else { home }
-    edit product = shop.products.get_or_insert(sku, Product { home, bay, listed: 3, charged: 3 })
-    product.needs[aisle] = Need { changes: [0], progress: :up(at) }
-    catalog.add(product.row(sku, aisle))
-    shop.papers.push(Paper {
-      ..shop.new_paper(sku, aisle),
-      code,
-      sheet: "S0A",
-      whereabouts: :on_shelf,
-      was_hung: true,
-      known: :confirmed_at(0),
-    })
+  var shop = Shop { dice: random.new(seed) }
+  for at, code in ["0-01B", "0-02C", "0-03D"] {
+    (sku, home, bay) = stock[at]
+    shop.products[sku] = Product { home, bay, listed: 3, charged: 3 }
+    shop.start_with_label(code, sku, home)
   }
 
-  write_file("catalog", catalog)
+  has_display = shop.dice.chance(0.5)
+  if has_display { shop.start_with_label("0-04E", "tea", aisle: 1) }
+
+  rows = shop.papers.map(paper => shop.products[paper.sku].row(paper.sku, paper.aisle))
+  write_file("catalog", header + rows.join(""))
   _ = shop.run("init catalog")
   shop
+}
+
+// This label is hanging when the shop opens.
+fn Shop.start_with_label(edit self, code: Str, sku: Str, aisle: Int) {
+  @products[sku].needs[aisle] = Need { changes: [0], progress: :up(@papers.size) }
+  @papers.push(Paper {
+    ..@new_paper(sku, aisle),
+    code,
+    sheet: "S0A",
+    whereabouts: :on_shelf,
+    was_hung: true,
+    known: :confirmed_at(0),
+  })
 }
 
 fn Shop.work_a_day(edit self) {
@@ -435,41 +439,58 @@ fn Shop.clear_up_after_a_dead_print(edit self, first: Int) {
 
 type Report = confirm | unconfirm | discard | reprint
 
+// A chore comes up in proportion to its weight.
+table Chore              | weight: Size {
+  hang_label             | 1
+  hang_sheet             | 1
+  hang_and_confirm_label | 4
+  discard_label          | 1
+  lose_label             | 1
+  hang_and_confirm_sheet | 2
+  discard_sheet          | 1
+  knock_label_off        | 1
+  take_back_label        | 1
+  take_back_sheet        | 1
+  confirm_by_mistake     | 2
+  add_displays           | 1
+  end_displays           | 2
+  cancel                 | 3
+  lose_sheet             | 1
+}
+
+const chores: List<Chore> = Chore.all.flat_map(chore => List.filled(chore.weight, chore))
+
 fn Shop.do_a_chore(edit self) {
   // Most chores are about recent labels.
   sent = @positions(paper => paper.sheet != "")
   at = @dice.choice(sent.last_items(if @dice.chance(0.7) { 5 } else { sent.size }))
     else panic("sheet 0 has labels")
   sheet = @papers[at].sheet
-  match @dice.below(23) {
-    0 => @hang(at)
-    1 => for other in @positions(paper => paper.sheet == sheet) { @hang(other) }
-    2..=5 => {
+  match chores[@dice.below(chores.size)] {
+    :hang_label => @hang(at)
+    :hang_sheet => for other in @positions(paper => paper.sheet == sheet) { @hang(other) }
+    :hang_and_confirm_label => {
       @hang(at)
       if @papers[at].was_hung { @report_label(:confirm, at) }
     }
-    6 => @report_label(:discard, at)
-    7 => @report_label(:reprint, at)
-    8 | 9 => {
+    :discard_label => @report_label(:discard, at)
+    :lose_label => @report_label(:reprint, at)
+    :hang_and_confirm_sheet => {
       for other in @positions(paper => paper.sheet == sheet) {
         if @dice.chance(0.8) { @hang(other) }
       }
 
       @report_sheet(:confirm, sheet)
     }
-    10 => @report_sheet(:discard, sheet)
-    11 => if @dice.choice(@positions(paper => paper.whereabouts is :on_shelf)) is some(fallen) {
-      // Whoever finds it may hang it again.
-      @papers[fallen] = Paper { ..@papers[fallen], whereabouts: :in_hand, was_hung: false }
-      @report_label(:reprint, fallen)
-    }
-    12 => @take_back_label(at)
-    13 => @take_back_sheet(sheet)
-    14 | 15 => @confirm_by_mistake(sheet)
-    16 => @rearrange(adds: true)
-    17 | 18 => @rearrange(adds: false)
-    19..=21 => @cancel()
-    else => @report_sheet(:reprint, sheet)
+    :discard_sheet => @report_sheet(:discard, sheet)
+    :knock_label_off => @knock_label_off()
+    :take_back_label => @take_back_label(at)
+    :take_back_sheet => @take_back_sheet(sheet)
+    :confirm_by_mistake => @confirm_by_mistake(sheet)
+    :add_displays => @rearrange(adds: true)
+    :end_displays => @rearrange(adds: false)
+    :cancel => @cancel()
+    :lose_sheet => @report_sheet(:reprint, sheet)
   }
 
   @check_safety()
@@ -491,9 +512,16 @@ fn Shop.hang(edit self, at: Int) {
   @papers[at] = Paper { ..new, whereabouts: :on_shelf, was_hung: true }
 }
 
+// It's reported lost, and whoever finds it may hang it again.
+fn Shop.knock_label_off(edit self) {
+  fallen = @dice.choice(@positions(paper => paper.whereabouts is :on_shelf)) else return
+  @papers[fallen] = Paper { ..@papers[fallen], whereabouts: :in_hand, was_hung: false }
+  @report_label(:reprint, fallen)
+}
+
 fn Shop.report_label(edit self, report: Report, at: Int) {
   _ = @run("{report.name} {@papers[at].code}")
-  @note(report, at)
+  @apply_report_rules(report, at)
   if report is :reprint and @papers[at].known is not :gone { @papers[at].known = :lost }
   @check_register()
 }
@@ -536,7 +564,7 @@ fn Shop.give_sheet_code(edit self, report: Report, sheet: Str) {
   expect output.lines().map(line => line.cut(' ').0).filter(word => word != "{sheet}:")
     == named.map(at => @papers[at].code[..])
   expect output.ends_with(notes.join("")) and output.count("cancelled") == notes.size
-  for at in named { @note(report, at) }
+  for at in named { @apply_report_rules(report, at) }
   @check_register()
 }
 
@@ -585,7 +613,7 @@ fn Shop.take_back(edit self, code: Str, sheet: Str, named: [Int]) {
 
     lines = outcome.stdout.lines().map(line => "{line.cut(' ').0}")
     expect lines.filter(word => word != "{sheet}:") == named.map(at => @papers[at].code)
-    for at in named { @note(:unconfirm, at) }
+    for at in named { @apply_unconfirm_rules(at) }
   } else {
     outcome = run_command("s unconfirm {code}")
     expect outcome.exit_code == 1 and outcome.stderr.contains(code)
@@ -611,68 +639,81 @@ fn Shop.named_by(self, report: Report, sheet: Str) -> List<Int> {
   @left_on(sheet).filter(at => not (report is :confirm and @papers[at].is_cancelled))
 }
 
-// Works out what the program should make of a report.
-fn Shop.note(edit self, report: Report, at: Int) {
+// Works out what the program should make of a report on this label.
+fn Shop.apply_report_rules(edit self, report: Report, at: Int) {
+  match report {
+    :confirm => @apply_confirm_rules(at)
+    :unconfirm => @apply_unconfirm_rules(at)
+    :discard => @apply_discard_rules(at)
+    :reprint => @apply_reprint_rules(at)
+  }
+}
+
+fn Shop.apply_confirm_rules(edit self, at: Int) {
   label = copy @papers[at]
   edit product = @products[label.sku]
-  match report {
-    :confirm => {
-      expect label.was_hung or @misled_about.has(label.sku)
-      has_place = product.needs.has(label.aisle)
-      for other, paper in copy @papers {
-        if has_place
-            and paper.sku == label.sku
-            and paper.aisle == label.aisle
-            and paper.known is :confirmed_at(time)
-            and time < label.released_at {
-          @papers[other].known = :gone
-          @papers[at].replaced.push(other)
-        }
-      }
-
-      if label.known is :gone { @papers[at].was_brought_back = false }
-      if label.known is not :confirmed_at(_) {
-        @papers[at].known = :confirmed_at(@clock)
-        @papers[at].last_confirmed_at = @clock
-      }
-
-      // The program only goes back one step, in each place that the product has.
-      for edit paper in @papers {
-        if paper.sku == label.sku
-            and paper.known is :gone
-            and (paper.aisle == label.aisle or not product.needs.has(paper.aisle)) {
-          paper.replaced = []
-        }
-      }
-
-      if edit product.needs.get(label.aisle) is some(need) {
-        if need.changes.has(label.changes[0]) {
-          need.progress = :up(at)
-        } else if need.progress is :up(_) {
-          need.progress = :to_print
-        }
-      }
+  expect label.was_hung or @misled_about.has(label.sku)
+  has_place = product.needs.has(label.aisle)
+  for other, paper in copy @papers {
+    if has_place
+        and paper.sku == label.sku
+        and paper.aisle == label.aisle
+        and paper.known is :confirmed_at(time)
+        and time < label.released_at {
+      @papers[other].known = :gone
+      @papers[at].replaced.push(other)
     }
-    :unconfirm => {
-      if label.known is :confirmed_at(_) { @papers[at].known = :unconfirmed }
-      @papers[at].replaced = []
-      for other in label.replaced {
-        edit paper = @papers[other]
-        if paper.known is :gone {
-          paper.known = :confirmed_at(paper.last_confirmed_at)
-          paper.was_brought_back = true
-        }
-      }
-
-      product.advance(label.aisle, [:up(at)], :to_hang(at))
-    }
-    :discard => {
-      @papers[at] = Paper { ..label, whereabouts: :nowhere, known: :gone }
-      for edit paper in @papers { paper.replaced.retain(other => other != at) }
-      product.advance(label.aisle, [:to_hang(at), :up(at)], :to_print)
-    }
-    :reprint => product.advance(label.aisle, [:to_hang(at), :up(at)], :to_print)
   }
+
+  if label.known is :gone { @papers[at].was_brought_back = false }
+  if label.known is not :confirmed_at(_) {
+    @papers[at].known = :confirmed_at(@clock)
+    @papers[at].last_confirmed_at = @clock
+  }
+
+  // The program only goes back one step, in each place that the product has.
+  for edit paper in @papers {
+    if paper.sku == label.sku
+        and paper.known is :gone
+        and (paper.aisle == label.aisle or not product.needs.has(paper.aisle)) {
+      paper.replaced = []
+    }
+  }
+
+  if edit product.needs.get(label.aisle) is some(need) {
+    if need.changes.has(label.changes[0]) {
+      need.progress = :up(at)
+    } else if need.progress is :up(_) {
+      need.progress = :to_print
+    }
+  }
+}
+
+fn Shop.apply_unconfirm_rules(edit self, at: Int) {
+  label = copy @papers[at]
+  if label.known is :confirmed_at(_) { @papers[at].known = :unconfirmed }
+  @papers[at].replaced = []
+  for other in label.replaced {
+    edit paper = @papers[other]
+    if paper.known is :gone {
+      paper.known = :confirmed_at(paper.last_confirmed_at)
+      paper.was_brought_back = true
+    }
+  }
+
+  @products[label.sku].advance(label.aisle, [:up(at)], :to_hang(at))
+}
+
+fn Shop.apply_discard_rules(edit self, at: Int) {
+  @papers[at] = Paper { ..@papers[at], whereabouts: :nowhere, known: :gone }
+  for edit paper in @papers { paper.replaced.retain(other => other != at) }
+  @apply_reprint_rules(at)
+}
+
+// If it was its place's current label, another is due.
+fn Shop.apply_reprint_rules(edit self, at: Int) {
+  label = @papers[at]
+  @products[label.sku].advance(label.aisle, [:to_hang(at), :up(at)], :to_print)
 }
 
 fn Shop.counted(self, sku: Str) -> List<Paper> {
