@@ -8,35 +8,49 @@ type Printable = Text
   where not it.is_blank(), "can't be blank",
     not it.chars.any(c => c.is_unsafe_to_print()), "can't have control characters"
 
-data Row { sku: Printable, price: Price, name: Printable?, aisle: Size?, bay: Size?, shelf: Size? }
+data PriceRow {
+  sku: Printable,
+  price: Price,
+  name: Printable?,
+  aisle: Size?,
+  bay: Size?,
+  shelf: Size?,
+}
 
-Row is csv.Csv
+PriceRow is csv.Csv
 
 data PlaceRow { sku: Printable, aisle: Size, bay: Size, shelf: Size }
 
 PlaceRow is csv.Csv
 
-pub type FormatError = no_header | no_place_header | partial_place(line: Int)
+pub type FormatError = no_price_header | no_place_header | partial_place(line: Int)
 
 pub FormatError is Shown {
   fn text(self) -> Text {
     match self {
-      :no_header => "the first line has to name the columns, including sku and price"
+      :no_price_header => "the first line has to name the columns, including sku and price"
       :no_place_header => "the first line has to name the columns sku, aisle, bay and shelf"
       :partial_place(line) => "line {line}: give all of aisle, bay and shelf, or none of them"
     }
   }
 }
 
-pub fn parse(text: Str) -> List<Change> {
+// Reads the header, whose names may be in any case and order. Fails with `missing` if it lacks one
+// of these columns.
+fn read_header(text: Str, columns: [Str], missing: FormatError) -> csv.Reader {
   var reader = csv.named_reader(text, ',')
   reader.rename_columns(name => name.trim().lower_ascii())
-  if not (reader.names.has("sku") and reader.names.has("price")) { fail FormatError.no_header }
+  if not columns.all(name => reader.names.has(name)) { fail missing }
+  reader
+}
 
+// Reads a catalog, or a list for `change`.
+pub fn parse_prices(text: Str) -> List<Change> {
+  var reader = read_header(text, ["sku", "price"], :no_price_header)
   options = csv.RecordOptions { allow_missing: ["name", "aisle", "bay", "shelf"], trim_cells: true }
   var changes = List<Change>()
   while reader.next() {
-    row = reader.decode<Row>(options)
+    row = reader.decode<PriceRow>(options)
     place: Place? = match (row.aisle, row.bay, row.shelf) {
       (some(aisle), some(bay), some(shelf)) => Place { aisle, bay, shelf }
       (none, none, none) => none
@@ -49,13 +63,9 @@ pub fn parse(text: Str) -> List<Change> {
   changes
 }
 
+// Reads a list for `place` or `unplace`.
 pub fn parse_places(text: Str) -> List<Posting> {
-  var reader = csv.named_reader(text, ',')
-  reader.rename_columns(name => name.trim().lower_ascii())
-  if not ["sku", "aisle", "bay", "shelf"].all(name => reader.names.has(name)) {
-    fail FormatError.no_place_header
-  }
-
+  var reader = read_header(text, ["sku", "aisle", "bay", "shelf"], :no_place_header)
   var postings = List<Posting>()
   while reader.next() {
     row = reader.decode<PlaceRow>(csv.RecordOptions { trim_cells: true })

@@ -111,13 +111,13 @@ fn read_list<T: Owned, E: Shown>(path: Path, parse: fn(Str) -> List<T> fails E) 
 }
 
 fn init(dir: Path, catalog: Path) -> Answer {
-  store = Store(read_list(catalog, lists.parse))
+  store = Store(read_list(catalog, lists.parse_prices))
   folder.create(dir, store)
   reports.store_started(store)
 }
 
 fn change_prices(dir: Path, list: Path) -> Answer {
-  changes = read_list(list, lists.parse)
+  changes = read_list(list, lists.parse_prices)
   folder.change(dir, (edit store) => {
     store.apply(changes)
     reports.prices_changed(store, changes)
