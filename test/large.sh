@@ -1,5 +1,7 @@
 #!/bin/sh
-# Reprices all 50,000 items of a large store in one day, half of them up and half down.
+# Runs the commands on a store of 50,000 items. It reprices them all, half up and half down, and
+# prints and confirms their labels. Then it takes the confirmations back, cancels the list and
+# discards the labels. Last come an unconfirm and a list that both have to fail.
 set -eu
 
 seq 50000 | awk 'BEGIN { print "sku,price,name,aisle,bay,shelf" }
@@ -15,27 +17,28 @@ grep -o 'SKU [0-9]*' pages | cut -c5- | sort -n > printed
 seq 50000 | cmp - printed
 grep -o 'aisle [0-9]*, bay [0-9]*, shelf [0-9]*' pages | sort -c -k2,2n -k4,4n -k6,6n
 
-"$PROGRAM" store confirm $(grep -o 'confirm S[0-9A-Z]*' pages | cut -c9-) > confirmed
+sheets=$(grep -o 'confirm S[0-9A-Z]*' pages | cut -c9-)
+"$PROGRAM" store confirm $sheets > confirmed
 cmp changes.csv store/register.csv
 "$PROGRAM" store status | grep -x 'To hang: 0 sheets'
 
 # None of it was up after all.
-"$PROGRAM" store unconfirm $(grep -o 'confirm S[0-9A-Z]*' pages | cut -c9-) > unconfirmed
+"$PROGRAM" store unconfirm $sheets > unconfirmed
 [ "$(grep -c '; hang ' unconfirmed)" = 50000 ]
 sed 's/6\.00/5.00/' changes.csv | cmp - store/register.csv
 
 # The whole list was a mistake. Each cut stands until its label is in the bin.
 "$PROGRAM" store cancel $(seq 50000) > cancelled
 [ "$(grep -c '5.00 is held until you discard' cancelled)" = 25000 ]
-"$PROGRAM" store confirm $(grep -o 'confirm S[0-9A-Z]*' pages | cut -c9-) > confirmed
+"$PROGRAM" store confirm $sheets > confirmed
 [ "$(grep -c 'which was cancelled' confirmed)" = 50000 ]
-"$PROGRAM" store discard $(grep -o 'confirm S[0-9A-Z]*' pages | cut -c9-) > discarded
+"$PROGRAM" store discard $sheets > discarded
 cut -d, -f1,2 catalog.csv | cmp - store/register.csv
 "$PROGRAM" store status | grep -x 'To print: 0 labels'
 
 # No label of those sheets counts now, so unconfirm names them all, and fails.
 code=0
-"$PROGRAM" store unconfirm $(grep -o 'confirm S[0-9A-Z]*' pages | cut -c9-) > unconfirmed 2> errors || code=$?
+"$PROGRAM" store unconfirm $sheets > unconfirmed 2> errors || code=$?
 [ "$code" = 1 ]
 [ "$(grep -c 'check that shelf' errors)" = 50000 ]
 
