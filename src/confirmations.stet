@@ -91,23 +91,12 @@ pub fn Item.confirm(edit self, label: Label, next_sheet: Int) {
   if label.wording.price < @register { @register = label.wording.price }
   if @spots.has(place) { replace_older(edit @papers, edit @replaced, label) }
   mark_confirmed(edit @papers, edit @replaced, label, next_sheet)
-  prove every gone in @replaced {
-    (old @replaced).has(gone)
-      or (gone.label == label and gone.confirmed_before == next_sheet)
-      or (gone.successor == label.code
-        and (old @papers).any(
-          paper => paper.label == gone.label
-            and paper.confirmed_before == gone.confirmed_before
-            and (old self).would_replace(paper, label)
-        ))
-  }
-
-  prove every gone in old @replaced { @remembers(gone.label, gone.successor) }
-  prove every paper in old @papers {
-    if (old self).would_replace(paper, label) { @remembers(paper.label, label.code) }
-  }
-
   forget_older_steps(edit @replaced, place, @spots, @papers)
+  if edit @spots.get(place) is some(spot) { spot.hang(label) }
+  raise_if_safe(edit @register, @wanted.price, @spots, @papers)
+
+  // The rest is proof. What's remembered was the item's already, and the claims about it still
+  // hold, since a spot only becomes up, or due a reprint.
   prove every gone in @replaced {
     gone.label == label
       or (old @replaced).has(gone)
@@ -116,20 +105,12 @@ pub fn Item.confirm(edit self, label: Label, next_sheet: Int) {
       )
   }
 
-  prove every paper in old @papers {
-    if (old self).would_replace(paper, label) { @remembers(paper.label, label.code) }
-  }
-
-  if edit @spots.get(place) is some(spot) { spot.hang(label) }
-  prove every other, now in @spots { other == place or (old @spots).get(other) == now }
   prove @has_same_places(old self)
   prove every other: Label {
     stage_for(@spots, other) == stage_for(old @spots, other)
       or (stage_for(old @spots, other) is not none
         and stage_for(@spots, other) is some(:up(_) | :due(some(_))))
   }
-
-  raise_if_safe(edit @register, @wanted.price, @spots, @papers)
 }
 
 // The labels that give way to this one stop counting, but are remembered for `unconfirm`.

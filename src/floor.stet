@@ -158,10 +158,13 @@ fn report(edit store: Store, action: Action, target: Target, sheet: [Label]) -> 
   if action is :unconfirm { check_unconfirm(store, target, labels) }
   for at, label in labels {
     invariant every done in labels[..at] { was_carried_out(action, target, done) }
+
+    // Losing a label changes no price.
     invariant if action is :reprint {
       every sku, was in old store.items { store.items.get(sku)?.register == was.register }
     }
 
+    // A confirmation replaces only confirmed labels, so the others that are left out stay.
     invariant if action is :confirm and target is :sheet(_) {
       every sku, was in old store.items {
         store.items.has(sku) and every paper in was.papers {

@@ -105,7 +105,6 @@ pub fn mistake_is_undone(take store: Store, mistake: Label, hanging: Label) -> B
   spec before = store.items[mistake.sku]
   store.unconfirm(mistake)
   prove every paper in before.papers { before.register <= paper.label.wording.price }
-  prove store.items[mistake.sku].register <= before.register
   store.items[mistake.sku].register <= hanging.wording.price
 }
 
@@ -116,13 +115,8 @@ pub fn lost_label_is_safe(take store: Store, lost: Label, other: Label) -> Bool 
   claim result
 
   store.reprint(lost)
-  prove store.items[lost.sku].papers.any(paper => paper.label == lost)
   store.mark_lost(lost)
-  prove store.items[lost.sku].papers.any(
-    paper => paper.label == lost and paper.confirmed_before is none
-  )
   store.confirm(other)
-  prove store.items[lost.sku].papers.any(paper => paper.label == lost)
   item = store.items[lost.sku]
   prove every paper in item.papers { item.register <= paper.label.wording.price }
   item.register <= lost.wording.price
